@@ -1,0 +1,60 @@
+// Chooses the guards that lead from one length to a longer one without leaving a line.
+import ./kit { Blade, Kit, shortest_scissor_cut }
+import ./length { Length }
+
+// No line shows between two passes if the second little more than doubles the first, and adds no
+// more than 6 mm. The eye notices a small step most where the hair is shortest.
+pub fn is_smooth(shorter: Length, longer: Length) -> Bool {
+  longer <= 2 * shorter + 5 and longer <= shorter + 60
+}
+
+// Whether a line may show between two passes, because scissors can't get close enough to soften it.
+pub fn leaves_line(shorter: Length, longer: Length) -> Bool {
+  not is_smooth(shorter, longer) and shorter < shortest_scissor_cut
+}
+
+// A step is as good as the kit allows if it's smooth, or if no blade in the kit could split it.
+pub spec fn is_best_step(kit: Kit, shorter: Length, longer: Length) -> Bool {
+  is_smooth(shorter, longer)
+    or every blade: Blade { not (kit.owns(blade) and shorter < blade.length < longer) }
+}
+
+// The blades to use between `low` and `high`, shortest first, and as few as will do.
+pub fn blades_between(kit: Kit, low: Length, high: Length) -> List<Blade> {
+  claim every blade in result { kit.owns(blade) and low < blade.length < high }
+  claim every i in 1..result.size { result[i - 1].length < result[i].length }
+
+  // No guard that would have hidden a line is left in the drawer.
+  claim every i in 1..result.size { is_best_step(kit, result[i - 1].length, result[i].length) }
+  claim if result.is_empty() {
+    is_best_step(kit, low, high)
+  } else {
+    is_best_step(kit, low, result[0].length)
+      and is_best_step(kit, result[result.size - 1].length, high)
+  }
+
+  var blades = List<Blade>(), reached = low
+  while not is_smooth(reached, high) {
+    invariant reached == if blades.is_empty() { low } else { blades[blades.size - 1].length }
+
+    next = next_blade(kit, reached, high) else break
+    blades.push(next)
+    reached = next.length
+  }
+
+  blades
+}
+
+// The longest blade that's a smooth step up, or else the nearest that there is.
+fn next_blade(kit: Kit, reached: Length, high: Length) -> Blade? {
+  claim if result is some(next) { kit.owns(next) and reached < next.length < high }
+  claim is_best_step(kit, reached, result?.length else high)
+
+  nearest = try kit.shortest_from(reached + 1)
+  if nearest.length >= high { return none }
+  farthest = Blade.all.last_where(
+    blade => kit.owns(blade) and reached < blade.length < high and is_smooth(reached, blade.length)
+  )
+
+  farthest else nearest
+}
