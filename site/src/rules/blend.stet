@@ -2,10 +2,13 @@
 import ./kit { Blade, Kit, shortest_scissor_cut }
 import ./length { Length }
 
+// Hair of this length hides the scalp, so it runs into any longer hair with no more guards.
+const covers_scalp = 160
+
 // No line shows between two passes if the second little more than doubles the first, and adds no
 // more than 6 mm. The eye notices a small step most where the hair is shortest.
 pub fn is_smooth(shorter: Length, longer: Length) -> Bool {
-  longer <= 2 * shorter + 5 and longer <= shorter + 60
+  shorter >= covers_scalp or (longer <= 2 * shorter + 5 and longer <= shorter + 60)
 }
 
 // Whether a line may show between two passes, because scissors can't get close enough to soften it.

@@ -1,0 +1,51 @@
+// Everything that the customer asks for.
+import ./length { Lengths }
+
+// How far up the sides a fade runs, in thousandths from the nape to where the top begins. Below
+// `foot` the hair is at its shortest, and above `head` it has the length of the sides.
+pub table Fade | foot: Height | head: Height {
+  off          | 0            | 0
+  taper        | 30           | 330
+  low          | 140          | 560
+  mid          | 320          | 760
+  high         | 520          | 960
+}
+
+pub const full_height = 1000
+pub type Height = Int where 0 <= it <= full_height
+
+// A fade starts from one of the six shortest lengths, from bare skin up to 6 mm.
+pub const last_fade_start = 5
+pub type FadeStart = Int where 0 <= it <= last_fade_start
+
+pub type Styling = forward | parted | lifted | swept_back
+pub type Neckline = natural | square | round
+pub type BeardShape = full | lined | goatee | moustache
+
+pub type Service = wash | hot_towel | ear_flame | eyebrows | nose_wax | mask | massage | cologne
+
+// A set of services, with a bit for each, so that it has only one spelling in a code.
+pub data Services { bits: u8 = 0 }
+
+pub fn Services.has(self, service: Service) -> Bool { (@bits >> Int(service)) & 1 == 1 }
+
+pub fn Services.set(edit self, service: Service, is_wanted: Bool) {
+  claim every other: Service {
+    @has(other) == if other == service { is_wanted } else { (old self).has(other) }
+  }
+
+  bit = u8(1) << Int(service)
+  @bits = if is_wanted { @bits | bit } else { @bits & ~bit }
+}
+
+pub fn Services.list(self) -> List<Service> { Service.all.filter(service => @has(service)) }
+
+pub data Cut {
+  lengths: Lengths,
+  styling: Styling = :forward,
+  fade: Fade = :off,
+  fade_start: FadeStart = 0,
+  neckline: Neckline = :natural,
+  beard_shape: BeardShape = :full,
+  services: Services = Services {},
+}

@@ -1,0 +1,101 @@
+// What the barber will do today, given the cut that's wanted, the hair that's there and his kit.
+import ./blend { blades_between }
+import ./cut { Cut }
+import ./kit { Blade, Kit, shortest_scissor_cut }
+import ./length { Area, Length, Lengths, length_of }
+
+pub type Tool = blade(Blade) | scissors | untouched
+
+// What's done to one area, and the length that it leaves.
+pub data Pass { tool: Tool, length: Length }
+
+// Whether the barber can really make this pass, on hair of the length that's available.
+spec fn is_possible(pass: Pass, kit: Kit, available: Length) -> Bool {
+  match pass.tool {
+    :blade(blade) => kit.owns(blade) and pass.length == blade.length and pass.length < available
+    :scissors => shortest_scissor_cut <= pass.length < available
+    :untouched => pass.length == available
+  }
+}
+
+// Comes as close to the wanted length as the hair and the kit allow. Where a guard is missing it
+// errs on the long side, because hair can't be put back.
+fn pass_for(kit: Kit, available: Length, wanted: Length) -> Pass {
+  claim is_possible(result, kit, available)
+  claim min(wanted, available) <= result.length <= available
+  claim result.length <= max(wanted, shortest_scissor_cut)
+  claim every blade: Blade {
+    if kit.owns(blade) and blade.length >= wanted { result.length <= blade.length }
+  }
+
+  var best = Pass { tool: :scissors, length: max(wanted, shortest_scissor_cut) }
+  if kit.shortest_from(wanted) is some(blade) and blade.length <= best.length {
+    best = Pass { tool: :blade(blade), length: blade.length }
+  }
+
+  if best.length < available { best } else { Pass { tool: :untouched, length: available } }
+}
+
+// Only this file can make a Plan, so these claims hold for every plan that the page has.
+pub type Plan {
+  pub readonly cut: Cut,
+  pub readonly today: Lengths,
+  pub readonly kit: Kit,
+  pub readonly top: Pass,
+  pub readonly sides: Pass,
+  pub readonly beard: Pass,
+  // The blades that lead from the hairline up to the sides, shortest first.
+  pub readonly fade: List<Blade>,
+  // The blades that lead on from the sides into the top.
+  pub readonly crown: List<Blade>,
+}
+  claim is_possible(@top, @kit, @today.at(:top))
+  claim is_possible(@sides, @kit, @today.at(:sides))
+  claim is_possible(@beard, @kit, @today.at(:beard))
+  claim every blade in @fade { @kit.owns(blade) and blade.length < @sides.length }
+  claim every blade in @crown {
+    @kit.owns(blade) and @sides.length < blade.length < @top.length
+  }
+
+pub fn Plan.new(cut: Cut, today: Lengths, kit: Kit) -> Plan {
+  claim result.cut == cut and result.today == today and result.kit == kit
+
+  // No area is cut shorter than was asked.
+  claim every area: Area {
+    result.pass(area).length >= min(cut.lengths.at(area), today.at(area))
+  }
+
+  claim every blade in result.fade { blade.length >= length_of(cut.fade_start) }
+  claim if cut.fade == :off { result.fade.is_empty() }
+
+  // With all the guards and enough hair, he gets just what he asked for.
+  claim every area: Area {
+    if kit.missing.is_empty() and cut.lengths.at(area) <= today.at(area) {
+      result.pass(area).length == cut.lengths.at(area)
+    }
+  }
+
+  top = pass_for(kit, today.at(:top), cut.lengths.at(:top))
+  sides = pass_for(kit, today.at(:sides), cut.lengths.at(:sides))
+  beard = pass_for(kit, today.at(:beard), cut.lengths.at(:beard))
+  fade = fade_blades(cut, kit, sides.length)
+  crown = blades_between(kit, sides.length, top.length)
+  Plan { cut, today, kit, top, sides, beard, fade, crown }
+}
+
+fn fade_blades(cut: Cut, kit: Kit, sides: Length) -> List<Blade> {
+  if cut.fade == :off { return [] }
+  first = kit.shortest_from(length_of(cut.fade_start)) else return []
+  if first.length >= sides { return [] }
+  var blades = blades_between(kit, first.length, sides)
+  blades.insert(0, first)
+  blades
+}
+
+pub fn Plan.pass(self, area: Area) -> Pass {
+  match area {
+    :top => @top
+    :sides => @sides
+    :beard => @beard
+  }
+}
