@@ -1,0 +1,78 @@
+// How long the hair is at each spot on the head. Every picture takes its lengths from here.
+import ./blend { leaves_line }
+import ./cut { Height, full_height }
+import ./growth { weekly_growth }
+import ./kit { Blade }
+import ./length { Area, Length }
+import ./plan { Plan }
+
+pub const last_week = 8
+pub type Week = Int where 0 <= it <= last_week
+
+// Week 0 is today, as he leaves the chair.
+pub type When = before_cut | after_cut(Week)
+
+pub fn When.weeks(self) -> Week {
+  match self {
+    :before_cut => 0
+    :after_cut(week) => week
+  }
+}
+
+// On the sides, `height` runs from the nape to where the top begins. On the top, it runs across the
+// rim that's blended into the sides. `is_shaved` is for a spot outside the neckline or the beard.
+pub data Spot { area: Area, height: Height = full_height, is_shaved: Bool = false }
+
+pub fn length_at(plan: Plan, spot: Spot, when: When) -> Length {
+  // Nothing is shown longer than the hair that's there today, and what it has had time to grow.
+  claim result <= plan.today.at(spot.area) + when.weeks() * weekly_growth(spot.area)
+  claim if when == :before_cut { result == plan.today.at(spot.area) }
+
+  // Away from the blends and the edges, it's the length that the plan gives.
+  claim if when is :after_cut(week) and spot.height == full_height and not spot.is_shaved {
+    result == plan.pass(spot.area).length + week * weekly_growth(spot.area)
+  }
+
+  match when {
+    :before_cut => plan.today.at(spot.area)
+    :after_cut(week) => fresh_length(plan, spot) + week * weekly_growth(spot.area)
+  }
+}
+
+fn fresh_length(plan: Plan, spot: Spot) -> Length {
+  if spot.is_shaved { return 0 }
+  match spot.area {
+    :top => crown_length(plan, spot.height)
+    :sides => fade_length(plan, spot.height)
+    :beard => plan.beard.length
+  }
+}
+
+fn crown_length(plan: Plan, height: Height) -> Length {
+  // A top that's shorter than the sides has nothing to blend.
+  if plan.top.length <= plan.sides.length { return plan.top.length }
+  along_blend(plan.sides.length, plan.crown, plan.top.length, height)
+}
+
+fn fade_length(plan: Plan, height: Height) -> Length {
+  fade = plan.cut.fade
+  if plan.fade.is_empty() or height >= fade.head { return plan.sides.length }
+  if height <= fade.foot { return plan.fade[0].length }
+  progress = (height - fade.foot) * full_height / (fade.head - fade.foot)
+  along_blend(plan.fade[0].length, plan.fade[1..], plan.sides.length, progress)
+}
+
+// Gives each step of a blend an equal band. A step that the kit can't smooth is shown as a line.
+fn along_blend(low: Length, blades: [Blade], high: Length, progress: Height) -> Length {
+  proved require low <= high and every blade in blades { blade.length <= high }
+  claim result <= high
+  claim if progress == full_height { result == high }
+
+  if progress == full_height { return high }
+  position = progress * (blades.size + 1)
+  (band, within) = (position / full_height, position % full_height)
+  below = if band == 0 { low } else { blades[band - 1].length }
+  above = if band == blades.size { high } else { blades[band].length }
+  if leaves_line(below, above) { return below }
+  (below * (full_height - within) + above * within) / full_height
+}
