@@ -1,0 +1,117 @@
+// The code on a card, which holds the whole of a cut in nine characters.
+//
+// Cards are kept for years, so the order of the digits, the alphabet, the scale of lengths and the
+// order of each choice's cases must never change.
+import ./cut { BeardShape, Cut, Fade, FadeStart, Neckline, Services, Styling }
+import ./length { Lengths, Notch }
+
+// It leaves out 0, O, 1, I and L, which are easily mistaken for each other.
+const alphabet = "23456789ABCDEFGHJKMNPQRSTUVWXYZ"
+const base = 31
+const code_size = 9
+
+type Digit = Int where 0 <= it < base
+
+pub type CodeProblem = wrong_size | mistyped
+
+// Writes a code such as "H75-NB4-A4R".
+pub fn code_for(cut: Cut) -> Text {
+  claim result.size == 11 and result[3] == '-' and result[7] == '-'
+  claim every i in 0..code_size { result[i + i / 3] == alphabet[digits_of(cut)[i]] }
+
+  digits = digits_of(cut)
+  var code = ""
+  for i in 0..code_size {
+    invariant code.size == i + max(0, i - 1) / 3
+    invariant every j in 0..i { code[j + j / 3] == alphabet[digits[j]] }
+    invariant (i <= 3 or code[3] == '-') and (i <= 6 or code[7] == '-')
+
+    if i == 3 or i == 6 { code.push('-') }
+    code.push(alphabet[digits[i]])
+  }
+
+  code
+}
+
+// Reads a code in either case, and takes no notice of dashes and spaces.
+pub fn read_code(typed: Str) -> Cut {
+  symbols = typed.bytes.filter(is_symbol)
+  if symbols.size != code_size { fail CodeProblem.wrong_size }
+  var digits: [Digit; code_size] = [0; code_size]
+  for i in 0..code_size {
+    digits[i] = digit_of(symbols[i]) else fail CodeProblem.mistyped
+  }
+
+  cut_of(digits) else fail CodeProblem.mistyped
+}
+
+fn is_symbol(byte: u8) -> Bool { byte != '-' and not byte.is_space() }
+
+fn digit_of(byte: u8) -> Digit? {
+  capital = if byte is 'a'..='z' { byte - 'a' + 'A' } else { byte }
+  Digit.of(try alphabet.find(capital))
+}
+
+fn digits_of(cut: Cut) -> [Digit; code_size] {
+  var digits: [Digit; code_size] = [
+    cut.lengths.top,
+    cut.lengths.sides,
+    cut.lengths.beard,
+    Int(cut.fade) * 6 + cut.fade_start,
+    Int(cut.styling) * 4 + Int(cut.beard_shape),
+    Int(cut.neckline),
+    cut.services.bits / 16,
+    cut.services.bits % 16,
+    0,
+  ]
+
+  digits[8] = check_digit(digits)
+  digits
+}
+
+fn cut_of(digits: [Digit]) -> Cut? {
+  require digits.size == code_size
+
+  if digits[8] != check_digit(digits) or digits[7] >= 16 { return none }
+  Cut {
+    lengths: Lengths {
+      top: try Notch.of(digits[0]),
+      sides: try Notch.of(digits[1]),
+      beard: try Notch.of(digits[2]),
+    },
+    fade: try Fade.all.get(digits[3] / 6),
+    fade_start: digits[3] % 6,
+    styling: try Styling.all.get(digits[4] / 4),
+    beard_shape: BeardShape.all[digits[4] % 4],
+    neckline: try Neckline.all.get(digits[5]),
+    services: Services { bits: try u8.of(digits[6] * 16 + digits[7]) },
+  }
+}
+
+// Each place has a weight of its own and the base is prime, so one wrong character always changes
+// this, and so do two that have changed places.
+fn check_digit(d: [Digit]) -> Digit {
+  require d.size == code_size
+
+  (d[0] + 2 * d[1] + 3 * d[2] + 4 * d[3] + 5 * d[4] + 6 * d[5] + 7 * d[6] + 8 * d[7]) % base
+}
+
+proof fn digits_restore_cut(cut: Cut) { claim cut_of(digits_of(cut)) == cut }
+
+proof fn symbol_reads_back(digit: Digit) {
+  claim is_symbol(alphabet[digit]) and digit_of(alphabet[digit]) == digit
+}
+
+pub proof fn code_restores_cut(cut: Cut) {
+  claim read_code(code_for(cut)) returns restored and restored == cut
+
+  digits_restore_cut(cut)
+  digits = digits_of(cut)
+  prove every digit in digits {
+    is_symbol(alphabet[digit]) and digit_of(alphabet[digit]) == digit
+  } by {
+    symbol_reads_back(digit)
+  }
+
+  prove code_for(cut).bytes.filter(is_symbol) == digits.map(digit => alphabet[digit])
+}
