@@ -1,29 +1,28 @@
 import browser
-import ./head/figure { Figure, color }
-import ./head/geometry { Point }
-import ./head/mesh
+import ./head/appearance { Appearance }
+import ./head/mannequin { Mannequin }
+import ./head/portrait { Sitting, portrait }
 import ./head/studio { Frame, Studio }
+import ./rules/cut { Cut }
+import ./rules/kit { Kit }
+import ./rules/length { Lengths }
+import ./rules/plan { Plan }
 
 fn paint(canvas: HTMLCanvasElement) {
   pen = canvas.get_context("2d") else return
   room = Studio.open() else return
-  head = mesh.head_mesh()
-  var bust = Figure { corners: head.corners }
-  for vertex in head.vertices {
-    bust.add_vertex(vertex.at, vertex.normal, color(0xd9a585) * vertex.light, Point.zero())
-  }
-
+  lengths = Lengths { top: 14, sides: 5, beard: 3 }
+  sample = Plan(Cut { lengths, fade: :mid }, lengths, Kit {})
+  sitting = Sitting { plan: sample, when: :after_cut(0), appearance: Appearance {} }
   var model = room.new_model()
-  room.load(edit model, bust)
-  for i, turn in [0.0, 35.0, 90.0, 150.0] {
-    room.draw(model, turn, pen, Frame { x: i % 2 * 600, y: i / 2 * 600, size: 600 })
-  }
+  room.load(edit model, portrait(Mannequin(), sitting))
+  room.draw(model, 30.0, pen, Frame { size: 600 })
 }
 
 view Page() {
   <canvas
-    width="1200"
-    height="1200"
+    width="600"
+    height="600"
     role="img"
     aria-label="A head"
     on.mount={paint(element)}

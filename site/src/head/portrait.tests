@@ -1,0 +1,114 @@
+import ../rules/cut { BeardShape, Cut, Fade, Neckline }
+import ../rules/kit { Kit }
+import ../rules/length { Area, Lengths }
+import ../rules/samples { millimetres }
+import ./appearance { Texture }
+import ./geometry { bearing }
+import ./regions { site_at }
+import ./sculpture
+
+const shaggy = millimetres(100.0, 40.0, 25.0)
+
+fn fresh(cut: Cut, today: Lengths = shaggy) -> Sitting {
+  Sitting { plan: Plan(cut, today, Kit {}), when: :after_cut(0), appearance: Appearance {} }
+}
+
+// Lays a tape measure along the hair as it's drawn.
+fn measure(root: Root, sitting: Sitting) -> F64 {
+  knots = hair_at(root, sitting)
+  var length = 0.0
+  for i in 1..knots.size { length += (knots[i].at - knots[i - 1].at).length() }
+  length
+}
+
+fn longest_in(dummy: Mannequin, area: Area, sitting: Sitting) -> F64 {
+  var longest = 0.0
+  for root in dummy.roots {
+    if root.site.area == area { longest = max(longest, measure(root, sitting)) }
+  }
+
+  longest
+}
+
+// A root on the skin that's nearest to a point, with the luck to be as long as any.
+fn root_near(target: Point) -> Root {
+  var at = target
+  for _ in 0..4 {
+    skin = bearing(at, sculpture.head)
+    at -= skin.normal * skin.distance
+  }
+
+  Root { site: site_at(at, bearing(at, sculpture.head).normal), luck: point(0.5, 0.5, 1.0) }
+}
+
+fn has_hair(at: Point, cut: Cut) -> Bool { measure(root_near(at), fresh(cut)) > 0.0 }
+
+test "no hair is drawn longer than today's and its growth" (
+  cut: Cut,
+  today: Lengths,
+  kit: Kit,
+  when: When,
+  appearance: Appearance,
+  places: [(i8, i8, i8); 8],
+) {
+  sitting = Sitting { plan: Plan(cut, today, kit), when, appearance }
+  for (x, y, z) in places {
+    root = root_near(point(F64(x), F64(y), F64(z)))
+    grown = when.weeks() * if root.site.area == :beard { 2 } else { 3 }
+    expect measure(root, sitting) <= F64(today.at(root.site.area)) / 10.0 + F64(grown) + 1e-6
+  }
+}
+
+test "the longest hair in each area is as long as the plan says" {
+  dummy = Mannequin()
+  plan = Plan(Cut { lengths: millimetres(120.0, 13.0, 6.0), fade: :mid }, shaggy, Kit {})
+  for texture in Texture.all {
+    sitting = Sitting { plan, when: :after_cut(0), appearance: Appearance { texture } }
+    expect longest_in(dummy, :top, sitting).is_near(100.0, 0.1)
+    expect longest_in(dummy, :sides, sitting).is_near(13.0, 0.1)
+    expect longest_in(dummy, :beard, sitting).is_near(6.0, 0.1)
+  }
+}
+
+test "a higher fade bares more of the scalp" {
+  dummy = Mannequin()
+  bare = Fade.all.map(fade => {
+    sitting = fresh(Cut { lengths: millimetres(40.0, 6.0, 3.0), fade })
+    dummy.roots.count(root => hair_at(root, sitting).is_empty())
+  })
+
+  for i in 1..bare.size { expect bare[i - 1] + 300 < bare[i] }
+}
+
+test "each shape of beard keeps the hair that its name says" {
+  (upper_cheek, jaw) = (point(53.0, -50.0, 56.0), point(55.0, -72.0, 25.0))
+  (chin, lip) = (point(0.0, -100.0, 88.0), point(12.0, -56.0, 90.0))
+  kept = BeardShape.all.map(beard_shape => {
+    [upper_cheek, jaw, chin, lip].map(at => has_hair(at, Cut { lengths: shaggy, beard_shape }))
+  })
+
+  expect kept[0] == [true, true, true, true]
+  expect kept[1] == [false, true, true, true]
+  expect kept[2] == [false, false, true, true]
+  expect kept[3] == [false, false, false, true]
+}
+
+test "a square neckline keeps the corners that a round one loses" {
+  (corner, low) = (point(37.0, -66.0, -56.0), point(0.0, -80.0, -70.0))
+  kept = Neckline.all.map(neckline => [corner, low].map(at => has_hair(at, Cut {
+    lengths: shaggy,
+    neckline,
+  })))
+
+  expect kept == [[true, true], [true, false], [false, false]]
+}
+
+test "hair grows on the scalp and the jaw, and not on the forehead, the nose or the lips" {
+  up = point(0.0, 1.0, 0.0)
+  expect site_at(point(0.0, 112.0, 0.0), up).area == :top
+  expect site_at(point(0.0, 0.0, -96.0), up).area == :sides
+  expect site_at(point(0.0, -100.0, 88.0), up).area == :beard
+  for bare in [point(0.0, 45.0, 88.0), point(0.0, -33.0, 112.0), point(0.0, -70.0, 94.0)] {
+    expect site_at(bare, up).density == 0.0
+  }
+}
