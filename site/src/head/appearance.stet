@@ -2,19 +2,19 @@
 import json { Json }
 
 pub table SkinTone | hex: Int {
-  fair             | 0xf0c8ae
+  fair             | 0xefc1a2
   olive            | 0xdcae8a
   tan              | 0xc08a5f
   brown            | 0x94603f
-  deep             | 0x66412c
+  deep             | 0x70482f
 }
 
 pub table HairColor | hex: Int {
-  black             | 0x1f1b1a
+  black             | 0x242020
   dark_brown        | 0x3d2a20
-  chestnut          | 0x6e4529
-  ginger            | 0xa5562a
-  blond             | 0xb8975c
+  chestnut          | 0x654129
+  ginger            | 0x9c542c
+  blond             | 0xa88a5e
   grey              | 0x9d9a96
 }
 

@@ -3,12 +3,14 @@ import random
 import ./geometry { Point, point, unit }
 import ./mesh { Mesh, head_mesh }
 import ./regions { Site, site_at }
+import ./strand { Knot }
+import ./trimmings
 
 // `luck` is three numbers from 0 to 1, by which one hair differs from its neighbours.
 pub data Root { site: Site, luck: Point }
 
 // `sites` has one for each of the mesh's vertices.
-pub data Mannequin { mesh: Mesh, sites: List<Site>, roots: List<Root> }
+pub data Mannequin { mesh: Mesh, sites: List<Site>, roots: List<Root>, eyebrows: List<List<Knot>> }
 
 const hairs_per_square_millimetre = 0.3
 
@@ -30,7 +32,7 @@ pub fn Mannequin.new() -> Mannequin {
     }
   }
 
-  Mannequin { mesh, sites, roots }
+  Mannequin { mesh, sites, roots, eyebrows: trimmings.eyebrows() }
 }
 
 fn site_within(a: Site, b: Site, c: Site, edit rng: random.Rng) -> Site {

@@ -8,6 +8,7 @@ import ./geometry { Point, ease, mix, point }
 import ./mannequin { Mannequin, Root }
 import ./regions { Site, from_lips }
 import ./strand { Knot }
+import ./trimmings
 
 // Everything that a picture of the head depends on, apart from the way that it's turned.
 pub data Sitting { plan: Plan, when: When, appearance: Appearance }
@@ -16,6 +17,8 @@ pub data Sitting { plan: Plan, when: When, appearance: Appearance }
 pub fn portrait(mannequin: Mannequin, sitting: Sitting, thinning: Int = 1) -> Figure {
   var figure = Figure { corners: mannequin.mesh.corners }
   add_skin(edit figure, mannequin, sitting)
+  add_features(edit figure, mannequin, sitting.appearance)
+  trimmings.add_cape(edit figure)
   hair = color(sitting.appearance.hair.hex)
   for i in 0..mannequin.roots.size by thinning {
     root = mannequin.roots[i]
@@ -60,6 +63,16 @@ fn add_skin(edit figure: Figure, mannequin: Mannequin, sitting: Sitting) {
   }
 }
 
+fn add_features(edit figure: Figure, mannequin: Mannequin, appearance: Appearance) {
+  (skin, hair) = (color(appearance.skin.hex), color(appearance.hair.hex))
+  for knots in mannequin.eyebrows { add_hair(edit figure, knots, hair * 0.7, 0.5) }
+  for side in [-1.0, 1.0] {
+    add_line(edit figure, trimmings.lashes(side), hair * 0.3, 0.8)
+  }
+
+  add_line(edit figure, trimmings.mouth(), skin.times(point(0.3, 0.16, 0.16)), 0.55)
+}
+
 // How much of the skin is hidden by hair. A razor's line may pass between two vertices, so those
 // that are near it get some of each side.
 fn coverage(site: Site, sitting: Sitting) -> F64 {
@@ -79,9 +92,23 @@ fn add_hair(edit figure: Figure, knots: [Knot], shade: Color, width: F64) {
     along = F64(i) / F64(knots.size - 1)
     lit = shade * mix(0.6, 1.25, along)
     grain = knot.heading * width * mix(0.6, 0.15, along * along)
-    edge = figure.vertex_count()
-    figure.add_vertex(knot.at, knot.normal, lit, grain)
-    figure.add_vertex(knot.at, knot.normal, lit, -grain)
-    if i > 0 { figure.add_quad(edge - 2, edge) }
+    add_rung(edit figure, knot, lit, grain, is_first: i == 0)
   }
+}
+
+// A line narrows at both ends.
+fn add_line(edit figure: Figure, knots: [Knot], shade: Color, width: F64) {
+  for i, knot in knots {
+    along = F64(i) / F64(knots.size - 1)
+    grain = knot.heading * width * (0.3 + 2.8 * along * (1.0 - along))
+    add_rung(edit figure, knot, shade, grain, is_first: i == 0)
+  }
+}
+
+// Adds a ribbon's two edges at a knot, and joins them to the two before.
+fn add_rung(edit figure: Figure, knot: Knot, shade: Color, grain: Point, is_first: Bool) {
+  edge = figure.vertex_count()
+  figure.add_vertex(knot.at, knot.normal, shade, grain)
+  figure.add_vertex(knot.at, knot.normal, shade, -grain)
+  if not is_first { figure.add_quad(edge - 2, edge) }
 }

@@ -20,7 +20,7 @@ pub fn grow(root: Root, millimetres: F64, styling: Styling, texture: Texture) ->
   step = length / F64(steps)
   lock = lock_of(site.at)
   stray = (root.luck - 0.5) * 0.22 + lock * 0.3
-  volume = volume_of(root, length, styling) * (1.0 + lock.y * 0.3)
+  volume = volume_of(root, length, styling) * (1.0 + lock.y * 0.3 + texture.coil * 0.3)
 
   var knots = List<Knot>(), at = site.at
   var skin = Bearing { distance: 0.0, normal: site.normal }
