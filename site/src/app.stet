@@ -1,30 +1,25 @@
-import browser
-import ./head/appearance { Appearance }
-import ./head/mannequin { Mannequin }
-import ./head/portrait { Sitting, portrait }
-import ./head/studio { Frame, Studio }
-import ./rules/cut { Cut }
-import ./rules/kit { Kit }
-import ./rules/length { Lengths }
-import ./rules/plan { Plan }
+import icons { Icon }
+import ./state/easel { BrowserGraphics, Graphics }
+import ./state/language { either }
+import ./views/mirror { Mirror }
 
-fn paint(canvas: HTMLCanvasElement) {
-  pen = canvas.get_context("2d") else return
-  room = Studio.open() else return
-  lengths = Lengths { top: 14, sides: 5, beard: 3 }
-  sample = Plan(Cut { lengths, fade: :mid }, lengths, Kit {})
-  sitting = Sitting { plan: sample, when: :after_cut(0), appearance: Appearance {} }
-  var model = room.new_model()
-  room.load(edit model, portrait(Mannequin(), sitting))
-  room.draw(model, 30.0, pen, Frame { size: 600 })
-}
+with Graphics = BrowserGraphics {}
 
 view Page() {
-  <canvas
-    width="600"
-    height="600"
-    role="img"
-    aria-label="A head"
-    on.mount={paint(element)}
-  ></canvas>
+  <main lang={language.current.name}>
+    <Masthead/>
+    <section class="stage" aria-label={either("Mirror", "Ayna")}>
+      <div class="wall"><Mirror/></div>
+    </section>
+  </main>
+}
+
+view Masthead() {
+  <header>
+    <h1><Icon name={icons.scissors}/>{either("Haircut Card", "Tıraş Kartı")}</h1>
+    <button lang={either("tr", "en")} on.click={language.switch()}>
+      <Icon name={icons.languages}/>
+      {either("Türkçe", "English")}
+    </button>
+  </header>
 }

@@ -1,8 +1,13 @@
 import test_tabs { css, open_tab }
+import ./helpers { NoGraphics }
 
-test "a head is drawn on a clear background" with test_tabs {
+with test_tabs, Graphics = NoGraphics {}
+
+test "the page speaks Turkish when it's asked to, and remembers that" {
   tab = open_tab("/")
-  forehead = tab.color_at(css("canvas"), 300.0, 180.0)
-  expect forehead.a == 255 and forehead.r > forehead.b
-  expect tab.color_at(css("canvas"), 20.0, 20.0).a == 0
+  expect tab.texts(css("h1")) == ["Haircut Card"]
+  tab.click("Türkçe")
+  tab.reload()
+  expect tab.texts(css("h1")) == ["Tıraş Kartı"]
+  expect tab.attribute(css("main"), "lang") == "tr"
 }

@@ -13,9 +13,8 @@ pub type Model { vertices: WebGLBuffer, corners: WebGLBuffer, corner_count: Int 
 // Where a picture goes, in a canvas's pixels. Pictures are square.
 pub data Frame { x: Int = 0, y: Int = 0, size: Int }
 
-// Returns none in a browser that has no WebGL 2.
+// Returns none if the browser won't give us WebGL 2.
 pub fn Studio.open() -> Studio? {
-  if not window.supports("OffscreenCanvas") { return none }
   canvas = OffscreenCanvas(1, 1)
   gl = try canvas.get_context("webgl2")
   if gl.is_context_lost() { return none }

@@ -1,4 +1,5 @@
 // Everything that the customer asks for.
+import json { Json }
 import ./length { Lengths }
 
 // How far up the sides a fade runs, in thousandths from the nape to where the top begins. Below
@@ -49,3 +50,10 @@ pub data Cut {
   beard_shape: BeardShape = :full,
   services: Services = Services {},
 }
+
+pub Fade is Json
+pub Styling is Json
+pub Neckline is Json
+pub BeardShape is Json
+pub Services is Json
+pub Cut is Json

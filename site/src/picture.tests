@@ -1,0 +1,31 @@
+// These read the mirror's own pixels, so they have WebGL.
+import test_tabs { BrowserTab, css, open_tab, wait }
+
+with test_tabs
+
+// Opens the page with few frames a second, since each takes a while to draw in software.
+fn open_with_head() -> BrowserTab {
+  tab = open_tab("/")
+  tab.set_frame_rate(1)
+  wait(1s)
+  tab
+}
+
+type Seen = background | skin | hair
+
+// What's in the mirror at a place that's given in hundredths of the picture's width and height.
+fn seen_at(tab: BrowserTab, across: F64, down: F64) -> Seen {
+  box = tab.bounding_box(css("#head"))
+  pixel = tab.color_at(css("#head"), box.width * across / 100.0, box.height * down / 100.0)
+  if pixel.a == 0 { :background } else if pixel.r > 125 { :skin } else { :hair }
+}
+
+test "the mirror shows a face from the front, and hair from the back" {
+  set_time_limit(180s)
+  tab = open_with_head()
+  expect seen_at(tab, 10.0, 30.0) == :background
+  expect seen_at(tab, 45.0, 50.0) == :skin and seen_at(tab, 50.0, 20.0) == :hair
+  tab.click("Back")
+  wait(3s)
+  expect seen_at(tab, 45.0, 50.0) == :hair
+}

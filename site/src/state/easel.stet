@@ -1,0 +1,66 @@
+// Paints the head on any canvas. The page has just one studio, which opens when it's first needed.
+import browser
+import ../head/mannequin { Mannequin }
+import ../head/portrait { Sitting, portrait }
+import ../head/studio { Frame, Model, Studio }
+
+// This is a port so that a test can be a browser without WebGL, which also makes it much quicker.
+pub port Graphics {
+  has_webgl() -> Bool
+}
+
+pub data BrowserGraphics {}
+
+pub BrowserGraphics is Graphics {
+  fn has_webgl(self) -> Bool {
+    window.supports("OffscreenCanvas") and window.supports("WebGL2RenderingContext")
+  }
+}
+
+pub table Detail | thinning: Int {
+  fine           | 1
+  thumbnail      | 4
+}
+
+// A model, and the sitting that it was last loaded with.
+data Stand { model: Model, sitting: Sitting? = none }
+
+// There's a stand for each Detail, so that painting a thumbnail doesn't unload the mirror's head.
+data Easel { studio: Studio, stands: List<Stand> }
+
+var easel: Easel? = none
+var dummy: Frozen<Mannequin>? = none
+
+// A browser may also have WebGL and then refuse it, which shows when the studio is opened.
+pub var is_unavailable = not Graphics.has_webgl()
+
+pub fn paint(
+  sitting: Sitting,
+  detail: Detail,
+  angle: F64,
+  pen: CanvasRenderingContext2D,
+  frame: Frame,
+) {
+  if @is_unavailable { return }
+  if @easel?.studio.is_lost() else true { open() }
+  if edit @easel is some(ready) and @dummy is some(body) {
+    edit stand = ready.stands[Int(detail)]
+    if stand.sitting != sitting {
+      ready.studio.load(edit stand.model, portrait(body, sitting, thinning: detail.thinning))
+      stand.sitting = sitting
+    }
+
+    ready.studio.draw(stand.model, angle, pen, frame)
+  }
+}
+
+fn open() {
+  room = Studio.open() else {
+    @is_unavailable = true
+    @easel = none
+    return
+  }
+
+  @easel = Easel { studio: room, stands: Detail.all.map(_ => Stand { model: room.new_model() }) }
+  if @dummy is none { @dummy = Frozen.of(Mannequin()) }
+}

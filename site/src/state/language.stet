@@ -1,0 +1,15 @@
+// The language that the page speaks. The card always has both.
+import storage
+import ../words/phrase { Language, Phrase, phrase }
+
+live choice = storage.slot("language", Language.en)
+
+pub live current = @choice.value
+
+pub fn switch() {
+  @choice.set(if @current == :en { :tr } else { :en })
+}
+
+pub fn spoken(words: Phrase) -> Text { words.text(@current) }
+
+pub fn either(en: Str, tr: Str) -> Text { spoken(phrase(en, tr)) }

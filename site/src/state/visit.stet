@@ -1,0 +1,33 @@
+// The customer who's in the chair. His visit lasts as long as the tab does, so that a reload loses
+// nothing, and next month he isn't shown this month's hair.
+import json { Json }
+import storage
+import ../head/appearance { Appearance }
+import ../head/portrait { Sitting }
+import ../rules/cut { Cut }
+import ../rules/kit { Kit }
+import ../rules/length { Lengths, notch_at }
+import ../rules/look { When }
+import ../rules/plan { Plan }
+
+data Visit {
+  today: Lengths = Lengths { top: notch_at(60.0), sides: notch_at(25.0), beard: notch_at(10.0) },
+  cut: Cut = Cut {
+    lengths: Lengths { top: notch_at(35.0), sides: notch_at(6.0), beard: notch_at(3.0) },
+    fade: :mid,
+    beard_shape: :lined,
+  },
+  appearance: Appearance = Appearance {},
+}
+
+Visit is Json
+
+live saved = storage.slot("visit", Visit {}, area: :tab)
+
+pub var when = When.before_cut
+
+pub live today = @saved.value.today
+pub live wanted = @saved.value.cut
+pub live looks = @saved.value.appearance
+pub live todays_plan = Plan(@wanted, @today, Kit {})
+pub live sitting = Sitting { plan: @todays_plan, when: @when, appearance: @looks }
