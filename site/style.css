@@ -9,6 +9,8 @@
   --cream: #fbf6ea;
   --coral: light-dark(#b5391f, #ff9c85);
   --paper: light-dark(#fdfaf3, #1b1a18);
+  --chosen: light-dark(#e3f1ee, #16373b);
+  --font-size: 15px;
   --radius: 10px;
   --font-heading: "Iowan Old Style", "Palatino Linotype", Georgia, "Liberation Serif", serif;
 }

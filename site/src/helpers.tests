@@ -1,4 +1,6 @@
 // What the page tests share.
+import test_tabs { BrowserTab, css }
+import ./rules/length { notch_at }
 import ./state/easel { Graphics }
 
 // A test's browser draws WebGL in software, which is slow. So only picture.tests has a head.
@@ -6,4 +8,8 @@ pub data NoGraphics {}
 
 pub NoGraphics is Graphics {
   fn has_webgl(self) -> Bool { false }
+}
+
+pub fn slide(tab: BrowserTab, label: Str, millimetres: F64) {
+  tab.type(css("input[aria-label='{label}']"), "{notch_at(millimetres)}")
 }

@@ -6,7 +6,7 @@ import ../head/appearance { Appearance }
 import ../head/portrait { Sitting }
 import ../rules/cut { Cut }
 import ../rules/kit { Kit }
-import ../rules/length { Lengths, notch_at }
+import ../rules/length { Area, Lengths, Notch, notch_at }
 import ../rules/look { When }
 import ../rules/plan { Plan }
 
@@ -31,3 +31,10 @@ pub live wanted = @saved.value.cut
 pub live looks = @saved.value.appearance
 pub live todays_plan = Plan(@wanted, @today, Kit {})
 pub live sitting = Sitting { plan: @todays_plan, when: @when, appearance: @looks }
+
+pub fn set_today(area: Area, notch: Notch) {
+  @saved.change(it => it.today.set(area, notch))
+  @when = :before_cut
+}
+
+pub fn set_looks(chosen: Appearance) { @saved.change(it => it.appearance = chosen) }

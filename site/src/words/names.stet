@@ -1,0 +1,54 @@
+// What each choice is called. The Turkish uses a barber's own words.
+import ../head/appearance { HairColor, SkinTone, Texture }
+import ../rules/length { Area, Length }
+import ./phrase { Phrase, phrase }
+
+pub fn millimetres(length: Length) -> Phrase {
+  (whole, tenths) = (length / 10, length % 10)
+  if tenths == 0 { return phrase("{whole} mm", "{whole} mm") }
+  phrase("{whole}.{tenths} mm", "{whole},{tenths} mm")
+}
+
+// Few people know their hair in millimetres, but everyone has fingers to measure it with.
+pub table rule_of_thumb(length: Length) -> Phrase {
+  0          => phrase("Bare skin", "Sinekkaydı")
+  1..=15     => phrase("Only a shadow", "Sadece gölge")
+  16..=45    => phrase("Stubble, with skin showing", "Çok kısa, deri görünür")
+  46..=60    => phrase("Too short to pinch", "Parmakla tutulmaz")
+  61..=130   => phrase("Just enough to pinch", "Parmakla ancak tutulur")
+  131..=250  => phrase("About one finger wide", "Yaklaşık bir parmak")
+  251..=450  => phrase("About two fingers wide", "Yaklaşık iki parmak")
+  451..=650  => phrase("About three fingers wide", "Yaklaşık üç parmak")
+  651..=900  => phrase("About four fingers wide", "Yaklaşık dört parmak")
+  901..=1200 => phrase("About six fingers wide", "Yaklaşık altı parmak")
+  else       => phrase("About as long as a phone", "Yaklaşık bir telefon boyu")
+}
+
+pub table area_name(area: Area) -> Phrase {
+  :top   => phrase("Top", "Üst")
+  :sides => phrase("Sides and back", "Yanlar ve arka")
+  :beard => phrase("Beard", "Sakal")
+}
+
+pub table texture_name(texture: Texture) -> Phrase {
+  :straight => phrase("Straight", "Düz")
+  :wavy     => phrase("Wavy", "Dalgalı")
+  :curly    => phrase("Curly", "Kıvırcık")
+}
+
+pub table hair_color_name(hair: HairColor) -> Phrase {
+  :black      => phrase("Black", "Siyah")
+  :dark_brown => phrase("Dark brown", "Koyu kahve")
+  :chestnut   => phrase("Chestnut", "Kestane")
+  :ginger     => phrase("Ginger", "Kızıl")
+  :blond      => phrase("Blond", "Sarı")
+  :grey       => phrase("Grey", "Kır")
+}
+
+pub table skin_tone_name(skin: SkinTone) -> Phrase {
+  :fair  => phrase("Fair", "Açık")
+  :olive => phrase("Olive", "Buğday")
+  :tan   => phrase("Tan", "Bronz")
+  :brown => phrase("Brown", "Esmer")
+  :deep  => phrase("Deep", "Koyu")
+}
