@@ -16,3 +16,5 @@
 }
 
 body { background: var(--paper) }
+
+.caution { color: var(--coral); font-weight: 600 }

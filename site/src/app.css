@@ -51,23 +51,3 @@ header button:hover { background: #fff2 }
   width: 100%;
   padding: 0 8px 8px;
 }
-
-.desk {
-  display: flex;
-  flex-direction: column;
-  grid-area: desk;
-  min-height: 0;
-  background: var(--paper);
-}
-
-.step {
-  display: grid;
-  flex: 1;
-  grid-template-columns: minmax(0, 1fr);
-  align-content: start;
-  gap: 16px;
-  padding: 20px 28px;
-  overflow-y: auto;
-}
-
-.step :global(h2) { font-size: 1.5rem }

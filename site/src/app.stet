@@ -1,8 +1,8 @@
 import icons { Icon }
 import ./state/easel { BrowserGraphics, Graphics }
 import ./state/language { either }
+import ./views/desk { Desk }
 import ./views/mirror { Mirror }
-import ./views/today_step { TodayStep }
 
 with Graphics = BrowserGraphics {}
 
@@ -12,7 +12,7 @@ view Page() {
     <section class="stage" aria-label={either("Mirror", "Ayna")}>
       <div class="wall"><Mirror/></div>
     </section>
-    <div class="desk"><div class="step"><TodayStep/></div></div>
+    <Desk/>
   </main>
 }
 

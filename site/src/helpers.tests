@@ -1,5 +1,5 @@
 // What the page tests share.
-import test_tabs { BrowserTab, css }
+import test_tabs { BrowserTab, css, role }
 import ./rules/length { notch_at }
 import ./state/easel { Graphics }
 
@@ -13,3 +13,7 @@ pub NoGraphics is Graphics {
 pub fn slide(tab: BrowserTab, label: Str, millimetres: F64) {
   tab.type(css("input[aria-label='{label}']"), "{notch_at(millimetres)}")
 }
+
+pub fn go_to(tab: BrowserTab, step: Str) { tab.click(role(:tab, step)) }
+
+pub fn verdict(tab: BrowserTab) -> Text { tab.texts(css(".verdict")).join("") }

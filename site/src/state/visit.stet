@@ -38,3 +38,17 @@ pub fn set_today(area: Area, notch: Notch) {
 }
 
 pub fn set_looks(chosen: Appearance) { @saved.change(it => it.appearance = chosen) }
+
+// A change to the cut is always shown as it would be today.
+pub fn set_cut(chosen: Cut) {
+  @saved.change(it => it.cut = chosen)
+  @when = :after_cut(0)
+}
+
+pub fn set_length(area: Area, notch: Notch) {
+  var lengths = @wanted.lengths
+  lengths.set(area, notch)
+  set_cut(Cut { ..@wanted, lengths })
+}
+
+pub fn show(time: When) { @when = time }

@@ -1,5 +1,6 @@
 // What each choice is called. The Turkish uses a barber's own words.
 import ../head/appearance { HairColor, SkinTone, Texture }
+import ../rules/cut { Fade, Neckline, Styling }
 import ../rules/length { Area, Length }
 import ./phrase { Phrase, phrase }
 
@@ -28,6 +29,27 @@ pub table area_name(area: Area) -> Phrase {
   :top   => phrase("Top", "Üst")
   :sides => phrase("Sides and back", "Yanlar ve arka")
   :beard => phrase("Beard", "Sakal")
+}
+
+pub table styling_name(styling: Styling) -> Phrase {
+  :forward    => phrase("Forward", "Öne")
+  :parted     => phrase("To the side", "Yana")
+  :lifted     => phrase("Up", "Yukarı")
+  :swept_back => phrase("Backward", "Geriye")
+}
+
+pub table fade_name(fade: Fade) -> Phrase {
+  :off   => phrase("None", "Yok")
+  :taper => phrase("Taper", "Ense-favori")
+  :low   => phrase("Low", "Alçak")
+  :mid   => phrase("Mid", "Orta")
+  :high  => phrase("High", "Yüksek")
+}
+
+pub table neckline_name(neckline: Neckline) -> Phrase {
+  :natural => phrase("Natural", "Doğal")
+  :square  => phrase("Square", "Düz")
+  :round   => phrase("Round", "Yuvarlak")
 }
 
 pub table texture_name(texture: Texture) -> Phrase {

@@ -1,0 +1,45 @@
+// The steps' tabs, the step that's open, and the verdict, which is always in sight.
+import icons { Icon }
+import widgets/tabs
+import ../state/language { either }
+import ../state/steps { Step }
+import ./hair_step { HairStep }
+import ./today_step { TodayStep }
+import ./verdict { Verdict }
+
+table step_name(step: Step) -> Text {
+  :today => either("Today", "Bugün")
+  :hair  => either("Hair", "Saç")
+}
+
+pub view Desk() {
+  <div class="desk">
+    <tabs.Tabs
+      id="steps"
+      class="steps"
+      aria-label={either("Steps", "Adımlar")}
+      items={Step.all}
+      selected={steps.current}
+      on.select={steps.go_to(value)}
+    >
+      view label(step) { {step_name(step)} }
+    </tabs.Tabs>
+    <div id="step" class="scroller">
+      <tabs.Panel id="steps" class="step">
+        match steps.current {
+          :today => <TodayStep/>
+          :hair => <HairStep/>
+        }
+      </tabs.Panel>
+    </div>
+    <footer>
+      <Verdict/>
+      if steps.current.next() is some(next) {
+        <button class="primary" on.click={steps.go_to(next)}>
+          {either("Next", "İleri")}
+          <Icon name={icons.arrow_right}/>
+        </button>
+      }
+    </footer>
+  </div>
+}

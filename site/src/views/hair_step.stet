@@ -1,0 +1,77 @@
+// The top, the sides, the fade and the neckline.
+import ../rules/cut { Cut, Fade, FadeStart, Neckline, Styling, last_fade_start }
+import ../rules/length { length_of }
+import ../state/chair { Pose }
+import ../state/language { either, spoken }
+import ../state/visit
+import ../words/names
+import ./area_slider { AreaSlider }
+import ./controls { Choices }
+import ./sketches { FadeSketch, NecklineSketch }
+
+const fade_starts = List.filled_by(last_fade_start + 1, notch => FadeStart(notch))
+
+fn choose(changed: Cut, pose: Pose) {
+  visit.set_cut(changed)
+  chair.turn_to(pose)
+}
+
+pub view HairStep() {
+  <h2 class="sr-only">{either("Hair", "Saç")}</h2>
+  <AreaSlider area={:top} pose={:angled}/>
+  <Choices
+    name="styling"
+    legend={either("Combed", "Tarama")}
+    items={Styling.all}
+    chosen={visit.wanted.styling}
+    on.choose={choose(Cut { ..visit.wanted, styling: value }, :angled)}
+  >
+    view face(styling) { {spoken(names.styling_name(styling))} }
+  </Choices>
+  <AreaSlider area={:sides} pose={:side}/>
+  <FadeChoices/>
+  <Choices
+    name="neckline"
+    legend={either("Neckline", "Ense")}
+    items={Neckline.all}
+    chosen={visit.wanted.neckline}
+    on.choose={choose(Cut { ..visit.wanted, neckline: value }, :back)}
+  >
+    view face(neckline) {
+      <NecklineSketch neckline={neckline}/>
+      {spoken(names.neckline_name(neckline))}
+    }
+  </Choices>
+}
+
+view FadeChoices() {
+  <Choices
+    name="fade"
+    legend={either("Fade height", "Geçiş (fade) yüksekliği")}
+    items={Fade.all}
+    chosen={visit.wanted.fade}
+    on.choose={choose(Cut { ..visit.wanted, fade: value }, :side)}
+  >
+    view face(fade) {
+      <FadeSketch fade={fade}/>
+      {spoken(names.fade_name(fade))}
+    }
+  </Choices>
+  if visit.wanted.fade != :off {
+    <Choices
+      name="fade-start"
+      legend={either("Fade down to", "Geçişin en kısa yeri")}
+      items={fade_starts}
+      chosen={visit.wanted.fade_start}
+      on.choose={choose(Cut { ..visit.wanted, fade_start: value }, :side)}
+    >
+      view face(notch) {
+        if notch == 0 {
+          {either("Skin", "Ustura")}
+        } else {
+          {spoken(names.millimetres(length_of(notch)))}
+        }
+      }
+    </Choices>
+  }
+}

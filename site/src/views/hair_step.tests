@@ -1,0 +1,52 @@
+import test_tabs { BrowserTab, css, open_tab, role, wait }
+import ../helpers { NoGraphics, go_to, slide, verdict }
+import ../state/easel { Graphics }
+
+with test_tabs, Graphics = NoGraphics {}
+
+// Today's hair starts as 60 mm on top, 25 mm on the sides and 10 mm of beard.
+fn open_hair() -> BrowserTab {
+  tab = open_tab("/")
+  go_to(tab, "Hair")
+  tab
+}
+
+test "a cut that needs growth says how many weeks, for each area and for the whole" {
+  tab = open_hair()
+  slide(tab, "Top", 60.0)
+  expect verdict(tab) == "Your hair is long enough for this cut"
+  slide(tab, "Top", 70.0)
+  expect verdict(tab) == "This cut needs 4 weeks of growth"
+  slide(tab, "Sides and back", 45.0)
+  expect verdict(tab) == "This cut needs 7 weeks of growth"
+  expect tab.texts(css(".length .hint")) == [
+    "70 mm needs 4 weeks of growth. Today it stays at 60 mm.",
+    "45 mm needs 7 weeks of growth. Today it stays at 25 mm.",
+  ]
+  tab.click("Türkçe")
+  expect verdict(tab) == "Bu kesim için 7 hafta uzatmak gerek"
+}
+
+test "correcting today's hair changes the verdict, and leaves the cut as it was" {
+  tab = open_tab("/")
+  slide(tab, "Sides and back", 3.0)
+  expect verdict(tab) == "This cut needs 1 week of growth"
+  go_to(tab, "Hair")
+  expect tab.texts(css(".length strong")) == ["35 mm", "6 mm"]
+}
+
+test "a fade's shortest length is only asked for while there's a fade" {
+  tab = open_hair()
+  tab.click("1.5 mm")
+  tab.click("None")
+  expect not tab.is_visible("Fade down to")
+  tab.click("High")
+  expect tab.is_visible("Fade down to") and tab.is_checked("1.5 mm")
+}
+
+test "choosing a neckline turns the head to show it" {
+  tab = open_hair()
+  tab.click("Square")
+  wait(2s)
+  expect tab.attribute("Turn the head", "aria-valuenow") == "180"
+}
