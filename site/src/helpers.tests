@@ -17,3 +17,10 @@ pub fn slide(tab: BrowserTab, label: Str, millimetres: F64) {
 pub fn go_to(tab: BrowserTab, step: Str) { tab.click(role(:tab, step)) }
 
 pub fn verdict(tab: BrowserTab) -> Text { tab.texts(css(".verdict")).join("") }
+
+// Unticks guards in the barber's dialog, which opens from the Hair step.
+pub fn remove_guards(tab: BrowserTab, guards: [Str]) {
+  tab.click("Barber's guards")
+  for guard in guards { tab.click(guard) }
+  tab.click("Done")
+}

@@ -30,7 +30,7 @@ fn pass_for(kit: Kit, available: Length, wanted: Length) -> Pass {
 
   var best = Pass { tool: :scissors, length: max(wanted, shortest_scissor_cut) }
   if kit.shortest_from(wanted) is some(blade) and blade.length <= best.length {
-    best = Pass { tool: :blade(blade), length: blade.length }
+    best = pass_with(blade)
   }
 
   if best.length < available { best } else { Pass { tool: :untouched, length: available } }
@@ -99,3 +99,23 @@ pub fn Plan.pass(self, area: Area) -> Pass {
     :beard => @beard
   }
 }
+
+// The whole fade, from the hairline up to the sides. It's empty if there's no fade.
+pub fn Plan.fade_passes(self) -> List<Pass> {
+  claim every pass in result { is_possible(pass, @kit, @today.at(:sides)) }
+
+  if @fade.is_empty() { [] } else { @fade.map(pass_with) + [@sides] }
+}
+
+// The whole blend from the sides into the top. It's empty unless the top is the longer.
+pub fn Plan.crown_passes(self) -> List<Pass> {
+  claim every pass in result { pass == @sides or is_possible(pass, @kit, @today.at(:top)) }
+
+  if @top.length <= @sides.length { return [] }
+  var passes = @crown.map(pass_with)
+  passes.insert(0, @sides)
+  passes.push(@top)
+  passes
+}
+
+fn pass_with(blade: Blade) -> Pass { Pass { tool: :blade(blade), length: blade.length } }

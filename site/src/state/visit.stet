@@ -5,10 +5,10 @@ import storage
 import ../head/appearance { Appearance }
 import ../head/portrait { Sitting }
 import ../rules/cut { Cut }
-import ../rules/kit { Kit }
 import ../rules/length { Area, Lengths, Notch, notch_at }
 import ../rules/look { When }
 import ../rules/plan { Plan }
+import ./shop
 
 data Visit {
   today: Lengths = Lengths { top: notch_at(60.0), sides: notch_at(25.0), beard: notch_at(10.0) },
@@ -29,7 +29,7 @@ pub var when = When.before_cut
 pub live today = @saved.value.today
 pub live wanted = @saved.value.cut
 pub live looks = @saved.value.appearance
-pub live todays_plan = Plan(@wanted, @today, Kit {})
+pub live todays_plan = Plan(@wanted, @today, shop.guards)
 pub live sitting = Sitting { plan: @todays_plan, when: @when, appearance: @looks }
 
 pub fn set_today(area: Area, notch: Notch) {

@@ -6,6 +6,7 @@ import ../state/language { either, spoken }
 import ../state/visit
 import ../words/names
 import ./area_slider { AreaSlider }
+import ./blends { Blends }
 import ./controls { Choices }
 import ./sketches { FadeSketch, NecklineSketch }
 
@@ -30,6 +31,7 @@ pub view HairStep() {
   </Choices>
   <AreaSlider area={:sides} pose={:side}/>
   <FadeChoices/>
+  <Blends/>
   <Choices
     name="neckline"
     legend={either("Neckline", "Ense")}

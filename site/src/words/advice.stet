@@ -1,7 +1,8 @@
 // What the customer is told when he can't have just what he asked for.
+import ../rules/blend { leaves_line }
 import ../rules/growth { weeks_for_area, weeks_for_cut }
-import ../rules/length { Area }
-import ../rules/plan { Plan }
+import ../rules/length { Area, length_of }
+import ../rules/plan { Pass, Plan }
 import ./names { millimetres }
 import ./phrase { Phrase, phrase }
 
@@ -34,4 +35,50 @@ pub fn shortfall(plan: Plan, area: Area) -> Phrase? {
     "{asked.en} needs {wait.en} of growth. Today it stays at {given.en}.",
     "{asked.tr} için {wait.tr} uzaması gerek. Bugün {given.tr} kalıyor.",
   )
+}
+
+pub fn blend_notes(plan: Plan) -> List<Phrase> {
+  var notes = line_warnings(plan.fade_passes()) + line_warnings(plan.crown_passes())
+  if fade_shortfall(plan) is some(note) { notes.insert(0, note) }
+  notes
+}
+
+// Says why the fade won't start from the length that was asked for.
+fn fade_shortfall(plan: Plan) -> Phrase? {
+  start = length_of(plan.cut.fade_start)
+  if plan.cut.fade == :off or plan.fade.first()?.length == start { return none }
+  (asked, sides) = (millimetres(start), millimetres(plan.sides.length))
+  if plan.sides.length <= start {
+    return phrase(
+      "At {sides.en}, the sides are too short to fade down to {asked.en}.",
+      "Yanlar {sides.tr} olduğu için {asked.tr} boyundan geçiş yapılamaz.",
+    )
+  }
+
+  first = plan.fade.first() else return phrase(
+    "The barber has no {asked.en} guard, so there's no fade.",
+    "Berberde {asked.tr} tarak yok, bu yüzden geçiş yapılamıyor.",
+  )
+
+  given = millimetres(first.length)
+  phrase(
+    "The barber has no {asked.en} guard, so the fade starts at {given.en}.",
+    "Berberde {asked.tr} tarak yok, bu yüzden geçiş {given.tr} ile başlıyor.",
+  )
+}
+
+fn line_warnings(passes: [Pass]) -> List<Phrase> {
+  var warnings = List<Phrase>()
+  for i in 1..passes.size {
+    if not leaves_line(passes[i - 1].length, passes[i].length) { continue }
+    (below, above) = (millimetres(passes[i - 1].length), millimetres(passes[i].length))
+    warnings.push(
+      phrase(
+        "No guard between {below.en} and {above.en}, so a line may show.",
+        "{below.tr} ile {above.tr} arasında tarak yok, iz kalabilir.",
+      )
+    )
+  }
+
+  warnings
 }

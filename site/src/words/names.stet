@@ -1,7 +1,9 @@
 // What each choice is called. The Turkish uses a barber's own words.
 import ../head/appearance { HairColor, SkinTone, Texture }
 import ../rules/cut { Fade, Neckline, Styling }
+import ../rules/kit { Blade }
 import ../rules/length { Area, Length }
+import ../rules/plan { Tool }
 import ./phrase { Phrase, phrase }
 
 pub fn millimetres(length: Length) -> Phrase {
@@ -23,6 +25,21 @@ pub table rule_of_thumb(length: Length) -> Phrase {
   651..=900  => phrase("About four fingers wide", "Yaklaşık dört parmak")
   901..=1200 => phrase("About six fingers wide", "Yaklaşık altı parmak")
   else       => phrase("About as long as a phone", "Yaklaşık bir telefon boyu")
+}
+
+pub fn tool_name(tool: Tool) -> Phrase {
+  match tool {
+    :blade(:razor) => phrase("Razor", "Ustura")
+    :blade(blade) => phrase("#{blade.number}", "{blade.number} no")
+    :scissors => phrase("Scissors", "Makas")
+    :untouched => phrase("As it is", "Aynen")
+  }
+}
+
+// Makers number their guards differently, so a number always comes with its length.
+pub fn blade_with_length(blade: Blade) -> Phrase {
+  (name, length) = (tool_name(:blade(blade)), millimetres(blade.length))
+  phrase("{name.en} ({length.en})", "{name.tr} ({length.tr})")
 }
 
 pub table area_name(area: Area) -> Phrase {

@@ -1,0 +1,11 @@
+// The barber's guards, which this browser keeps from one customer to the next.
+import storage
+import ../rules/kit { Blade, Kit }
+
+live saved = storage.slot("kit", Kit {})
+
+pub live guards = @saved.value
+
+pub fn set_owned(guard: Blade, is_owned: Bool) {
+  @saved.change(it => it.set_owned(guard, is_owned))
+}
