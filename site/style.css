@@ -7,12 +7,28 @@
   --wall: #0c414a;
   --brass: #e2bb6a;
   --cream: #fbf6ea;
-  --coral: light-dark(#b5391f, #ff9c85);
-  --paper: light-dark(#fdfaf3, #1b1a18);
-  --chosen: light-dark(#e3f1ee, #16373b);
+  --paper: #fdfaf3;
+  --inset: #f3edde;
+  --chosen: #e3f1ee;
+  --track: #cfe0dd;
+  --hatching: #e9b5a6;
+  --coral: #b5391f;
+  --green: #17683f;
   --font-size: 15px;
   --radius: 10px;
   --font-heading: "Iowan Old Style", "Palatino Linotype", Georgia, "Liberation Serif", serif;
+}
+
+@media (prefers-color-scheme: dark) {
+  :root {
+    --paper: #1b1a18;
+    --inset: #262420;
+    --chosen: #16373b;
+    --track: #35494b;
+    --hatching: #7a4538;
+    --coral: #ff9c85;
+    --green: #7fd9a5;
+  }
 }
 
 body { background: var(--paper) }

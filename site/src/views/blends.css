@@ -3,7 +3,7 @@
   gap: 8px;
   padding: 12px 14px 14px;
   border-radius: var(--radius);
-  background: light-dark(#f3edde, #262420);
+  background: var(--inset);
 }
 
 header { display: flex; align-items: baseline; justify-content: space-between; gap: 12px }

@@ -14,14 +14,13 @@ input[type="range"] {
   --thumb: 24px;
   --filled-to: calc(var(--thumb) / 2 + (100% - var(--thumb)) * var(--filled));
   --available-to: 100%;
-  --empty: light-dark(#cfe0dd, #35494b);
   width: 100%;
   height: 34px;
   margin: 0;
   appearance: none;
   background:
-    linear-gradient(90deg, var(--primary) var(--filled-to), var(--empty) 0 var(--available-to), #0000 0),
-    repeating-linear-gradient(-55deg, light-dark(#e9b5a6, #7a4538) 0 3px, #0000 3px 7px);
+    linear-gradient(90deg, var(--primary) var(--filled-to), var(--track) 0 var(--available-to), #0000 0),
+    repeating-linear-gradient(-55deg, var(--hatching) 0 3px, #0000 3px 7px);
   background-position: center;
   background-repeat: no-repeat;
   background-size: 100% 8px;

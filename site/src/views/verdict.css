@@ -3,7 +3,7 @@
   align-items: center;
   gap: 8px;
   margin: 0;
-  color: light-dark(#17683f, #7fd9a5);
+  color: var(--green);
   font-weight: 600;
   line-height: 1.2;
 }
