@@ -5,6 +5,8 @@ import ./visit
 pub table Step | pose: Pose {
   today        | :angled
   hair         | :side
+  beard        | :angled
+  finish       | :front
 }
 
 pub var current = Step.today

@@ -4,7 +4,7 @@ import json { Json }
 import storage
 import ../head/appearance { Appearance }
 import ../head/portrait { Sitting }
-import ../rules/cut { Cut }
+import ../rules/cut { Cut, Service }
 import ../rules/length { Area, Lengths, Notch, notch_at }
 import ../rules/look { When }
 import ../rules/plan { Plan }
@@ -49,6 +49,10 @@ pub fn set_length(area: Area, notch: Notch) {
   var lengths = @wanted.lengths
   lengths.set(area, notch)
   set_cut(Cut { ..@wanted, lengths })
+}
+
+pub fn set_service(service: Service, is_wanted: Bool) {
+  @saved.change(it => it.cut.services.set(service, is_wanted))
 }
 
 pub fn show(time: When) { @when = time }

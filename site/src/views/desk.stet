@@ -3,13 +3,17 @@ import icons { Icon }
 import widgets/tabs
 import ../state/language { either }
 import ../state/steps { Step }
+import ./beard_step { BeardStep }
+import ./finish_step { FinishStep }
 import ./hair_step { HairStep }
 import ./today_step { TodayStep }
 import ./verdict { Verdict }
 
 table step_name(step: Step) -> Text {
-  :today => either("Today", "Bugün")
-  :hair  => either("Hair", "Saç")
+  :today  => either("Today", "Bugün")
+  :hair   => either("Hair", "Saç")
+  :beard  => either("Beard", "Sakal")
+  :finish => either("Finish", "Bakım")
 }
 
 pub view Desk() {
@@ -29,6 +33,8 @@ pub view Desk() {
         match steps.current {
           :today => <TodayStep/>
           :hair => <HairStep/>
+          :beard => <BeardStep/>
+          :finish => <FinishStep/>
         }
       </tabs.Panel>
     </div>

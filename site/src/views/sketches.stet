@@ -1,5 +1,5 @@
 // Small drawings for the choices whose names a visitor may not know.
-import ../rules/cut { Fade, Neckline, full_height }
+import ../rules/cut { BeardShape, Fade, Neckline, full_height }
 
 const back_of_head = "M8 18a14 15 0 0 1 28 0c0 7-3 11-5 15v9H13v-9c-2-4-5-8-5-15Z"
 
@@ -40,5 +40,22 @@ pub view NecklineSketch(neckline: Neckline) {
   <Sketch>
     <BackOfHead/>
     <path d={nape(neckline)} class="hair"/>
+  </Sketch>
+}
+
+table whiskers(shape: BeardShape) -> Literal {
+  :full      => "M8 19c2 6 6 8 9 7q5-2 10 0c3 1 7-1 9-7 1 14-5 23-14 23S7 33 8 19Z"
+  :lined     => "M8 19c2 8 5 13 8 13v-4q6-4 12 0v4c3 0 6-5 8-13 0 13-6 21-14 21S8 32 8 19Z"
+  :goatee    => "M15 29q7-6 14 0v6q-2 6-7 6t-7-6Z"
+  :moustache => "M13 31q4-7 9-5 5-2 9 5-5 0-9-2-4 2-9 2Z"
+}
+
+pub view BeardSketch(shape: BeardShape) {
+  <Sketch>
+    <path d="M8 18a14 15 0 0 1 28 0c0 13-6 22-14 22S8 31 8 18Z" class="skin"/>
+    <path d="M8 19a14 16 0 0 1 28 0q-2-9-7-9H15q-5 0-7 9Z" class="hair"/>
+    <path d="M14 18q2.5 2 5 0M25 18q2.5 2 5 0" class="line"/>
+    <path d={whiskers(shape)} class="hair"/>
+    <ellipse cx="22" cy="32" rx="4" ry="1.5" class="skin"/>
   </Sketch>
 }

@@ -1,6 +1,6 @@
 // What each choice is called. The Turkish uses a barber's own words.
 import ../head/appearance { HairColor, SkinTone, Texture }
-import ../rules/cut { Fade, Neckline, Styling }
+import ../rules/cut { BeardShape, Fade, Neckline, Service, Styling }
 import ../rules/kit { Blade }
 import ../rules/length { Area, Length }
 import ../rules/plan { Tool }
@@ -67,6 +67,35 @@ pub table neckline_name(neckline: Neckline) -> Phrase {
   :natural => phrase("Natural", "Doğal")
   :square  => phrase("Square", "Düz")
   :round   => phrase("Round", "Yuvarlak")
+}
+
+pub table beard_shape_name(shape: BeardShape) -> Phrase {
+  :full      => phrase("Full", "Tam sakal")
+  :lined     => phrase("Lined up", "Hatlı")
+  :goatee    => phrase("Goatee", "Top sakal")
+  :moustache => phrase("Moustache", "Bıyık")
+}
+
+pub table service_name(service: Service) -> Phrase {
+  :wash      => phrase("Hair wash", "Saç yıkama")
+  :hot_towel => phrase("Hot towel", "Sıcak havlu")
+  :ear_flame => phrase("Ear flame", "Kulak tüyü yakma")
+  :eyebrows  => phrase("Eyebrow tidy", "Kaş düzeltme")
+  :nose_wax  => phrase("Nose wax", "Burun ağdası")
+  :mask      => phrase("Face mask", "Yüz maskesi")
+  :massage   => phrase("Massage", "Masaj")
+  :cologne   => phrase("Lemon cologne", "Limon kolonyası")
+}
+
+pub table about_service(service: Service) -> Phrase {
+  :wash      => phrase("You lean forward over the basin", "Lavaboda şampuanla yıkanır")
+  :hot_towel => phrase("A steaming towel, wrapped round your face", "Yüze buharlı havlu sarılır")
+  :ear_flame => phrase("A real flame, flicked at the fine hairs", "İnce tüyler alevle alınır")
+  :eyebrows  => phrase("Stray hairs, taken off with a thread", "Fazlalıklar iple alınır")
+  :nose_wax  => phrase("It's quick, and it does sting", "Kısa sürer, biraz acıtır")
+  :mask      => phrase("Clay, left on for ten minutes", "Kil maskesi on dakika bekletilir")
+  :massage   => phrase("Head, neck and shoulders", "Baş, boyun ve omuzlar")
+  :cologne   => phrase("The traditional last splash", "Geleneksel son dokunuş")
 }
 
 pub table texture_name(texture: Texture) -> Phrase {

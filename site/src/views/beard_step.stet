@@ -1,0 +1,33 @@
+import ../rules/cut { BeardShape, Cut }
+import ../state/chair
+import ../state/language { either, spoken }
+import ../state/visit
+import ../words/names
+import ./area_slider { AreaSlider }
+import ./controls { Choices }
+import ./sketches { BeardSketch }
+
+pub view BeardStep() {
+  <hgroup>
+    <h2>{either("And the beard?", "Peki ya sakal?")}</h2>
+    <p>{either("Slide to 0 for a clean shave.", "Sinekkaydı tıraş için 0'a getirin.")}</p>
+  </hgroup>
+  <AreaSlider area={:beard} pose={:angled}/>
+  if visit.wanted.lengths.beard > 0 {
+    <Choices
+      name="beard-shape"
+      legend={either("Shape", "Şekil")}
+      items={BeardShape.all}
+      chosen={visit.wanted.beard_shape}
+      on.choose={
+        visit.set_cut(Cut { ..visit.wanted, beard_shape: value })
+        chair.turn_to(:angled)
+      }
+    >
+      view face(shape) {
+        <BeardSketch shape={shape}/>
+        {spoken(names.beard_shape_name(shape))}
+      }
+    </Choices>
+  }
+}
