@@ -38,7 +38,7 @@ header button:hover { background: #fff2 }
 .stage {
   display: grid;
   grid-area: stage;
-  grid-template: minmax(0, 1fr) / minmax(0, 1fr);
+  grid-template: minmax(0, 1fr) auto / minmax(0, 1fr);
   justify-items: center;
   gap: 14px;
   padding: 14px 24px 18px;

@@ -3,6 +3,7 @@ import ./state/easel { BrowserGraphics, Graphics }
 import ./state/language { either }
 import ./views/desk { Desk }
 import ./views/mirror { Mirror }
+import ./views/timeline { Timeline }
 
 with Graphics = BrowserGraphics {}
 
@@ -11,6 +12,7 @@ view Page() {
     <Masthead/>
     <section class="stage" aria-label={either("Mirror", "Ayna")}>
       <div class="wall"><Mirror/></div>
+      <Timeline/>
     </section>
     <Desk/>
   </main>

@@ -1,5 +1,6 @@
 // These read the mirror's own pixels, so they have WebGL.
 import test_tabs { BrowserTab, css, open_tab, wait }
+import ./helpers { go_to, slide }
 
 with test_tabs
 
@@ -28,4 +29,22 @@ test "the mirror shows a face from the front, and hair from the back" {
   tab.click("Back")
   wait(3s)
   expect seen_at(tab, 45.0, 50.0) == :hair
+}
+
+test "the mirror shows no fringe that he hasn't got, until it has grown" {
+  set_time_limit(180s)
+  tab = open_with_head()
+  tab.click("Front")
+  wait(2s)
+  (forehead_across, forehead_down) = (47.0, 26.5)
+  expect seen_at(tab, forehead_across, forehead_down) == :hair
+  slide(tab, "Top", 6.0)
+  go_to(tab, "Hair")
+  slide(tab, "Top", 100.0)
+  tab.click("Front")
+  wait(2s)
+  expect seen_at(tab, forehead_across, forehead_down) == :skin
+  tab.type("Weeks of growth", "8")
+  wait(1s)
+  expect seen_at(tab, forehead_across, forehead_down) == :hair
 }

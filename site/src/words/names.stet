@@ -48,6 +48,10 @@ pub table area_name(area: Area) -> Phrase {
   :beard => phrase("Beard", "Sakal")
 }
 
+pub fn short_area_name(area: Area) -> Phrase {
+  if area == :sides { phrase("Sides", "Yanlar") } else { area_name(area) }
+}
+
 pub table styling_name(styling: Styling) -> Phrase {
   :forward    => phrase("Forward", "Öne")
   :parted     => phrase("To the side", "Yana")

@@ -1,0 +1,28 @@
+.timeline {
+  display: grid;
+  width: min(100%, 38rem);
+  padding: 10px 14px 8px;
+  border-radius: 14px;
+  background: #072c33;
+}
+
+.readout { display: flex; align-items: center; justify-content: space-between; gap: 12px }
+h2 { color: var(--brass); font-size: 1.15rem }
+dl { display: flex; gap: 18px; margin: 0 }
+dl div { display: grid; gap: 0; min-width: 3.2rem; line-height: 1.2; text-align: end }
+dt { color: #a9c9c9; font-size: 0.78rem }
+dd { margin: 0; font-weight: 600; white-space: nowrap }
+
+/* Each tick has a tenth of the width, and the thumb stops over the middle of one. */
+input {
+  --primary: var(--brass);
+  justify-self: center;
+  width: calc(90% + 18px);
+  height: 28px;
+  margin: 0;
+  accent-color: var(--brass);
+}
+
+.ticks { display: flex; color: #a9c9c9; font-size: 0.78rem; text-align: center }
+.ticks span { flex: 1 1 0; min-width: 0; white-space: nowrap; cursor: pointer }
+.ticks .current { color: var(--brass); font-weight: 600 }
