@@ -4,6 +4,7 @@ import ./visit
 
 pub table Step | pose: Pose {
   today        | :angled
+  style        | :angled
   hair         | :side
   beard        | :angled
   finish       | :front

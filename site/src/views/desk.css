@@ -17,7 +17,7 @@
   padding: 20px 28px;
 }
 
-.step :global(h2) { font-size: 1.5rem }
+.step :global(h2) { font-family: var(--font-heading); font-size: 1.6rem }
 
 footer {
   display: flex;

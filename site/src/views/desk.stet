@@ -6,11 +6,13 @@ import ../state/steps { Step }
 import ./beard_step { BeardStep }
 import ./finish_step { FinishStep }
 import ./hair_step { HairStep }
+import ./style_step { StyleStep }
 import ./today_step { TodayStep }
 import ./verdict { Verdict }
 
 table step_name(step: Step) -> Text {
   :today  => either("Today", "Bugün")
+  :style  => either("Style", "Model")
   :hair   => either("Hair", "Saç")
   :beard  => either("Beard", "Sakal")
   :finish => either("Finish", "Bakım")
@@ -32,6 +34,7 @@ pub view Desk() {
       <tabs.Panel id="steps" class="step">
         match steps.current {
           :today => <TodayStep/>
+          :style => <StyleStep/>
           :hair => <HairStep/>
           :beard => <BeardStep/>
           :finish => <FinishStep/>

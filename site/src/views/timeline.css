@@ -7,20 +7,22 @@
 }
 
 .readout { display: flex; align-items: center; justify-content: space-between; gap: 12px }
-h2 { color: var(--brass); font-size: 1.15rem }
+h2 { color: var(--brass); font-family: var(--font-heading); font-size: 1.25rem }
 dl { display: flex; gap: 18px; margin: 0 }
 dl div { display: grid; gap: 0; min-width: 3.2rem; line-height: 1.2; text-align: end }
 dt { color: #a9c9c9; font-size: 0.78rem }
 dd { margin: 0; font-weight: 600; white-space: nowrap }
 
 /* Each tick has a tenth of the width, and the thumb stops over the middle of one. */
-input {
+input[type="range"] {
   --primary: var(--brass);
+  --primary-text: var(--brass);
   justify-self: center;
   width: calc(90% + 18px);
   height: 28px;
   margin: 0;
   accent-color: var(--brass);
+  color-scheme: dark;
 }
 
 .ticks { display: flex; color: #a9c9c9; font-size: 0.78rem; text-align: center }

@@ -4,6 +4,7 @@ import ../rules/cut { BeardShape, Fade, Neckline, Service, Styling }
 import ../rules/kit { Blade }
 import ../rules/length { Area, Length }
 import ../rules/plan { Tool }
+import ../rules/styles { Haircut }
 import ./phrase { Phrase, phrase }
 
 pub fn millimetres(length: Length) -> Phrase {
@@ -50,6 +51,18 @@ pub table area_name(area: Area) -> Phrase {
 
 pub fn short_area_name(area: Area) -> Phrase {
   if area == :sides { phrase("Sides", "Yanlar") } else { area_name(area) }
+}
+
+pub table haircut_name(haircut: Haircut) -> Phrase {
+  :buzz           => phrase("Buzz cut", "Asker tıraşı")
+  :high_and_tight => phrase("High and tight", "Subay tıraşı")
+  :crew           => phrase("Crew cut", "Kısa spor")
+  :crop           => phrase("French crop", "Kısa kâküllü")
+  :side_part      => phrase("Side part", "Yandan ayrık")
+  :scissor_cut    => phrase("Scissor cut", "Klasik makas")
+  :quiff          => phrase("Quiff", "Önü kalkık")
+  :undercut       => phrase("Undercut", "Amerikan")
+  :slick_back     => phrase("Slick back", "Geriye taralı")
 }
 
 pub table styling_name(styling: Styling) -> Phrase {

@@ -1,0 +1,68 @@
+// A gallery of cuts, each drawn with the hair that the customer has today.
+import browser
+import ../head/portrait { Sitting }
+import ../head/studio { Frame }
+import ../rules/growth { weeks_for_cut }
+import ../rules/plan { Plan }
+import ../rules/styles { Haircut }
+import ../state/easel
+import ../state/language { either, spoken }
+import ../state/shop
+import ../state/visit
+import ../words/advice
+import ../words/names
+
+const thumbnail_size = 300
+const thumbnail_angle = 52.0
+
+pub view StyleStep() {
+  <hgroup>
+    <h2>{either("Pick a cut to start from", "Bir model seçerek başlayın")}</h2>
+    <p>
+      {either(
+        "Each is drawn with the hair that you have today. You can adjust it next.",
+        "Hepsi bugünkü saçınızla çizildi. Sonraki adımda değiştirebilirsiniz.",
+      )}
+    </p>
+  </hgroup>
+  <div class="gallery">
+    for style in Haircut.all { <StyleButton style={style}/> }
+  </div>
+}
+
+view StyleButton(style: Haircut) {
+  live styled = style.applied_to(visit.wanted)
+  live wait = weeks_for_cut(visit.today, @styled.lengths)
+  live sitting = Sitting {
+    plan: Plan(@styled, visit.today, shop.guards),
+    when: :after_cut(0),
+    appearance: visit.looks,
+  }
+
+  fn keep_painted(canvas: HTMLCanvasElement) {
+    if easel.is_unavailable { return }
+    pen = canvas.get_context("2d") else return
+    loop {
+      // Each takes a frame of its own, so that the page doesn't freeze while they're all painted.
+      for _ in 0..=Int(style) { _ = await Window.next_frame() }
+      painted = @sitting
+      pen.clear_rect(0, 0, thumbnail_size, thumbnail_size)
+      easel.paint(painted, :thumbnail, thumbnail_angle, pen, Frame { size: thumbnail_size })
+      await until @sitting != painted
+    }
+  }
+
+  <button class="plain" aria-pressed={@styled == visit.wanted} on.click={visit.set_cut(@styled)}>
+    <canvas
+      width={thumbnail_size}
+      height={thumbnail_size}
+      aria-hidden="true"
+      on.mount={await keep_painted(element)}
+    ></canvas>
+    <b>{spoken(names.haircut_name(style))}</b>
+    if @wait > 0 {
+      " "
+      <small>"+{spoken(advice.weeks(@wait))}"</small>
+    }
+  </button>
+}
