@@ -14,3 +14,7 @@ pub fn Phrase.text(self, language: Language) -> Text {
     :tr => @tr
   }
 }
+
+pub fn joined(parts: [Phrase], separator: Str) -> Phrase {
+  phrase(parts.map(part => part.en).join(separator), parts.map(part => part.tr).join(separator))
+}

@@ -1,0 +1,67 @@
+import ../rules/cut { Cut, Services }
+import ../rules/kit { Kit }
+import ../rules/samples
+import ./phrase { Language }
+
+const today = samples.millimetres(60.0, 25.0, 10.0)
+
+fn written(plan: Plan, language: Language) -> List<Text> {
+  instructions_for(plan).map(line => joined([line.title, line.detail], " | ").text(language))
+}
+
+test "a card says the same in both languages" {
+  var services = Services {}
+  services.set(:cologne, true)
+  services.set(:wash, true)
+  cut = Cut {
+    lengths: samples.millimetres(45.0, 4.5, 3.0),
+    styling: :parted,
+    fade: :low,
+    neckline: :round,
+    beard_shape: :goatee,
+    services,
+  }
+
+  expect written(Plan(cut, today, Kit {}), :en) == [
+    "Top | Scissors, leaving 45 mm, parted at the side",
+    "Into the top | #1½ → #2 → #3 → #5 → Scissors",
+    "Sides and back | Clipper #1½ (4.5 mm)",
+    "Fade | Low: Razor → #0 → #½ → #1 → #1½",
+    "Neckline | Round",
+    "Beard | Clipper #1 (3 mm), goatee only, shave the rest",
+    "Finish | Hair wash, Lemon cologne",
+  ]
+
+  expect written(Plan(cut, today, Kit {}), :tr) == [
+    "Üst | Makasla, 45 mm kalacak, yandan ayrılacak",
+    "Üste bağlama | 1½ no → 2 no → 3 no → 5 no → Makas",
+    "Yanlar ve arka | Makineyle 1½ numara (4,5 mm)",
+    "Geçiş (fade) | Alçak: Ustura → 0 no → ½ no → 1 no → 1½ no",
+    "Ense | Yuvarlak",
+    "Sakal | Makineyle 1 numara (3 mm), sadece top sakal kalacak",
+    "Bakım | Saç yıkama, Limon kolonyası",
+  ]
+}
+
+test "a buzz cut has nothing to comb or to blend" {
+  plan =
+    Plan(Cut { lengths: samples.millimetres(3.0, 3.0, 0.0), styling: :swept_back }, today, Kit {})
+  expect written(plan, :en) == [
+    "Top | Clipper #1 (3 mm)",
+    "Sides and back | Clipper #1 (3 mm)",
+    "Fade | None",
+    "Neckline | Natural",
+    "Beard | Clean shave",
+  ]
+
+  expect cautions_for(plan).is_empty()
+}
+
+test "the barber is told to leave an area that's being grown, and why" {
+  plan = Plan(Cut { lengths: samples.millimetres(80.0, 13.0, 13.0) }, today, Kit {})
+  expect written(plan, :en)[0] == "Top | Don't shorten (60 mm), combed forward"
+  expect cautions_for(plan).map(caution => caution.tr) == [
+    "Üst: 80 mm için 7 hafta uzaması gerek. Bugün 60 mm kalıyor.",
+    "Sakal: 13 mm için 2 hafta uzaması gerek. Bugün 10 mm kalıyor.",
+  ]
+}
