@@ -1,4 +1,5 @@
 import icons { Icon }
+import widgets/toasts
 import ./state/easel { BrowserGraphics, Graphics }
 import ./state/language { either }
 import ./views/desk { Desk }
@@ -15,6 +16,10 @@ view Page() {
       <Timeline/>
     </section>
     <Desk/>
+    <toasts.ToastList
+      label={either("Notices", "Bildirimler")}
+      dismiss_label={either("Dismiss", "Kapat")}
+    />
   </main>
 }
 

@@ -48,3 +48,19 @@ test "the mirror shows no fringe that he hasn't got, until it has grown" {
   wait(1s)
   expect seen_at(tab, forehead_across, forehead_down) == :hair
 }
+
+test "the card shows today's cut from three sides, even while the mirror shows growth" {
+  set_time_limit(180s)
+  tab = open_with_head()
+  go_to(tab, "Card")
+  tab.type("Weeks of growth", "8")
+  wait(2s)
+
+  // These are the crown and the cheek from the front, and the crown and the faded nape from behind.
+  card = tab.bounding_box(css("#card"))
+  are_dark = [(180.0, 225.0), (140.0, 372.0), (900.0, 225.0), (900.0, 392.0)].map(((x, y)) => {
+    tab.color_at(css("#card"), x * card.width / 1080.0, y * card.width / 1080.0).r < 125
+  })
+
+  expect are_dark == [true, false, true, false]
+}

@@ -1,5 +1,6 @@
 // What the customer looks like. It changes the picture, and is no part of the cut.
 import json { Json }
+import ../rules/length { Length }
 
 pub table SkinTone | hex: Int {
   fair             | 0xefc1a2
@@ -35,3 +36,6 @@ pub SkinTone is Json
 pub HairColor is Json
 pub Texture is Json
 pub Appearance is Json
+
+// How dark a swatch of hair looks, from 0 for bare skin to nearly 1.
+pub fn darkness(length: Length) -> F64 { F64(length) / F64(length + 30) }

@@ -8,6 +8,7 @@ pub table Step | pose: Pose {
   hair         | :side
   beard        | :angled
   finish       | :front
+  card         | :angled
 }
 
 pub var current = Step.today

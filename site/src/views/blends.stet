@@ -1,5 +1,6 @@
 // The guards that the page has worked out, and the dialog where the barber says which he owns.
 import widgets/dialog
+import ../head/appearance { darkness }
 import ../rules/kit { Blade }
 import ../rules/plan { Pass }
 import ../state/language { either, spoken }
@@ -38,7 +39,7 @@ view Ladder(title: Str, passes: [Pass]) {
     } else {
       <ol aria-label={title}>
         for i, pass in passes key i {
-          <li style.--depth={F64(pass.length) / F64(pass.length + 30)}>
+          <li style.--depth={darkness(pass.length)}>
             <b>{spoken(names.tool_name(pass.tool))}</b>
             " "
             <small>{spoken(names.millimetres(pass.length))}</small>

@@ -4,6 +4,7 @@ import widgets/tabs
 import ../state/language { either }
 import ../state/steps { Step }
 import ./beard_step { BeardStep }
+import ./card_step { CardStep }
 import ./finish_step { FinishStep }
 import ./hair_step { HairStep }
 import ./style_step { StyleStep }
@@ -16,6 +17,7 @@ table step_name(step: Step) -> Text {
   :hair   => either("Hair", "Saç")
   :beard  => either("Beard", "Sakal")
   :finish => either("Finish", "Bakım")
+  :card   => either("Card", "Kart")
 }
 
 pub view Desk() {
@@ -38,6 +40,7 @@ pub view Desk() {
           :hair => <HairStep/>
           :beard => <BeardStep/>
           :finish => <FinishStep/>
+          :card => <CardStep/>
         }
       </tabs.Panel>
     </div>

@@ -15,13 +15,10 @@ dd { margin: 0; font-weight: 600; white-space: nowrap }
 
 /* Each tick has a tenth of the width, and the thumb stops over the middle of one. */
 input[type="range"] {
-  --primary: var(--brass);
-  --primary-text: var(--brass);
   justify-self: center;
   width: calc(90% + 18px);
   height: 28px;
   margin: 0;
-  accent-color: var(--brass);
   color-scheme: dark;
 }
 

@@ -60,7 +60,11 @@ pub view Timeline() {
     />
     <div class="ticks" aria-hidden="true">
       for place in before_place..=last_week {
-        <span class.current={place == place_of(visit.when)} on.click={visit.show(when_at(place))}>
+        <span
+          role="presentation"
+          class.current={place == place_of(visit.when)}
+          on.click={visit.show(when_at(place))}
+        >
           {tick_label(place)}
         </span>
       }

@@ -1,0 +1,76 @@
+// The finished card, to show to the barber and to keep.
+import browser
+import icons { Icon }
+import widgets/toasts
+import ../card/picture { paint_card }
+import ../rules/code { code_for }
+import ../state/language { either, spoken }
+import ../state/visit
+import ../words/instructions { cautions_for, instructions_for }
+
+live code_text = code_for(visit.wanted)
+
+pub view CardStep() {
+  <h2 class="sr-only">{either("Your card", "Kartınız")}</h2>
+  <div class="actions">
+    <button class="primary" on.click={await save_picture()}>
+      <Icon name={icons.download}/>
+      {either("Save picture", "Resmi kaydet")}
+    </button>
+    <button on.click={await copy_out(@code_text)}>
+      <Icon name={icons.copy_icon}/>
+      {either("Copy code", "Kodu kopyala")}
+    </button>
+  </div>
+  <canvas
+    id="card"
+    role="img"
+    aria-label={either("Your haircut card", "Tıraş kartınız")}
+    on.mount={await keep_painted(element)}
+  ></canvas>
+  <CardText/>
+}
+
+// The card's words, for someone who can't see the picture.
+view CardText() {
+  <ul class="sr-only card-text">
+    for i, line in instructions_for(visit.todays_plan) key i {
+      <li>"{spoken(line.title)}: {spoken(line.detail)}"</li>
+    }
+    for i, caution in cautions_for(visit.todays_plan) key i { <li>{spoken(caution)}</li> }
+    <li>{either("Code: {@code_text}", "Kod: {@code_text}")}</li>
+  </ul>
+}
+
+fn keep_painted(canvas: HTMLCanvasElement) {
+  loop {
+    (plan, looks) = (visit.todays_plan, visit.looks)
+    paint_card(canvas, plan, looks)
+    await until visit.todays_plan != plan or visit.looks != looks
+  }
+}
+
+fn save_picture() {
+  canvas = document.element("canvas#card")
+  name = "haircut-{@code_text}.png"
+  png = await canvas.blob("image/png") else {
+    toasts.show(
+      either(
+        "The picture couldn't be saved. Take a screenshot.",
+        "Resim kaydedilemedi. Ekran görüntüsü alın.",
+      ),
+      kind: :error,
+    )
+    return
+  }
+
+  Files.download(File([png], name, type: "image/png"))
+}
+
+fn copy_out(text: Str) {
+  if await Clipboard.write(text) {
+    toasts.show(either("Copied {text}", "Kopyalandı: {text}"), kind: :success)
+  } else {
+    toasts.show(either("This browser wouldn't copy {text}", "Kopyalanamadı: {text}"), kind: :error)
+  }
+}

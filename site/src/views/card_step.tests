@@ -1,0 +1,54 @@
+import test_tabs { css, open_tab, wait }
+import ../helpers { NoGraphics, go_to, remove_guards, slide }
+import ../state/easel { Graphics }
+
+with test_tabs, Graphics = NoGraphics {}
+
+test "the card has everything that was chosen" {
+  tab = open_tab("/")
+  go_to(tab, "Hair")
+  slide(tab, "Top", 80.0)
+  for choice in ["Up", "High", "1.5 mm", "Square"] { tab.click(choice) }
+  remove_guards(tab, ["#3 (10 mm)"])
+  go_to(tab, "Beard")
+  tab.click("Moustache")
+  go_to(tab, "Finish")
+  tab.click("Ear flame")
+  tab.click("Next")
+
+  // The code's digits are 22 5 3, 26 11 1, 0 4, and 238 % 31 is 21.
+  expect tab.texts(css(".card-text li")) == [
+    "Top: Don't shorten (60 mm), lifted at the front",
+    "Into the top: #2 → #4 → #6 → As it is",
+    "Sides and back: Clipper #2 (6 mm)",
+    "Fade: High: #½ → #1 → #2",
+    "Neckline: Square",
+    "Beard: Clipper #1 (3 mm), moustache only, shave the rest",
+    "Finish: Ear flame",
+    "Top: 80 mm needs 7 weeks of growth. Today it stays at 60 mm.",
+    "No guard between 6 mm and 13 mm, so a line may show.",
+    "Code: R75-VD3-26Q",
+  ]
+
+  tab.click("Copy code")
+  expect tab.copied() == "R75-VD3-26Q"
+}
+
+test "the card is saved as a picture, which grows to hold what's on it" {
+  tab = open_tab("/")
+  go_to(tab, "Card")
+  tab.click("Save picture")
+  wait(1s)
+  go_to(tab, "Finish")
+  tab.click("Hair wash")
+  go_to(tab, "Card")
+  tab.click("Save picture")
+  wait(1s)
+
+  [plain, washed] = tab.downloads() else panic("two pictures were saved")
+  expect plain.name == "haircut-F75-M32-22J.png" and plain.body[1..4] == "PNG".bytes
+
+  // A PNG's width and height are at these places in its header.
+  expect plain.body.be32(16) == 1080
+  expect (washed.body.be32(20) else 0) > (plain.body.be32(20) else 0)
+}
