@@ -1,8 +1,9 @@
-import icons { Icon }
+import widgets/dialog
 import widgets/toasts
 import ./state/easel { BrowserGraphics, Graphics }
 import ./state/language { either }
 import ./views/desk { Desk }
+import ./views/masthead { Masthead }
 import ./views/mirror { Mirror }
 import ./views/timeline { Timeline }
 
@@ -16,19 +17,10 @@ view Page() {
       <Timeline/>
     </section>
     <Desk/>
+    <dialog.ConfirmDialog/>
     <toasts.ToastList
       label={either("Notices", "Bildirimler")}
       dismiss_label={either("Dismiss", "Kapat")}
     />
   </main>
-}
-
-view Masthead() {
-  <header>
-    <h1><Icon name={icons.scissors}/>{either("Haircut Card", "Tıraş Kartı")}</h1>
-    <button lang={either("tr", "en")} on.click={language.switch()}>
-      <Icon name={icons.languages}/>
-      {either("Türkçe", "English")}
-    </button>
-  </header>
 }

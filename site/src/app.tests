@@ -1,5 +1,5 @@
 import test_tabs { css, open_tab }
-import ./helpers { NoGraphics }
+import ./helpers { NoGraphics, go_to, remove_guards, slide }
 
 with test_tabs, Graphics = NoGraphics {}
 
@@ -10,4 +10,20 @@ test "the page speaks Turkish when it's asked to, and remembers that" {
   tab.reload()
   expect tab.texts(css("h1")) == ["Tıraş Kartı"]
   expect tab.attribute(css("main"), "lang") == "tr"
+}
+
+test "a new customer starts afresh once that's confirmed, with the barber's guards kept" {
+  tab = open_tab("/")
+  slide(tab, "Top", 90.0)
+  go_to(tab, "Hair")
+  slide(tab, "Top", 80.0)
+  remove_guards(tab, ["#2 (6 mm)"])
+  tab.click("New customer")
+  tab.click("Cancel")
+  expect tab.texts(css(".readout dd")) == ["80 mm", "10 mm", "3 mm"]
+  tab.click("New customer")
+  tab.click("Start again")
+  expect tab.texts(css(".readout dd")) == ["60 mm", "25 mm", "10 mm"]
+  tab.click("Next")
+  expect tab.texts(css(".readout dd")) == ["35 mm", "10 mm", "3 mm"]
 }

@@ -56,3 +56,5 @@ pub fn set_service(service: Service, is_wanted: Bool) {
 }
 
 pub fn show(time: When) { @when = time }
+
+pub fn start_over() { @saved.set(Visit {}) }

@@ -21,6 +21,10 @@ pub view CardStep() {
       <Icon name={icons.copy_icon}/>
       {either("Copy code", "Kodu kopyala")}
     </button>
+    <button on.click={await copy_out(link())}>
+      <Icon name={icons.link}/>
+      {either("Copy link", "Linki kopyala")}
+    </button>
   </div>
   <canvas
     id="card"
@@ -65,6 +69,10 @@ fn save_picture() {
   }
 
   Files.download(File([png], name, type: "image/png"))
+}
+
+fn link() -> Text {
+  "{window.location.origin}{window.location.pathname}?code={@code_text}"
 }
 
 fn copy_out(text: Str) {
