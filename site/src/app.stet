@@ -2,6 +2,7 @@ import widgets/dialog
 import widgets/toasts
 import ./state/easel { BrowserGraphics, Graphics }
 import ./state/language { either }
+import ./state/steps
 import ./views/desk { Desk }
 import ./views/masthead { Masthead }
 import ./views/mirror { Mirror }
@@ -10,7 +11,7 @@ import ./views/timeline { Timeline }
 with Graphics = BrowserGraphics {}
 
 view Page() {
-  <main lang={language.current.name}>
+  <main lang={language.current.name} class.shows-card={steps.current == :card}>
     <Masthead/>
     <section class="stage" aria-label={either("Mirror", "Ayna")}>
       <div class="wall"><Mirror/></div>

@@ -27,3 +27,22 @@ test "a new customer starts afresh once that's confirmed, with the barber's guar
   tab.click("Next")
   expect tab.texts(css(".readout dd")) == ["35 mm", "10 mm", "3 mm"]
 }
+
+test "every step fits a small phone, in both languages" {
+  set_time_limit(120s)
+  tab = open_tab("/?code=R75-VD3-26Q")
+  tab.click("Dismiss")
+  tab.resize(360, 640)
+  for switch in ["Türkçe", "English"] {
+    tab.click(switch)
+    for place in 1..=6 {
+      tab.click(css("[role=tab]:nth-of-type({place})"))
+      expect not tab.overflows_horizontally(css("html, main, .scroller, .choices label"))
+    }
+  }
+}
+
+test "clicking and typing at random never breaks the page" {
+  set_time_limit(120s)
+  open_tab("/").run_random_steps(80)
+}

@@ -17,8 +17,8 @@ import ./lettering { Column, Lettering, mono, serif }
 const card_width = 1080
 const margin = 48.0
 const full_column = Column { left: margin, width: 984.0 }
-const title_column = Column { left: margin, width: 230.0 }
-const detail_column = Column { left: 292.0, width: 740.0 }
+const title_column = Column { left: margin, width: 250.0 }
+const detail_column = Column { left: 312.0, width: 720.0 }
 
 const wall = "#0c414a"
 const brass = "#e2bb6a"
@@ -36,8 +36,8 @@ const greeting_type = Lettering {
 }
 
 const label_type = Lettering { size: 24.0, color: paper, is_centered: true }
-const turkish_type = Lettering { size: 31.0, color: ink, weight: 700 }
-const english_type = Lettering { size: 26.0, color: faint_ink }
+const turkish_type = Lettering { size: 36.0, color: ink, weight: 700 }
+const english_type = Lettering { size: 29.0, color: faint_ink }
 
 const code_type = Lettering {
   size: 76.0,
@@ -162,7 +162,7 @@ fn paint_code(pen: CanvasRenderingContext2D, plan: Plan, top: F64) -> F64 {
   bottom = top + 150.0
   fill_band(pen, wall, top, bottom)
   column = Column { left: margin, width: 440.0 }
-  y = turkish_type.in_color(paper).write(pen, "Gelecek sefer için kod", column, top + 36.0)
+  y = turkish_type.in_color(paper).write(pen, "Gelecek sefer için kod", column, top + 30.0)
   english_type.in_color(brass).write(pen, "Your code for next time", column, y)
   code_type.write(pen, code_for(plan.cut), Column { left: 500.0, width: 532.0 }, top + 24.0)
   bottom

@@ -7,3 +7,8 @@ canvas {
   border-radius: var(--radius);
   box-shadow: 0 0 0 1px var(--border), 0 8px 24px #0002;
 }
+
+@media (max-width: 56rem), (max-height: 32rem) {
+  .actions button { font-size: 0.9rem }
+  .actions :global(svg) { display: none }
+}

@@ -96,3 +96,8 @@ legend { margin-bottom: 8px; padding: 0; font-size: 1rem; font-weight: 600 }
 }
 
 .swatch { width: 26px; height: 26px; border-radius: 50%; box-shadow: 0 0 0 1px #8886 }
+
+@media (max-width: 56rem), (max-height: 32rem) {
+  .choices { gap: 4px }
+  .choices label { padding-inline: 2px; font-size: 0.85rem }
+}

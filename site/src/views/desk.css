@@ -30,3 +30,11 @@ footer {
 }
 
 footer button { flex: none; min-height: 42px; padding-inline: 18px }
+
+@media (max-width: 56rem), (max-height: 32rem) {
+  .steps { padding: 0 6px }
+  .steps :global([role="tab"]) { min-height: 44px; font-size: 0.95rem }
+  .step { gap: 12px; padding: 14px 16px }
+  .step :global(h2) { font-size: 1.25rem }
+  footer { min-height: 54px; padding: 6px 16px; font-size: 0.9rem }
+}

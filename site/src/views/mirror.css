@@ -1,7 +1,6 @@
 .mirror {
   position: relative;
-  height: 100%;
-  max-width: 100%;
+  width: min(100cqw - 16px, 92cqh - 16px, 44rem);
   aspect-ratio: 0.92;
 }
 
@@ -62,3 +61,9 @@ canvas {
 
 .turns button:hover,
 .turns button[aria-pressed="true"] { background: #fff2 }
+
+@container (max-height: 22rem) {
+  .turns { bottom: 4px; padding: 1px }
+  .turns button { min-height: 28px; padding: 0 7px; font-size: 0.8rem }
+  .no-picture { inset: 18% 12% auto; font-size: 0.8rem }
+}

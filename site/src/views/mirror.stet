@@ -7,7 +7,7 @@ import ../state/easel
 import ../state/language { either }
 import ../state/visit
 
-const picture_size = 900
+const picture_size = 1000
 const degrees_a_pixel = 0.6
 const degrees_a_key = 15.0
 

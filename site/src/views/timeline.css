@@ -25,3 +25,14 @@ input[type="range"] {
 .ticks { display: flex; color: #a9c9c9; font-size: 0.78rem; text-align: center }
 .ticks span { flex: 1 1 0; min-width: 0; white-space: nowrap; cursor: pointer }
 .ticks .current { color: var(--brass); font-weight: 600 }
+
+/* On a small screen, the lengths move up beside the mirror. */
+@media (max-width: 56rem), (max-height: 32rem) {
+  .timeline { display: contents }
+  .readout { flex-direction: column; align-items: stretch; justify-content: center; gap: 8px; width: 100% }
+  h2 { min-height: 2.3em; font-size: 1.05rem; line-height: 1.15 }
+  dl { flex-direction: column; gap: 6px }
+  dl div { text-align: start }
+  input[type="range"], .ticks { grid-column: 1 / -1 }
+  .ticks { width: 100%; font-size: 0.7rem }
+}
