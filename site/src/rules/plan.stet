@@ -12,8 +12,8 @@ pub data Pass { tool: Tool, length: Length }
 // Whether the barber can really make this pass, on hair of the length that's available.
 spec fn is_possible(pass: Pass, kit: Kit, available: Length) -> Bool {
   match pass.tool {
-    :blade(blade) => kit.owns(blade) and pass.length == blade.length and pass.length < available
-    :scissors => shortest_scissor_cut <= pass.length < available
+    :blade(blade) => kit.owns(blade) and pass.length == blade.length and pass.length <= available
+    :scissors => shortest_scissor_cut <= pass.length <= available
     :untouched => pass.length == available
   }
 }
@@ -33,7 +33,8 @@ fn pass_for(kit: Kit, available: Length, wanted: Length) -> Pass {
     best = pass_with(blade)
   }
 
-  if best.length < available { best } else { Pass { tool: :untouched, length: available } }
+  // Today's length is that of an area's shortest part, so a pass at that length still has work.
+  if best.length <= available { best } else { Pass { tool: :untouched, length: available } }
 }
 
 // Only this file can make a Plan, so these claims hold for every plan that the page has.

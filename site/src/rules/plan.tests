@@ -11,10 +11,16 @@ test "each area gets the tool that suits its length" {
 }
 
 test "an area that's too short is left to grow" {
-  plan = Plan(Cut { lengths: millimetres(100.0, 35.0, 25.0) }, shaggy, Kit {})
+  plan = Plan(Cut { lengths: millimetres(100.0, 40.0, 25.0) }, shaggy, Kit {})
   expect plan.top == Pass { tool: :untouched, length: 700 }
   expect plan.sides == Pass { tool: :untouched, length: 350 }
   expect plan.beard == Pass { tool: :untouched, length: 160 }
+}
+
+test "an area that's just long enough is still evened out" {
+  plan = Plan(Cut { lengths: shaggy }, shaggy, Kit {})
+  expect plan.sides == Pass { tool: :scissors, length: 350 }
+  expect plan.beard == Pass { tool: :blade(:five), length: 160 }
 }
 
 test "a missing guard gives way to a longer one, or to scissors" {
