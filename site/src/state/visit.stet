@@ -18,6 +18,7 @@ data Visit {
     beard_shape: :lined,
   },
   appearance: Appearance = Appearance {},
+  has_seen_cut: Bool = false,
 }
 
 Visit is Json
@@ -29,12 +30,13 @@ pub var when = When.before_cut
 pub live today = @saved.value.today
 pub live wanted = @saved.value.cut
 pub live looks = @saved.value.appearance
+pub live has_seen_cut = @saved.value.has_seen_cut
 pub live todays_plan = Plan(@wanted, @today, shop.guards)
 pub live sitting = Sitting { plan: @todays_plan, when: @when, appearance: @looks }
 
 pub fn set_today(area: Area, notch: Notch) {
   @saved.change(it => it.today.set(area, notch))
-  @when = :before_cut
+  show(:before_cut)
 }
 
 pub fn set_looks(chosen: Appearance) { @saved.change(it => it.appearance = chosen) }
@@ -42,7 +44,7 @@ pub fn set_looks(chosen: Appearance) { @saved.change(it => it.appearance = chose
 // A change to the cut is always shown as it would be today.
 pub fn set_cut(chosen: Cut) {
   @saved.change(it => it.cut = chosen)
-  @when = :after_cut(0)
+  show(:after_cut(0))
 }
 
 pub fn set_length(area: Area, notch: Notch) {
@@ -55,6 +57,9 @@ pub fn set_service(service: Service, is_wanted: Bool) {
   @saved.change(it => it.cut.services.set(service, is_wanted))
 }
 
-pub fn show(time: When) { @when = time }
+pub fn show(time: When) {
+  @when = time
+  if time != :before_cut and not @has_seen_cut { @saved.change(it => it.has_seen_cut = true) }
+}
 
 pub fn start_over() { @saved.set(Visit {}) }

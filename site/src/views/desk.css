@@ -29,6 +29,7 @@ footer {
   border-top: 1px solid var(--border);
 }
 
+footer p { margin: 0; line-height: 1.2 }
 footer button { flex: none; min-height: 42px; padding-inline: 18px }
 
 @media (max-width: 56rem), (max-height: 32rem) {

@@ -3,6 +3,7 @@ import icons { Icon }
 import widgets/tabs
 import ../state/language { either }
 import ../state/steps { Step }
+import ../state/visit
 import ./beard_step { BeardStep }
 import ./card_step { CardStep }
 import ./finish_step { FinishStep }
@@ -45,7 +46,16 @@ pub view Desk() {
       </tabs.Panel>
     </div>
     <footer>
-      <Verdict/>
+      if visit.has_seen_cut {
+        <Verdict/>
+      } else {
+        <p>
+          {either(
+            "Then choose a cut, and get a card for your barber.",
+            "Sonra kesimi seçin, berberiniz için kartınızı alın.",
+          )}
+        </p>
+      }
       if steps.current.next() is some(next) {
         <button class="primary" on.click={steps.go_to(next)}>
           {either("Next", "İleri")}

@@ -44,6 +44,14 @@ pub view HairStep() {
       {spoken(names.neckline_name(neckline))}
     }
   </Choices>
+  if visit.todays_plan.fade.first() is some(shortest) and not shortest.is_guard() {
+    <small class="muted">
+      {either(
+        "With a fade this close, the neckline will hardly show.",
+        "Bu kadar kısa bir geçişte ense çizgisi pek belli olmaz.",
+      )}
+    </small>
+  }
 }
 
 view FadeChoices() {

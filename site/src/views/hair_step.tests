@@ -29,6 +29,9 @@ test "a cut that needs growth says how many weeks, for each area and for the who
 
 test "correcting today's hair changes the verdict, and leaves the cut as it was" {
   tab = open_tab("/")
+  expect verdict(tab) == ""
+  tab.click("Next")
+  go_to(tab, "Today")
   slide(tab, "Sides and back", 3.0)
   expect verdict(tab) == "This cut needs 1 week of growth"
   go_to(tab, "Hair")
@@ -49,4 +52,12 @@ test "choosing a neckline turns the head to show it" {
   tab.click("Square")
   wait(2s)
   expect tab.attribute("Turn the head", "aria-valuenow") == "180"
+}
+
+test "a fade to the skin is said to hide the neckline" {
+  tab = open_hair()
+  note = "With a fade this close, the neckline will hardly show."
+  expect tab.is_visible(note)
+  tab.click("3 mm")
+  expect not tab.is_visible(note)
 }
