@@ -1,5 +1,6 @@
 // The finished card, to show to the barber and to keep.
 import browser
+import codec
 import icons { Icon }
 import widgets/toasts
 import ../card/picture { paint_card }
@@ -13,7 +14,7 @@ live code_text = code_for(visit.wanted)
 pub view CardStep() {
   <h2 class="sr-only">{either("Your card", "Kartınız")}</h2>
   <div class="actions">
-    <button class="primary" on.click={await save_picture()}>
+    <button class="primary" on.click={save_picture()}>
       <Icon name={icons.download}/>
       {either("Save picture", "Resmi kaydet")}
     </button>
@@ -55,9 +56,7 @@ fn keep_painted(canvas: HTMLCanvasElement) {
 }
 
 fn save_picture() {
-  canvas = document.element("canvas#card")
-  name = "haircut-{@code_text}.png"
-  png = await canvas.blob("image/png") else {
+  png = png_of(document.element("canvas#card")) else {
     toasts.show(
       either(
         "The picture couldn't be saved. Take a screenshot.",
@@ -68,7 +67,13 @@ fn save_picture() {
     return
   }
 
-  Files.download(File([png], name, type: "image/png"))
+  Files.download(Files.from_bytes("haircut-{@code_text}.png", "image/png", png))
+}
+
+// A blob is encoded in the background, which can take seconds on a busy page. This is done at once.
+fn png_of(canvas: HTMLCanvasElement) -> List<u8>? {
+  address = try canvas.to_data_url("image/png").as_text()
+  codec.from_base64(try address.strip_prefix("data:image/png;base64,"))
 }
 
 fn link() -> Text {

@@ -1,4 +1,4 @@
-import test_tabs { css, open_tab, wait }
+import test_tabs { css, open_tab }
 import ../helpers { NoGraphics, go_to, remove_guards, slide }
 import ../state/easel { Graphics }
 
@@ -38,12 +38,10 @@ test "the card is saved as a picture, which grows to hold what's on it" {
   tab = open_tab("/")
   go_to(tab, "Card")
   tab.click("Save picture")
-  wait(1s)
   go_to(tab, "Finish")
   tab.click("Hair wash")
   go_to(tab, "Card")
   tab.click("Save picture")
-  wait(1s)
 
   [plain, washed] = tab.downloads() else panic("two pictures were saved")
   expect plain.name == "haircut-F75-M32-22J.png" and plain.body[1..4] == "PNG".bytes
