@@ -13,6 +13,9 @@ const down = point(0.0, -1.0, 0.0)
 const whorl = point(8.0, 100.0, -58.0)
 const parting = 30.0
 
+// Hair that stood any higher would leave the picture.
+const greatest_volume = 42.0
+
 pub fn grow(root: Root, millimetres: F64, styling: Styling, texture: Texture) -> List<Knot> {
   site = root.site
   length = if is_on_lip(root) { min(millimetres, 9.0 + site.at.x.abs() * 0.3) } else { millimetres }
@@ -20,7 +23,8 @@ pub fn grow(root: Root, millimetres: F64, styling: Styling, texture: Texture) ->
   step = length / F64(steps)
   lock = lock_of(site.at)
   stray = (root.luck - 0.5) * 0.22 + lock * 0.3
-  volume = volume_of(root, length, styling) * (1.0 + lock.y * 0.3 + texture.coil * 0.3)
+  fullness = 1.0 + lock.y * 0.3 + texture.coil * 0.3
+  volume = min(volume_of(root, length, styling) * fullness, greatest_volume)
 
   var knots = List<Knot>(), at = site.at
   var skin = Bearing { distance: 0.0, normal: site.normal }
@@ -28,7 +32,13 @@ pub fn grow(root: Root, millimetres: F64, styling: Styling, texture: Texture) ->
     travelled = step * (F64(i) + 0.5)
     combed = unit(combing(root, at, styling) + stray + down * droop(root, travelled, styling))
     clearance = volume * (travelled / length * 1.6).clamp(0.0, 1.0).sqrt() + 0.6
-    course = over_skin(combed, skin, clearance, step, may_hang: travelled > 12.0)
+    course = over_skin(
+      combed,
+      skin,
+      clearance,
+      step,
+      may_hang: travelled > 12.0 and not is_fringe(root, at),
+    )
     heading = coiled(course, skin.normal, travelled / texture.pitch + lock.x * 2.0, texture.coil)
     knots.push(Knot { at, heading, normal: skin.normal })
     at += heading * step
@@ -77,7 +87,7 @@ fn volume_of(root: Root, length: F64, styling: Styling) -> F64 {
 fn combing(root: Root, at: Point, styling: Styling) -> Point {
   from = root.site.at
   if root.site.area == :beard {
-    return point(if is_on_lip(root) { from.x / 28.0 } else { -from.x / 300.0 }, -1.0, 0.25)
+    return point(if is_on_lip(root) { from.x / 28.0 } else { -from.x / 160.0 }, -1.0, 0.25)
   }
 
   fallen = point(0.0, -1.0, if from.z > -20.0 { -0.55 } else { -0.1 })
@@ -93,12 +103,17 @@ fn combing(root: Root, at: Point, styling: Styling) -> Point {
   // Behind the whorl and on the rim, hair falls the same way however the top is styled.
   behind = ease(-40.0, -85.0, at.z)
   rim = ease(700.0, 100.0, F64(root.site.height))
-  unit(combed).mix(unit(from_whorl + down * 1.2), behind).mix(fallen, rim * 0.8)
+  styled = unit(combed).mix(unit(from_whorl + down * 1.2), behind).mix(fallen, rim * 0.8)
+
+  // Once it has come down over the sides, it lies with them.
+  styled.mix(fallen, ease(70.0, 35.0, at.y) * ease(60.0, 35.0, at.z))
 }
+
+fn is_fringe(root: Root, at: Point) -> Bool { root.site.area == :top and at.z > 50.0 }
 
 // A long fringe is swept aside, so that it doesn't hide the face.
 fn fringe_sweep(from: Point, at: Point) -> F64 {
-  (from.x - 14.0).sign() * 2.2 * ease(62.0, 25.0, at.y) * ease(35.0, 60.0, at.z)
+  (from.x - 14.0).sign() * 3.5 * ease(60.0, 15.0, at.y) * ease(35.0, 60.0, at.z)
 }
 
 fn droop(root: Root, travelled: F64, styling: Styling) -> F64 {
@@ -113,7 +128,8 @@ fn over_skin(combed: Point, skin: Bearing, clearance: F64, step: F64, may_hang: 
   along = unit(combed - skin.normal * outward)
   climb = ((clearance - skin.distance) / step).clamp(-0.45, 0.92)
   is_hanging = may_hang and skin.normal.y < 0.0 and outward > climb
-  if is_hanging { combed } else { along * (1.0 - climb * climb).sqrt() + skin.normal * climb }
+  if is_hanging { return combed.mix(down, 0.75) }
+  along * (1.0 - climb * climb).sqrt() + skin.normal * climb
 }
 
 fn coiled(course: Point, normal: Point, turns: F64, coil: F64) -> Point {
