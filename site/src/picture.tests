@@ -45,7 +45,7 @@ test "the mirror shows no fringe that he hasn't got, until it has grown" {
   wait(2s)
   expect seen_at(tab, forehead_across, forehead_down) == :skin
   tab.type("Weeks of growth", "8")
-  wait(1s)
+  wait(2s)
   expect seen_at(tab, forehead_across, forehead_down) == :hair
 }
 

@@ -13,7 +13,8 @@ import ./trimmings
 // Everything that a picture of the head depends on, apart from the way that it's turned.
 pub data Sitting { plan: Plan, when: When, appearance: Appearance }
 
-// A small picture needs fewer hairs, so `thinning` draws one in that many, and draws it wider.
+// A small or hasty picture needs fewer hairs, so `thinning` draws one in that many, and draws it
+// wider.
 pub fn portrait(mannequin: Mannequin, sitting: Sitting, thinning: Int = 1) -> Figure {
   var figure = Figure { corners: mannequin.mesh.corners }
   add_skin(edit figure, mannequin, sitting)

@@ -19,7 +19,7 @@ pub BrowserGraphics is Graphics {
 
 pub table Detail | thinning: Int {
   fine           | 1
-  thumbnail      | 4
+  rough          | 4
 }
 
 // A model, and the sitting that it was last loaded with.
@@ -33,6 +33,16 @@ var dummy: Frozen<Mannequin>? = none
 
 // A browser may also have WebGL and then refuse it, which shows when the studio is opened.
 pub var is_unavailable = not Graphics.has_webgl()
+
+// Growing every hair takes too long to keep up with a slider, so the mirror is rough until it
+// rests.
+pub live mirror_detail: Detail = if hurry.running { :rough } else { :fine }
+
+pub action hurry() {
+  restart if running
+
+  await sleep(300ms)
+}
 
 pub fn paint(
   sitting: Sitting,

@@ -1,5 +1,6 @@
 // The controls that the steps share.
 import ../rules/length { Notch, last_notch, length_of }
+import ../state/easel
 import ../state/language { spoken }
 import ../words/names
 
@@ -25,7 +26,10 @@ pub view LengthSlider(
       style.--available={F64(available) / F64(last_notch)}
       class.has-limit={available < last_notch}
       value={notch}
-      on.input={on.slide(value)}
+      on.input={
+        easel.hurry()
+        on.slide(value)
+      }
     />
     <p class="hint">children()</p>
   </div>

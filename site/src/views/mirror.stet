@@ -75,9 +75,9 @@ fn keep_painted(canvas: HTMLCanvasElement) {
   pen = canvas.get_context("2d") else return
   loop {
     _ = await Window.next_frame()
-    (sitting, angle) = (visit.sitting, chair.angle)
+    (sitting, angle, detail) = (visit.sitting, chair.angle, easel.mirror_detail)
     pen.clear_rect(0, 0, picture_size, picture_size)
-    easel.paint(sitting, :fine, angle, pen, Frame { size: picture_size })
-    await until visit.sitting != sitting or chair.angle != angle
+    easel.paint(sitting, detail, angle, pen, Frame { size: picture_size })
+    await until visit.sitting != sitting or chair.angle != angle or easel.mirror_detail != detail
   }
 }

@@ -47,7 +47,7 @@ view StyleButton(style: Haircut) {
       for _ in 0..=Int(style) { _ = await Window.next_frame() }
       painted = @sitting
       pen.clear_rect(0, 0, thumbnail_size, thumbnail_size)
-      easel.paint(painted, :thumbnail, thumbnail_angle, pen, Frame { size: thumbnail_size })
+      easel.paint(painted, :rough, thumbnail_angle, pen, Frame { size: thumbnail_size })
       await until @sitting != painted
     }
   }

@@ -1,6 +1,7 @@
 // Moves the mirror through time, from before the cut to some weeks after it.
 import ../rules/length { Area }
 import ../rules/look { Spot, Week, When, last_week, length_at }
+import ../state/easel
 import ../state/language { either, spoken }
 import ../state/visit
 import ../words/advice
@@ -56,7 +57,10 @@ pub view Timeline() {
       aria-label={either("Weeks of growth", "Uzama haftası")}
       aria-valuetext={caption(visit.when)}
       value={place_of(visit.when)}
-      on.input={visit.show(when_at(value))}
+      on.input={
+        easel.hurry()
+        visit.show(when_at(value))
+      }
     />
     <div class="ticks" aria-hidden="true">
       for place in before_place..=last_week {
