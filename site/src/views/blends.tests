@@ -59,6 +59,16 @@ test "a fade starts longer if its first guard is missing" {
     == ["The barber has no 1.5 mm guard, so the fade starts at 3 mm."]
 }
 
+test "a top that's cut below the sides is warned of" {
+  tab = open_hair()
+  slide(tab, "Top", 6.0)
+  expect tab.count(css(".caution")) == 0
+  slide(tab, "Top", 4.5)
+  expect ladder(tab, "Into the top") == ""
+  expect tab.texts(css(".caution"))
+    == ["The top will be shorter than the sides, which leaves a step."]
+}
+
 test "two tabs that each take out a guard keep both changes" {
   (first, second) = (open_hair(), open_hair())
   first.click("Barber's guards")

@@ -40,6 +40,15 @@ pub fn shortfall(plan: Plan, area: Area) -> Phrase? {
 pub fn blend_notes(plan: Plan) -> List<Phrase> {
   var notes = line_warnings(plan.fade_passes()) + line_warnings(plan.crown_passes())
   if fade_shortfall(plan) is some(note) { notes.insert(0, note) }
+  if plan.top.length < plan.sides.length and plan.top.tool != :untouched {
+    notes.push(
+      phrase(
+        "The top will be shorter than the sides, which leaves a step.",
+        "Üst yanlardan kısa olacak, arada basamak kalır.",
+      )
+    )
+  }
+
   notes
 }
 
