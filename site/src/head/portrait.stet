@@ -34,22 +34,26 @@ pub fn portrait(mannequin: Mannequin, sitting: Sitting, thinning: Int = 1) -> Fi
 
 // The path of the hair that grows from a root. It's empty where the skin is bare.
 pub fn hair_at(root: Root, sitting: Sitting) -> List<Knot> {
-  margin = root.site.margin(sitting.plan.cut)
-  var length = millimetres_at(root.site, sitting, is_shaved: margin < 0.0)
+  is_cut = sitting.when != :before_cut
+  length = if is_cut { trimmed(root.site, sitting) } else { millimetres_at(root.site, sitting) }
   if length == 0.0 { return [] }
-
-  // Hair that would hang over the neckline is trimmed to it, and then grows on like shaved hair.
-  if root.site.area == :sides and margin >= 0.0 {
-    length = min(length, margin + 2.0 + millimetres_at(root.site, sitting, is_shaved: true))
-  }
 
   // Real hair is uneven, so some of it is drawn short. None is drawn long.
   uneven = length * mix(0.82, 1.0, root.luck.z)
-  styling = if sitting.when == :before_cut { Styling.forward } else { sitting.plan.cut.styling }
+  styling = if is_cut { sitting.plan.cut.styling } else { Styling.forward }
   strand.grow(root, uneven, styling, sitting.appearance.texture)
 }
 
-fn millimetres_at(site: Site, sitting: Sitting, is_shaved: Bool) -> F64 {
+// Hair that would hang over the neckline is trimmed to it, and then grows on like shaved hair.
+fn trimmed(site: Site, sitting: Sitting) -> F64 {
+  margin = site.margin(sitting.plan.cut)
+  regrown = millimetres_at(site, sitting, is_shaved: true)
+  if margin < 0.0 { return regrown }
+  length = millimetres_at(site, sitting)
+  if site.area == :sides { min(length, margin + 2.0 + regrown) } else { length }
+}
+
+fn millimetres_at(site: Site, sitting: Sitting, is_shaved: Bool = false) -> F64 {
   F64(length_at(sitting.plan, site.spot(is_shaved), sitting.when)) / 10.0
 }
 
@@ -80,7 +84,7 @@ fn coverage(site: Site, sitting: Sitting) -> F64 {
   if site.density == 0.0 { return 0.0 }
   kept = ease(-1.8, 1.8, site.margin(sitting.plan.cut))
   shaved = hidden_by(millimetres_at(site, sitting, is_shaved: true))
-  unshaved = hidden_by(millimetres_at(site, sitting, is_shaved: false))
+  unshaved = hidden_by(millimetres_at(site, sitting))
   mix(shaved, unshaved, kept) * site.density * if site.area == :beard { 0.92 } else { 1.0 }
 }
 

@@ -59,6 +59,14 @@ test "no hair is drawn longer than today's and its growth" (
   }
 }
 
+test "the cut that's chosen makes no difference to the hair before it" (cut: Cut) {
+  before = Sitting { ..fresh(cut), when: :before_cut }
+  uncut = Sitting { ..fresh(Cut { lengths: shaggy }), when: :before_cut }
+  for at in [point(0.0, -60.0, -70.0), point(55.0, -72.0, 25.0), point(0.0, 100.0, 50.0)] {
+    expect hair_at(root_near(at), before) == hair_at(root_near(at), uncut)
+  }
+}
+
 test "the longest hair in each area is as long as the plan says" {
   dummy = Mannequin()
   plan = Plan(Cut { lengths: millimetres(120.0, 13.0, 6.0), fade: :mid }, shaggy, Kit {})

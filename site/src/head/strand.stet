@@ -32,20 +32,17 @@ pub fn grow(root: Root, millimetres: F64, styling: Styling, texture: Texture) ->
     travelled = step * (F64(i) + 0.5)
     combed = unit(combing(root, at, styling) + stray + down * droop(root, travelled, styling))
     clearance = volume * (travelled / length * 1.6).clamp(0.0, 1.0).sqrt() + 0.6
-    course = over_skin(
-      combed,
-      skin,
-      clearance,
-      step,
-      may_hang: travelled > 12.0 and not is_fringe(root, at),
-    )
+    may_hang = travelled > 12.0 and not is_fringe(root, at)
+    course = over_skin(combed, skin, clearance, step, may_hang)
     heading = coiled(course, skin.normal, travelled / texture.pitch + lock.x * 2.0, texture.coil)
     knots.push(Knot { at, heading, normal: skin.normal })
     at += heading * step
+
+    // Measuring the head is most of the work, and the tip has no need of it.
     if i < steps - 1 { skin = bearing(at, sculpture.bulk) }
-    if i == steps - 1 { knots.push(Knot { at, heading, normal: skin.normal }) }
   }
 
+  knots.push(Knot { ..knots[steps - 1], at })
   knots
 }
 
