@@ -14,7 +14,7 @@
     radial-gradient(circle at 50% 38%, #f7f5ea, #d5e6e0 55%, #9fc4c2);
   box-shadow: 0 0 0 2px #8a6a2a, 0 0 0 6px var(--brass), 0 0 0 8px #6f5420, 0 24px 50px #0007;
   cursor: grab;
-  touch-action: pan-y;
+  touch-action: none;
   user-select: none;
 }
 

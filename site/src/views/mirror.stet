@@ -1,6 +1,7 @@
 // The turning head, in a barber's mirror.
 import browser
 import icons { Icon }
+import extra/gestures
 import ../head/studio { Frame }
 import ../state/chair
 import ../state/easel
@@ -12,11 +13,7 @@ const degrees_a_pixel = 0.6
 const degrees_a_key = 15.0
 
 pub view Mirror() {
-  var held_by: Int? = none
-
-  fn let_go(pointer: Int) {
-    if @held_by == pointer { @held_by = none }
-  }
+  var pointers = gestures.Pointers.new()
 
   <div class="mirror">
     <div
@@ -27,10 +24,12 @@ pub view Mirror() {
       aria-valuemin="0"
       aria-valuemax="359"
       aria-valuenow={chair.angle.round().floor_mod(360.0)}
-      on.pointerdown={if event.button == 0 { @held_by = event.id }}
-      on.pointermove={if @held_by == event.id { chair.push(event.dx * degrees_a_pixel) }}
-      on.pointerup={let_go(event.id)}
-      on.pointercancel={let_go(event.id)}
+      on.pointerdown={if event.button == 0 { @pointers.press(event) }}
+      on.pointermove={
+        if @pointers.move(event) is some(motion) { chair.push(motion.dx * degrees_a_pixel) }
+      }
+      on.pointerup={@pointers.lift(event)}
+      on.pointercancel={@pointers.cancel(event)}
       on.keydown.left.prevent={chair.push(-degrees_a_key)}
       on.keydown.right.prevent={chair.push(degrees_a_key)}
     >

@@ -28,9 +28,10 @@ test "a drag turns the head until it's let go, or interrupted" {
   tab.point_at(glass, 250.0, 200.0)
   expect angle(tab) == "88"
   tab.finger_down(glass, 200.0, 200.0)
+  tab.finger_move(glass, 150.0, 200.0)
   tab.cancel_touch()
   tab.point_at(glass, 300.0, 200.0)
-  expect angle(tab) == "88"
+  expect angle(tab) == "58"
 }
 
 test "the head keeps turning until it's stopped" {
