@@ -64,3 +64,16 @@ test "the card shows today's cut from three sides, even while the mirror shows g
 
   expect are_dark == [true, false, true, false]
 }
+
+test "the gallery's quiff is only as tall as today's hair allows" {
+  set_time_limit(180s)
+  (top_today, is_tall) = each((60.0, true), (3.0, false))
+  tab = open_with_head()
+  slide(tab, "Top", top_today)
+  go_to(tab, "Style")
+  wait(10s)
+  quiff = css(".gallery button:nth-of-type(7) canvas")
+  box = tab.bounding_box(quiff)
+  expect tab.color_at(quiff, box.width * 0.55, box.height * 0.4).a == 255
+  expect (tab.color_at(quiff, box.width * 0.55, box.height * 0.115).a > 128) == is_tall
+}

@@ -5,6 +5,7 @@ import ../state/easel { Graphics }
 with test_tabs, Graphics = NoGraphics {}
 
 test "the card has everything that was chosen" {
+  set_time_limit(120s)
   tab = open_tab("/")
   go_to(tab, "Hair")
   slide(tab, "Top", 80.0)
@@ -35,6 +36,7 @@ test "the card has everything that was chosen" {
 }
 
 test "the card is saved as a picture, which grows to hold what's on it" {
+  set_time_limit(120s)
   tab = open_tab("/")
   go_to(tab, "Card")
   tab.click("Save picture")

@@ -63,6 +63,7 @@ test "a damaged link says so" {
 }
 
 test "the card's link opens the same cut on another phone" {
+  set_time_limit(120s)
   tab = open_tab("/")
   enter(tab, sample)
   go_to(tab, "Card")

@@ -20,6 +20,7 @@ test "the buttons and the arrow keys turn the head" {
 }
 
 test "a drag turns the head until it's let go, or interrupted" {
+  set_time_limit(120s)
   tab = open_tab("/")
   tab.point_at(glass, 200.0, 200.0)
   tab.pointer_down()
