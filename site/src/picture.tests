@@ -56,13 +56,17 @@ test "the card shows today's cut from three sides, even while the mirror shows g
   tab.type("Weeks of growth", "8")
   wait(2s)
 
-  // These are the crown and the cheek from the front, and the crown and the faded nape from behind.
   card = tab.bounding_box(css("#card"))
-  are_dark = [(180.0, 225.0), (140.0, 372.0), (900.0, 225.0), (900.0, 392.0)].map(((x, y)) => {
-    tab.color_at(css("#card"), x * card.width / 1080.0, y * card.width / 1080.0).r < 125
-  })
+  crown_and_cheek = [(180.0, 225.0), (140.0, 372.0)]
+  profile_back_and_brow = [(440.0, 270.0), (630.0, 300.0)]
+  back_and_faded_nape = [(900.0, 296.0), (900.0, 392.0)]
+  for places in [crown_and_cheek, profile_back_and_brow, back_and_faded_nape] {
+    reds = places.map(
+      ((x, y)) => tab.color_at(css("#card"), x * card.width / 1080.0, y * card.width / 1080.0).r
+    )
 
-  expect are_dark == [true, false, true, false]
+    expect reds[0] < 125 < reds[1]
+  }
 }
 
 test "the gallery's quiff is only as tall as today's hair allows" {

@@ -15,6 +15,7 @@ test "a cut that needs growth says how many weeks, for each area and for the who
   tab = open_hair()
   slide(tab, "Top", 60.0)
   expect verdict(tab) == "Your hair is long enough for this cut"
+  expect tab.count(css(".verdict.must-wait")) == 0
   slide(tab, "Top", 70.0)
   expect verdict(tab) == "This cut needs 4 weeks of growth"
   slide(tab, "Sides and back", 45.0)
@@ -34,6 +35,7 @@ test "correcting today's hair changes the verdict, and leaves the cut as it was"
   go_to(tab, "Today")
   slide(tab, "Sides and back", 3.0)
   expect verdict(tab) == "This cut needs 1 week of growth"
+  expect tab.count(css(".verdict.must-wait")) == 1
   go_to(tab, "Hair")
   expect tab.texts(css(".length strong")) == ["35 mm", "6 mm"]
 }
@@ -60,4 +62,12 @@ test "a fade to the skin is said to hide the neckline" {
   expect tab.is_visible(note)
   tab.click("3 mm")
   expect not tab.is_visible(note)
+}
+
+test "each slider is hatched from its own area's length today" {
+  tab = open_hair()
+  for (label, notch) in [("Top", 18.0), ("Sides and back", 11.0)] {
+    expect (tab.attribute(label, "style") else "").replace(" ", "")
+      .contains("--available:{notch / 29.0}")
+  }
 }
