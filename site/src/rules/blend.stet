@@ -39,6 +39,7 @@ pub fn blades_between(kit: Kit, low: Length, high: Length) -> List<Blade> {
   var blades = List<Blade>(), reached = low
   while not is_smooth(reached, high) {
     invariant reached == if blades.is_empty() { low } else { blades[blades.size - 1].length }
+    invariant blades.is_empty() or is_best_step(kit, low, blades[0].length)
 
     next = next_blade(kit, reached, high) else break
     blades.push(next)
