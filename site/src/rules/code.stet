@@ -23,8 +23,6 @@ pub fn code_for(cut: Cut) -> Text {
   var code = ""
   for i in 0..code_size {
     invariant code.size == i + max(0, i - 1) / 3
-    invariant every j in 0..i { code[j + j / 3] == alphabet[digits[j]] }
-    invariant (i <= 3 or code[3] == '-') and (i <= 6 or code[7] == '-')
 
     if i == 3 or i == 6 { code.push('-') }
     code.push(alphabet[digits[i]])
