@@ -31,13 +31,16 @@ pub fn Lettering.write(
   pen.text_align = if @is_centered { :center } else { :left }
   x = if @is_centered { column.left + column.width / 2.0 } else { column.left }
   var y = top
-  for line in wrapped(text, line => pen.measure_text(line).width <= column.width) {
+  for line in wrapped(with_units_tied(text), line => pen.measure_text(line).width <= column.width) {
     pen.fill_text(line, x, y + @size, max_width: column.width)
     y += @size * 1.28
   }
 
   y
 }
+
+// A number that was parted from its "mm" or its guard's "no" could be taken for the other.
+fn with_units_tied(text: Str) -> Text { text.replace(" mm", "\u{a0}mm").replace(" no", "\u{a0}no") }
 
 fn wrapped(text: Str, fits: fn(Str) -> Bool) -> List<Text> {
   var lines = List<Text>(), line = ""
@@ -56,3 +59,4 @@ fn wrapped(text: Str, fits: fn(Str) -> Bool) -> List<Text> {
 
 expect wrapped("bir iki üç dört", line => line.char_count() <= 7) == ["bir iki", "üç dört"]
 expect wrapped("sinekkaydı tıraş", line => line.char_count() <= 3) == ["sinekkaydı", "tıraş"]
+expect wrapped(with_units_tied("2 no → 6 mm"), _ => false).size == 3

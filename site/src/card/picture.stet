@@ -141,9 +141,7 @@ fn paint_blend(pen: CanvasRenderingContext2D, passes: [Pass], top: F64) -> F64 {
     pen.fill_style =
       "rgb({mix(236.0, 61.0, depth)} {mix(201.0, 42.0, depth)} {mix(171.0, 32.0, depth)})"
     pen.fill_rect(cell.left, top, cell.width, 38)
-
-    // A label that's too wide for its swatch is squeezed, since there's no room to wrap it.
-    label = names.millimetres(pass.length).tr.replace(" ", "\u{a0}")
+    label = names.millimetres(pass.length).tr
     label_type.in_color(if depth < 0.55 { ink } else { paper }).write(pen, label, cell, top + 3.0)
   }
 

@@ -10,7 +10,7 @@ header { display: flex; align-items: baseline; justify-content: space-between; g
 h3 { font: 600 1rem var(--font-sans) }
 h4 { margin-bottom: 4px; color: var(--muted-foreground); font: 0.85rem var(--font-sans) }
 p { font-size: 0.9rem }
-ol { display: flex; gap: 2px; margin: 0; padding: 0; list-style: none }
+ol { display: flex; flex-wrap: wrap; gap: 2px; margin: 0; padding: 0; list-style: none }
 
 /* Each step has a strip that's as dark as hair of its length. */
 li {

@@ -33,7 +33,7 @@ pub fn tool_name(tool: Tool) -> Phrase {
     :blade(:razor) => phrase("Razor", "Ustura")
     :blade(blade) => phrase("#{blade.number}", "{blade.number} no")
     :scissors => phrase("Scissors", "Makas")
-    :untouched => phrase("As it is", "Aynen")
+    :untouched => phrase("As it is", "Kendi boyu")
   }
 }
 
