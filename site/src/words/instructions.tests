@@ -1,5 +1,6 @@
 import ../rules/cut { Cut, Services }
 import ../rules/kit { Kit }
+import ../rules/length { Lengths, last_notch }
 import ../rules/samples
 import ./phrase { Language }
 
@@ -64,4 +65,22 @@ test "the barber is told to leave an area that's being grown, and why" {
     "Üst: 80 mm için 7 hafta uzaması gerek. Bugün 60 mm kalıyor.",
     "Sakal: 13 mm için 2 hafta uzaması gerek. Bugün 10 mm kalıyor.",
   ]
+}
+
+test "the beard's line has a length and a shape just when there's a beard to keep" (
+  cut: Cut,
+  kit: Kit,
+) {
+  for beard in 0..=last_notch {
+    lines = instructions_for(Plan(cut, Lengths { ..today, beard }, kit))
+    line = lines.first_where(it => it.title.en == "Beard") else panic("a card has a beard line")
+    if cut.lengths.beard == 0 {
+      expect line.detail == phrase("Clean shave", "Sinekkaydı tıraş")
+    } else if beard == 0 {
+      expect line.detail == phrase("Don't shave", "Tıraş edilmeyecek")
+    } else {
+      expect line.detail.en.contains(" mm")
+        and line.detail.en.ends_with(shaping(cut.beard_shape).en)
+    }
+  }
 }
