@@ -88,6 +88,7 @@ fn in_order(passes: [Pass]) -> Phrase {
 
 fn describe_beard(plan: Plan) -> Phrase {
   if plan.cut.lengths.at(:beard) == 0 { return phrase("Clean shave", "Sinekkaydı tıraş") }
+  if plan.today.at(:beard) == 0 { return phrase("Don't shave", "Tıraş edilmeyecek") }
   joined([describe(plan.beard), shaping(plan.cut.beard_shape)], ", ")
 }
 
