@@ -18,6 +18,12 @@ pub fn go_to(tab: BrowserTab, step: Str) { tab.click(role(:tab, step)) }
 
 pub fn verdict(tab: BrowserTab) -> Text { tab.texts(css(".verdict")).join("") }
 
+pub fn enter(tab: BrowserTab, typed: Str) {
+  tab.click("Enter code")
+  tab.type("The code on your card", typed)
+  tab.press("enter")
+}
+
 // Unticks guards in the barber's dialog, which opens from the Hair step.
 pub fn remove_guards(tab: BrowserTab, guards: [Str]) {
   tab.click("Barber's guards")

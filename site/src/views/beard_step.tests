@@ -1,5 +1,5 @@
 import test_tabs { BrowserTab, css, open_tab }
-import ../helpers { NoGraphics, go_to, slide, verdict }
+import ../helpers { NoGraphics, enter, go_to, slide, verdict }
 import ../state/easel { Graphics }
 
 with test_tabs, Graphics = NoGraphics {}
@@ -34,12 +34,52 @@ test "a clean shave has no shape to choose" {
   expect tab.is_visible("Shape") and tab.is_checked("Goatee")
 }
 
-test "a chosen beard outlasts a reload, and is waited for" {
+test "a clean-shaven man who picks a haircut doesn't wait for a beard" {
+  set_time_limit(120s)
+  tab = open_tab("/")
+  set_todays_beard(tab, 0.0)
+  go_to(tab, "Style")
+  expect tab.texts(css(".gallery button")).filter(label => label.has('+'))
+    == ["Undercut +10 weeks", "Slick back +20 weeks"]
+  tab.click("Buzz cut")
+  expect verdict(tab) == "Your hair is long enough for this cut"
+  expect end_of_card(tab) == ["Beard: Clean shave", "Code: 762-223-22N"]
+}
+
+test "a bearded man who picks a haircut keeps his beard" {
+  set_time_limit(120s)
+  tab = open_tab("/")
+  set_todays_beard(tab, 50.0)
+  go_to(tab, "Style")
+  tab.click("Buzz cut")
+  expect tab.texts(css(".readout dd")) == ["6 mm", "4.5 mm", "50 mm"]
+  go_to(tab, "Beard")
+  expect tab.texts(css(".length strong")) == ["50 mm"] and tab.is_checked("Full")
+  expect end_of_card(tab)
+    == ["Beard: Scissors, leaving 50 mm, with natural edges", "Code: 76J-223-227"]
+
+  // He has seen it all, and still hasn't chosen a length.
+  tab.reload()
+  set_todays_beard(tab, 1.5)
+  expect verdict(tab) == "Your hair is long enough for this cut"
+  expect end_of_card(tab) == ["Beard: Clipper #½ (1.5 mm), with natural edges", "Code: 764-223-22U"]
+}
+
+test "picking a shape doesn't choose a length" {
+  set_time_limit(120s)
+  tab = open_tab("/")
+  go_to(tab, "Beard")
+  tab.click("Goatee")
+  set_todays_beard(tab, 25.0)
+  expect end_of_card(tab)
+    == ["Beard: Clipper #8 (25 mm), goatee only, shave the rest", "Code: F7D-M42-22G"]
+}
+
+test "a chosen beard outlasts a reload and is waited for, until there's a new customer" {
   set_time_limit(120s)
   tab = open_tab("/")
   go_to(tab, "Beard")
   slide(tab, "Beard", 6.0)
-  tab.click("Full")
   tab.reload()
   set_todays_beard(tab, 0.0)
   expect verdict(tab) == "This cut needs 3 weeks of growth"
@@ -48,4 +88,27 @@ test "a chosen beard outlasts a reload, and is waited for" {
     "Beard: 6 mm needs 3 weeks of growth. Today it stays at 0 mm.",
     "Code: F77-M22-22K",
   ]
+
+  tab.click("New customer")
+  tab.click("Start again")
+  set_todays_beard(tab, 0.0)
+  expect end_of_card(tab) == ["Beard: Clean shave", "Code: F72-M22-224"]
+}
+
+test "a typed code chooses its beard" {
+  set_time_limit(120s)
+  tab = open_tab("/")
+  enter(tab, "765-233-224")
+  set_todays_beard(tab, 50.0)
+  go_to(tab, "Beard")
+  expect tab.texts(css(".length strong")) == ["3 mm"] and tab.is_checked("Lined up")
+  expect end_of_card(tab)
+    == ["Beard: Clipper #1 (3 mm), cheeks and neck lined up", "Code: 765-233-224"]
+}
+
+test "a link chooses its beard, even if that's as long as today's" {
+  set_time_limit(120s)
+  tab = open_tab("/?code=F78-M22-22P")
+  set_todays_beard(tab, 50.0)
+  expect end_of_card(tab) == ["Beard: Clipper #3 (10 mm), with natural edges", "Code: F78-M22-22P"]
 }

@@ -1,17 +1,11 @@
 import test_tabs { BrowserTab, css, open_tab, role }
-import ../helpers { NoGraphics, go_to, slide, verdict }
+import ../helpers { NoGraphics, enter, go_to, slide, verdict }
 import ../state/easel { Graphics }
 
 with test_tabs, Graphics = NoGraphics {}
 
 // This is 80 mm on top, 6 mm on the sides and a 3 mm moustache, with a high fade from 1.5 mm.
 const sample = "R75-VD3-26Q"
-
-fn enter(tab: BrowserTab, typed: Str) {
-  tab.click("Enter code")
-  tab.type("The code on your card", typed)
-  tab.press("enter")
-}
 
 fn top_length(tab: BrowserTab) -> Text? {
   go_to(tab, "Hair")
