@@ -1,0 +1,110 @@
+import test_tabs { BrowserTab, css, open_tab }
+import ../helpers { NoGraphics, enter, go_to, slide }
+import ../rules/code { code_for }
+import ../rules/cut { BeardShape }
+import ../rules/length { length_of }
+import ../rules/styles { Haircut }
+import ../words/names
+import ./easel { Graphics }
+
+with test_tabs, Graphics = NoGraphics {}
+
+type Move =
+  | give_todays_beard(Notch)
+  | give_todays_top
+  | slide_beard(Notch)
+  | pick_shape(BeardShape)
+  | pick_style(Haircut)
+  | adjust_hair
+  | tick_service
+  | type_code(Cut)
+  | follow_link(Cut)
+  | reload
+  | new_customer
+
+type Moves = List<Move> where it.size <= 8
+
+// What he has told the page about his beard. On a fresh page, today's is 10 mm.
+data Told { today: Notch = 6, chosen: Notch? = none, shape: BeardShape = :full }
+
+fn Told.asked(self) -> Notch { @chosen else @today }
+
+fn make_move(tab: BrowserTab, move: Move, edit told: Told) {
+  match move {
+    :give_todays_beard(notch) => {
+      go_to(tab, "Today")
+      tab.type(css("input[aria-label='Beard']"), "{notch}")
+      told.today = notch
+    }
+    :give_todays_top => {
+      go_to(tab, "Today")
+      slide(tab, "Top", 90.0)
+    }
+    :slide_beard(notch) => if notch != told.asked() {
+      go_to(tab, "Beard")
+      tab.type(css("input[aria-label='Beard']"), "{notch}")
+      told.chosen = notch
+    }
+    :pick_shape(shape) => if told.asked() > 0 {
+      go_to(tab, "Beard")
+      tab.click(names.beard_shape_name(shape).en)
+      told.shape = shape
+    }
+    :pick_style(style) => {
+      go_to(tab, "Style")
+      tab.click(css(".gallery button:nth-of-type({Int(style) + 1})"))
+    }
+    :adjust_hair => {
+      go_to(tab, "Hair")
+      slide(tab, "Top", 45.0)
+      tab.click("Round")
+    }
+    :tick_service => {
+      go_to(tab, "Finish")
+      tab.click("Hair wash")
+    }
+    :type_code(cut) => {
+      enter(tab, code_for(cut))
+      told = Told { ..told, chosen: cut.lengths.beard, shape: cut.beard_shape }
+    }
+    :follow_link(cut) => {
+      tab.visit("/?code={code_for(cut)}")
+      told = Told { ..told, chosen: cut.lengths.beard, shape: cut.beard_shape }
+    }
+    :reload => tab.reload()
+    :new_customer => {
+      tab.click("New customer")
+      tab.click("Start again")
+      told = Told {}
+    }
+  }
+}
+
+fn expect_beard(tab: BrowserTab, told: Told) {
+  (asked, available) = (length_of(told.asked()), length_of(told.today))
+  go_to(tab, "Beard")
+  expect tab.texts(css(".length strong")) == [names.millimetres(asked).en]
+  expect asked == 0 or tab.is_checked(names.beard_shape_name(told.shape).en)
+  expect tab.texts(css(".readout dd"))[2] == names.millimetres(min(asked, available)).en
+
+  // He always has the hair for a buzz cut, so any wait is the beard's.
+  weeks = max(0, asked - available).ceil_div(20)
+  go_to(tab, "Style")
+  expect tab.texts(css(".gallery button"))[0]
+    == if weeks == 0 { "Buzz cut" } else { "Buzz cut +{weeks.with_noun("week", "weeks")}" }
+}
+
+test "whatever he does, the beard is the one that he chose, or else today's" (
+  moves: Moves,
+  last_beard: Notch,
+) {
+  set_time_limit(180s)
+  tab = open_tab("/")
+  var told = Told {}
+
+  // Whether a move chose a length may only show when today's beard changes.
+  for move in moves + [Move.give_todays_beard(last_beard)] {
+    make_move(tab, move, edit told)
+    expect_beard(tab, told)
+  }
+}
