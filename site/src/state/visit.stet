@@ -7,10 +7,37 @@ import ../head/portrait { Sitting }
 import ../rules/cut { Cut, Service }
 import ../rules/length { Area, Lengths, Notch, notch_at }
 import ../rules/look { When }
+import ../rules/order { Order }
 import ../rules/plan { Plan }
 import ./shop
 
+const usual_hair = Lengths { top: notch_at(60.0), sides: notch_at(25.0), beard: notch_at(10.0) }
+
+const first_cut = Cut {
+  lengths: Lengths { top: notch_at(35.0), sides: notch_at(6.0), beard: notch_at(3.0) },
+  fade: :mid,
+  beard_shape: :lined,
+}
+
 data Visit {
+  order: Order = Order(usual_hair, first_cut),
+  appearance: Appearance = Appearance {},
+  has_seen_cut: Bool = false,
+}
+
+Visit is Json {
+  is_saved = true
+  version = 2
+
+  fn upgrade(take old: VisitV1) -> Visit {
+    var order = Order(old.today, old.cut)
+    order.restore(old.cut)
+    Visit { order, appearance: old.appearance, has_seen_cut: old.has_seen_cut }
+  }
+}
+
+// A visit as it was first saved, with no record of whether the beard was chosen.
+data VisitV1 {
   today: Lengths = Lengths { top: notch_at(60.0), sides: notch_at(25.0), beard: notch_at(10.0) },
   cut: Cut = Cut {
     lengths: Lengths { top: notch_at(35.0), sides: notch_at(6.0), beard: notch_at(3.0) },
@@ -21,40 +48,44 @@ data Visit {
   has_seen_cut: Bool = false,
 }
 
-Visit is Json
+VisitV1 is Json
 
 live saved = storage.slot("visit", Visit {}, area: :tab)
 
 pub var when = When.before_cut
 
-pub live today = @saved.value.today
-pub live wanted = @saved.value.cut
+pub live today = @saved.value.order.today
+pub live wanted = @saved.value.order.cut
 pub live looks = @saved.value.appearance
 pub live has_seen_cut = @saved.value.has_seen_cut
 pub live todays_plan = Plan(@wanted, @today, shop.guards)
 pub live sitting = Sitting { plan: @todays_plan, when: @when, appearance: @looks }
 
 pub fn set_today(area: Area, notch: Notch) {
-  @saved.change(it => it.today.set(area, notch))
+  @saved.change(it => it.order.set_today(area, notch))
   show(:before_cut)
 }
 
 pub fn set_looks(chosen: Appearance) { @saved.change(it => it.appearance = chosen) }
 
 // A change to the cut is always shown as it would be today.
-pub fn set_cut(chosen: Cut) {
-  @saved.change(it => it.cut = chosen)
+pub fn restyle(chosen: Cut) {
+  @saved.change(it => it.order.restyle(chosen))
   show(:after_cut(0))
 }
 
 pub fn set_length(area: Area, notch: Notch) {
-  var lengths = @wanted.lengths
-  lengths.set(area, notch)
-  set_cut(Cut { ..@wanted, lengths })
+  @saved.change(it => it.order.set_length(area, notch))
+  show(:after_cut(0))
+}
+
+pub fn restore(restored: Cut) {
+  @saved.change(it => it.order.restore(restored))
+  show(:after_cut(0))
 }
 
 pub fn set_service(service: Service, is_wanted: Bool) {
-  @saved.change(it => it.cut.services.set(service, is_wanted))
+  @saved.change(it => it.order.set_service(service, is_wanted))
 }
 
 pub fn show(time: When) {

@@ -20,7 +20,7 @@ pub view BeardStep() {
       items={BeardShape.all}
       chosen={visit.wanted.beard_shape}
       on.choose={
-        visit.set_cut(Cut { ..visit.wanted, beard_shape: value })
+        visit.restyle(Cut { ..visit.wanted, beard_shape: value })
         chair.turn_to(:angled)
       }
     >

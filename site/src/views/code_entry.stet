@@ -11,7 +11,7 @@ import ../state/visit
 fn restore(typed: Str) {
   restored = read_code(typed)
   steps.go_to(:today)
-  visit.set_cut(restored)
+  visit.restore(restored)
   toasts.show(
     either(
       "Your cut is back. Now set today's hair.",

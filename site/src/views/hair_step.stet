@@ -13,7 +13,7 @@ import ./sketches { FadeSketch, NecklineSketch }
 const fade_starts = List.filled_by(last_fade_start + 1, notch => FadeStart(notch))
 
 fn choose(changed: Cut, pose: Pose) {
-  visit.set_cut(changed)
+  visit.restyle(changed)
   chair.turn_to(pose)
 }
 

@@ -52,7 +52,7 @@ view StyleButton(style: Haircut) {
     }
   }
 
-  <button class="plain" aria-pressed={@styled == visit.wanted} on.click={visit.set_cut(@styled)}>
+  <button class="plain" aria-pressed={@styled == visit.wanted} on.click={visit.restyle(@styled)}>
     <canvas
       width={thumbnail_size}
       height={thumbnail_size}

@@ -1,0 +1,84 @@
+// The hair that the customer has, and the cut that he's asking for.
+import json { Json }
+import ./cut { Cut, Service }
+import ./growth { weeks_for_area, weeks_for_cut }
+import ./kit { Kit }
+import ./length { Area, Lengths, Notch }
+import ./plan { Plan }
+
+// Only this file can change an Order, so the claim holds whatever the page does.
+pub type Order { pub readonly today: Lengths, pub readonly cut: Cut, has_chosen_beard: Bool }
+  // Until he chooses a length, he's asking for the beard that he has.
+  claim @has_chosen_beard or @cut.lengths.beard == @today.beard
+
+pub Order is Json
+
+pub fn Order.new(today: Lengths, cut: Cut) -> Order {
+  claim result.today == today and is_same_but_for_beard_length(result.cut, cut)
+  claim not result.has_chosen_beard
+
+  Order { today, cut, has_chosen_beard: false }
+}
+
+pub fn Order.set_today(edit self, area: Area, notch: Notch) {
+  claim is_set(old @today, @today, area, notch)
+  claim @has_chosen_beard == old @has_chosen_beard
+  claim is_same_but_for_beard_length(@cut, old @cut)
+  claim if @has_chosen_beard { @cut == old @cut }
+
+  @today.set(area, notch)
+}
+
+// Giving the beard a length chooses it, even if that's today's.
+pub fn Order.set_length(edit self, area: Area, notch: Notch) {
+  claim is_set(old @cut.lengths, @cut.lengths, area, notch)
+  claim @cut == Cut { ..old @cut, lengths: @cut.lengths } and @today == old @today
+  claim @has_chosen_beard == (area == :beard or old @has_chosen_beard)
+
+  @cut.lengths.set(area, notch)
+  if area == :beard { @has_chosen_beard = true }
+}
+
+// Takes everything from `cut` but the beard's length, which a style or a shape doesn't choose.
+pub fn Order.restyle(edit self, cut: Cut) {
+  claim is_same_but_for_beard_length(@cut, cut) and @today == old @today
+  claim @cut.lengths.beard == old @cut.lengths.beard and @has_chosen_beard == old @has_chosen_beard
+
+  @cut = Cut { ..cut, lengths: Lengths { ..cut.lengths, beard: @cut.lengths.beard } }
+}
+
+pub fn Order.set_service(edit self, service: Service, is_wanted: Bool) {
+  claim @cut == Cut { ..old @cut, services: @cut.services } and @today == old @today
+  claim @has_chosen_beard == old @has_chosen_beard
+
+  @cut.services.set(service, is_wanted)
+}
+
+// Takes the whole of a cut, as from a code, which chooses its beard.
+pub fn Order.restore(edit self, cut: Cut) {
+  claim @cut == cut and @has_chosen_beard and @today == old @today
+
+  @cut = cut
+  @has_chosen_beard = true
+}
+
+spec fn is_set(before: Lengths, after: Lengths, area: Area, notch: Notch) -> Bool {
+  every other: Area {
+    after.notch(other) == if other == area { notch } else { before.notch(other) }
+  }
+}
+
+spec fn is_same_but_for_beard_length(one: Cut, other: Cut) -> Bool {
+  one == Cut { ..other, lengths: Lengths { ..other.lengths, beard: one.lengths.beard } }
+}
+
+// Whatever guards the barber has, it isn't cut shorter than today's, and it adds nothing to the
+// wait.
+pub proof fn unchosen_beard_does_no_harm(order: Order, kit: Kit) {
+  require not order.has_chosen_beard
+  claim Plan(order.cut, order.today, kit).beard.length >= order.today.at(:beard)
+  claim weeks_for_cut(order.today, order.cut.lengths) == max(
+    weeks_for_area(order.today, order.cut.lengths, :top),
+    weeks_for_area(order.today, order.cut.lengths, :sides),
+  )
+}
