@@ -15,6 +15,8 @@ test "the page speaks Turkish when it's asked to, and remembers that" {
 test "a new customer starts afresh once that's confirmed, with the barber's guards kept" {
   tab = open_tab("/")
   slide(tab, "Top", 90.0)
+  go_to(tab, "Beard")
+  slide(tab, "Beard", 3.0)
   go_to(tab, "Hair")
   slide(tab, "Top", 80.0)
   remove_guards(tab, ["#2 (6 mm)"])
@@ -25,7 +27,7 @@ test "a new customer starts afresh once that's confirmed, with the barber's guar
   tab.click("Start again")
   expect tab.texts(css(".readout dd")) == ["60 mm", "25 mm", "10 mm"]
   tab.click("Next")
-  expect tab.texts(css(".readout dd")) == ["35 mm", "10 mm", "3 mm"]
+  expect tab.texts(css(".readout dd")) == ["35 mm", "10 mm", "10 mm"]
 }
 
 test "every step fits a small phone, in both languages" {

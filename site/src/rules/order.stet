@@ -13,11 +13,12 @@ pub type Order { pub readonly today: Lengths, pub readonly cut: Cut, has_chosen_
 
 pub Order is Json
 
+// Starts from `cut`, with today's beard in place of its own.
 pub fn Order.new(today: Lengths, cut: Cut) -> Order {
   claim result.today == today and is_same_but_for_beard_length(result.cut, cut)
   claim not result.has_chosen_beard
 
-  Order { today, cut, has_chosen_beard: false }
+  Order { today, cut: with_beard(cut, today.beard), has_chosen_beard: false }
 }
 
 pub fn Order.set_today(edit self, area: Area, notch: Notch) {
@@ -27,6 +28,7 @@ pub fn Order.set_today(edit self, area: Area, notch: Notch) {
   claim if @has_chosen_beard { @cut == old @cut }
 
   @today.set(area, notch)
+  if not @has_chosen_beard { @cut.lengths.beard = @today.beard }
 }
 
 // Giving the beard a length chooses it, even if that's today's.
@@ -44,7 +46,7 @@ pub fn Order.restyle(edit self, cut: Cut) {
   claim is_same_but_for_beard_length(@cut, cut) and @today == old @today
   claim @cut.lengths.beard == old @cut.lengths.beard and @has_chosen_beard == old @has_chosen_beard
 
-  @cut = Cut { ..cut, lengths: Lengths { ..cut.lengths, beard: @cut.lengths.beard } }
+  @cut = with_beard(cut, @cut.lengths.beard)
 }
 
 pub fn Order.set_service(edit self, service: Service, is_wanted: Bool) {
@@ -60,6 +62,10 @@ pub fn Order.restore(edit self, cut: Cut) {
 
   @cut = cut
   @has_chosen_beard = true
+}
+
+fn with_beard(cut: Cut, beard: Notch) -> Cut {
+  Cut { ..cut, lengths: Lengths { ..cut.lengths, beard } }
 }
 
 spec fn is_set(before: Lengths, after: Lengths, area: Area, notch: Notch) -> Bool {

@@ -14,9 +14,8 @@ import ./shop
 const usual_hair = Lengths { top: notch_at(60.0), sides: notch_at(25.0), beard: notch_at(10.0) }
 
 const first_cut = Cut {
-  lengths: Lengths { top: notch_at(35.0), sides: notch_at(6.0), beard: notch_at(3.0) },
+  lengths: Lengths { ..usual_hair, top: notch_at(35.0), sides: notch_at(6.0) },
   fade: :mid,
-  beard_shape: :lined,
 }
 
 data Visit {
@@ -29,9 +28,16 @@ Visit is Json {
   is_saved = true
   version = 2
 
+  // Those visits began with a 3 mm beard, lined up, so only another length is known to be his
+  // choice. In doubt he keeps today's beard, because hair can't be put back.
   fn upgrade(take old: VisitV1) -> Visit {
     var order = Order(old.today, old.cut)
-    order.restore(old.cut)
+    if old.cut.lengths.beard != notch_at(3.0) {
+      order.restore(old.cut)
+    } else if old.cut.beard_shape == :lined {
+      order.restyle(Cut { ..old.cut, beard_shape: :full })
+    }
+
     Visit { order, appearance: old.appearance, has_seen_cut: old.has_seen_cut }
   }
 }

@@ -1,4 +1,4 @@
-import test_tabs { BrowserTab, css, open_tab }
+import test_tabs { BrowserTab, css, open_blank_tab, open_tab }
 import ../helpers { NoGraphics, enter, go_to, slide }
 import ../rules/code { code_for }
 import ../rules/cut { BeardShape }
@@ -107,4 +107,31 @@ test "whatever he does, the beard is the one that he chose, or else today's" (
     make_move(tab, move, edit told)
     expect_beard(tab, told)
   }
+}
+
+// A buzz cut for a man with a 50 mm beard.
+const first_version = `{"today":{"top":20,"sides":11,"beard":16},`
+  + `"cut":{"lengths":{"top":5,"sides":4,"beard":NOTCH},"styling":"forward","fade":"off",`
+  + `"fade_start":0,"neckline":"square","beard_shape":"SHAPE","services":{"bits":0}},`
+  + `"appearance":{"skin":"olive","hair":"dark_brown","texture":"curly"},"has_seen_cut":true}`
+
+test "a visit that the first version saved opens, and keeps only a beard that he must have chosen" {
+  (saved_notch, saved_shape, length, shape) = each(
+    (3, "lined", "25 mm", "Full"),
+    (3, "goatee", "25 mm", "Goatee"),
+    (5, "lined", "6 mm", "Lined up"),
+    (16, "full", "50 mm", "Full"),
+  )
+
+  text = first_version.replace("NOTCH", "{saved_notch}").replace("SHAPE", saved_shape)
+  tab = open_blank_tab()
+  tab.store(:tab, "visit", text)
+  tab.visit("/")
+  expect tab.texts(css(".length strong")) == ["70 mm", "25 mm", "50 mm"] and tab.is_checked("Curly")
+  slide(tab, "Beard", 25.0)
+  tab.reload()
+  go_to(tab, "Hair")
+  expect tab.texts(css(".length strong")) == ["6 mm", "4.5 mm"] and tab.is_checked("Square")
+  go_to(tab, "Beard")
+  expect tab.texts(css(".length strong")) == [length] and tab.is_checked(shape)
 }

@@ -12,6 +12,7 @@ test "the card has everything that was chosen" {
   for choice in ["Up", "High", "1.5 mm", "Square"] { tab.click(choice) }
   remove_guards(tab, ["#3 (10 mm)"])
   go_to(tab, "Beard")
+  slide(tab, "Beard", 3.0)
   tab.click("Moustache")
   go_to(tab, "Finish")
   tab.click("Ear flame")
@@ -46,7 +47,7 @@ test "the card is saved as a picture, which grows to hold what's on it" {
   tab.click("Save picture")
 
   [plain, washed] = tab.downloads() else panic("two pictures were saved")
-  expect plain.name == "haircut-F75-M32-22J.png" and plain.body[1..4] == "PNG".bytes
+  expect plain.name == "haircut-F78-M22-22P.png" and plain.body[1..4] == "PNG".bytes
 
   // A PNG's width and height are at these places in its header.
   expect plain.body.be32(16) == 1080

@@ -10,6 +10,9 @@ test "the lengths under the mirror go from today's hair, through the cut, to its
   tab = open_tab("/")
   expect readout(tab) == "Today, before the cut | 60 mm | 25 mm | 10 mm"
   tab.click("Next")
+  expect readout(tab) == "Today, after the cut | 35 mm | 6 mm | 10 mm"
+  go_to(tab, "Beard")
+  slide(tab, "Beard", 3.0)
   expect readout(tab) == "Today, after the cut | 35 mm | 6 mm | 3 mm"
   tab.type("Weeks of growth", "1")
   expect readout(tab) == "Grown out for 1 week | 38 mm | 9 mm | 5 mm"
@@ -23,9 +26,9 @@ test "a cut that's too long is shown at today's length, and grows from there" {
   tab = open_tab("/")
   go_to(tab, "Hair")
   slide(tab, "Top", 150.0)
-  expect readout(tab) == "Today, after the cut | 60 mm | 6 mm | 3 mm"
+  expect readout(tab) == "Today, after the cut | 60 mm | 6 mm | 10 mm"
   tab.type("Weeks of growth", "4")
-  expect readout(tab) == "Grown out for 4 weeks | 72 mm | 18 mm | 11 mm"
+  expect readout(tab) == "Grown out for 4 weeks | 72 mm | 18 mm | 18 mm"
 }
 
 test "changing a length brings the mirror back to today" {
