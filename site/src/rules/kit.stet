@@ -21,7 +21,12 @@ pub table Blade  | length: Length | number: Str {
 
 pub Blade is Json
 
-pub fn Blade.is_guard(self) -> Bool { self != :razor and self != :bare_clipper }
+pub fn Blade.is_guard(self) -> Bool {
+  // Anything that leaves more than half a millimetre is a guard, which a barber may lack.
+  claim result == (@length > 5)
+
+  self != :razor and self != :bare_clipper
+}
 
 // Scissors over a comb can cut to any length from this one up.
 pub const shortest_scissor_cut = 100
@@ -37,6 +42,11 @@ pub fn Kit.owns(self, blade: Blade) -> Bool {
 }
 
 pub fn Kit.set_owned(edit self, guard: Blade, is_owned: Bool) {
+  claim if guard.is_guard() { @owns(guard) == is_owned }
+
+  // Ticking one guard never brings back another, or takes one away.
+  claim every other: Blade { other == guard or @owns(other) == (old self).owns(other) }
+
   @missing.retain(other => other != guard)
   if not is_owned { @missing.push(guard) }
 }
