@@ -22,19 +22,21 @@ pub spec fn is_best_step(kit: Kit, shorter: Length, longer: Length) -> Bool {
     or every blade: Blade { not (kit.owns(blade) and shorter < blade.length < longer) }
 }
 
+// Whether the blades lead all the way from `low` to `high`. They're his, they rise, and no guard
+// that would have hidden a line is left in the drawer.
+pub spec fn is_whole_blend(kit: Kit, low: Length, blades: [Blade], high: Length) -> Bool {
+  (every blade in blades { kit.owns(blade) and low < blade.length < high })
+    and (every i in 1..blades.size {
+      blades[i - 1].length < blades[i].length
+        and is_best_step(kit, blades[i - 1].length, blades[i].length)
+    })
+    and is_best_step(kit, low, blades.first()?.length else high)
+    and is_best_step(kit, blades.last()?.length else low, high)
+}
+
 // The blades to use between `low` and `high`, shortest first, and as few as will do.
 pub fn blades_between(kit: Kit, low: Length, high: Length) -> List<Blade> {
-  claim every blade in result { kit.owns(blade) and low < blade.length < high }
-  claim every i in 1..result.size { result[i - 1].length < result[i].length }
-
-  // No guard that would have hidden a line is left in the drawer.
-  claim every i in 1..result.size { is_best_step(kit, result[i - 1].length, result[i].length) }
-  claim if result.is_empty() {
-    is_best_step(kit, low, high)
-  } else {
-    is_best_step(kit, low, result[0].length)
-      and is_best_step(kit, result[result.size - 1].length, high)
-  }
+  claim is_whole_blend(kit, low, result, high)
 
   var blades = List<Blade>(), reached = low
   while not is_smooth(reached, high) {

@@ -1,5 +1,5 @@
 // What the barber will do today, given the cut that's wanted, the hair that's there and his kit.
-import ./blend { blades_between }
+import ./blend { blades_between, is_best_step, is_whole_blend }
 import ./cut { Cut }
 import ./kit { Blade, Kit, shortest_scissor_cut }
 import ./length { Area, Length, Lengths, length_of }
@@ -37,6 +37,17 @@ fn pass_for(kit: Kit, available: Length, wanted: Length) -> Pass {
   if best.length <= available { best } else { Pass { tool: :untouched, length: available } }
 }
 
+// Whether the blade is his, is shorter than the sides, and isn't closer than was asked.
+spec fn can_start_fade(blade: Blade, cut: Cut, kit: Kit, sides: Length) -> Bool {
+  kit.owns(blade) and length_of(cut.fade_start) <= blade.length < sides
+}
+
+spec fn is_fade_start(first: Blade, cut: Cut, kit: Kit, sides: Length) -> Bool {
+  can_start_fade(first, cut, kit, sides) and every blade: Blade {
+    if can_start_fade(blade, cut, kit, sides) { first.length <= blade.length }
+  }
+}
+
 // Only this file can make a Plan, so these claims hold for every plan that the page has.
 pub type Plan {
   pub readonly cut: Cut,
@@ -54,8 +65,15 @@ pub type Plan {
   claim is_possible(@sides, @kit, @today.at(:sides))
   claim is_possible(@beard, @kit, @today.at(:beard))
   claim every blade in @fade { @kit.owns(blade) and blade.length < @sides.length }
-  claim every blade in @crown {
-    @kit.owns(blade) and @sides.length < blade.length < @top.length
+  claim is_whole_blend(@kit, @sides.length, @crown, @top.length)
+  // He gets a fade if he asked for one and the barber has anything to start it with. It starts
+  // with the closest such blade, and runs all the way up to the sides.
+  claim @fade.is_empty()
+    == (@cut.fade == :off
+      or every blade: Blade { not can_start_fade(blade, @cut, @kit, @sides.length) })
+  claim if @fade.first() is some(first) {
+    is_fade_start(first, @cut, @kit, @sides.length)
+      and is_whole_blend(@kit, first.length, @fade[1..], @sides.length)
   }
 
 pub fn Plan.new(cut: Cut, today: Lengths, kit: Kit) -> Plan {
@@ -101,9 +119,24 @@ pub fn Plan.pass(self, area: Area) -> Pass {
   }
 }
 
+// Whether the passes go from one to the other, in rising steps that are as good as the kit allows.
+spec fn runs_between(passes: [Pass], kit: Kit, first: Pass, last: Pass) -> Bool {
+  passes.size >= 2
+    and passes[0] == first
+    and passes[passes.size - 1] == last
+    and every i in 1..passes.size {
+      passes[i - 1].length < passes[i].length
+        and is_best_step(kit, passes[i - 1].length, passes[i].length)
+    }
+}
+
 // The whole fade, from the hairline up to the sides. It's empty if there's no fade.
 pub fn Plan.fade_passes(self) -> List<Pass> {
   claim every pass in result { is_possible(pass, @kit, @today.at(:sides)) }
+  claim result.is_empty() == @fade.is_empty()
+  claim if @fade.first() is some(first) {
+    runs_between(result, @kit, Pass { tool: :blade(first), length: first.length }, @sides)
+  }
 
   if @fade.is_empty() { [] } else { @fade.map(pass_with) + [@sides] }
 }
@@ -111,6 +144,11 @@ pub fn Plan.fade_passes(self) -> List<Pass> {
 // The whole blend from the sides into the top. It's empty unless the top is the longer.
 pub fn Plan.crown_passes(self) -> List<Pass> {
   claim every pass in result { pass == @sides or is_possible(pass, @kit, @today.at(:top)) }
+  claim if @top.length > @sides.length {
+    runs_between(result, @kit, @sides, @top)
+  } else {
+    result.is_empty()
+  }
 
   if @top.length <= @sides.length { return [] }
   var passes = @crown.map(pass_with)
