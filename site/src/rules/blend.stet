@@ -34,14 +34,30 @@ pub spec fn is_whole_blend(kit: Kit, low: Length, blades: [Blade], high: Length)
     and is_best_step(kit, blades.last()?.length else low, high)
 }
 
+// Whether each blade is needed, because the step across it wouldn't be smooth.
+pub spec fn has_none_to_spare(low: Length, blades: [Blade], high: Length) -> Bool {
+  every i in 0..blades.size {
+    not is_smooth(
+      if i == 0 { low } else { blades[i - 1].length },
+      if i == blades.size - 1 { high } else { blades[i + 1].length },
+    )
+  }
+}
+
 // The blades to use between `low` and `high`, shortest first, and as few as will do.
 pub fn blades_between(kit: Kit, low: Length, high: Length) -> List<Blade> {
   claim is_whole_blend(kit, low, result, high)
+  claim has_none_to_spare(low, result, high)
 
   var blades = List<Blade>(), reached = low
   while not is_smooth(reached, high) {
     invariant reached == if blades.is_empty() { low } else { blades[blades.size - 1].length }
     invariant blades.is_empty() or is_best_step(kit, low, blades[0].length)
+    invariant has_none_to_spare(low, blades, high)
+
+    // The last blade went as far as it could, so the next one can't make it needless.
+    invariant blades.is_empty()
+      or goes_farthest(kit, blades.get(blades.size - 2)?.length else low, reached, high)
 
     next = next_blade(kit, reached, high) else break
     blades.push(next)
@@ -51,10 +67,17 @@ pub fn blades_between(kit: Kit, low: Length, high: Length) -> List<Blade> {
   blades
 }
 
+spec fn goes_farthest(kit: Kit, from: Length, to: Length, high: Length) -> Bool {
+  every blade: Blade {
+    if kit.owns(blade) and to < blade.length < high { not is_smooth(from, blade.length) }
+  }
+}
+
 // The longest blade that's a smooth step up, or else the nearest that there is.
 fn next_blade(kit: Kit, reached: Length, high: Length) -> Blade? {
   claim if result is some(next) { kit.owns(next) and reached < next.length < high }
   claim is_best_step(kit, reached, result?.length else high)
+  claim if result is some(next) { goes_farthest(kit, reached, next.length, high) }
 
   nearest = try kit.shortest_from(reached + 1)
   if nearest.length >= high { return none }

@@ -13,9 +13,23 @@ test "lengths that are close, equal or the wrong way round need no blend" {
   expect blades_between(Kit {}, 250, 30).is_empty()
 }
 
+// The claims about blends all rest on this, so each of its limits is tried from both sides.
+test is_smooth {
+  0, 5      => true
+  0, 6      => false
+  45, 95    => true
+  45, 96    => false
+  60, 120   => true
+  60, 121   => false
+  159, 219  => true
+  159, 220  => false
+  160, 1500 => true
+}
+
 test "a line shows only where the hair is too short for scissors" {
   expect leaves_line(15, 60)
   expect not leaves_line(30, 60)
+  expect leaves_line(99, 600)
   expect not leaves_line(100, 600)
 }
 

@@ -1,5 +1,5 @@
 // What the barber will do today, given the cut that's wanted, the hair that's there and his kit.
-import ./blend { blades_between, is_best_step, is_whole_blend }
+import ./blend { blades_between, has_none_to_spare, is_best_step, is_smooth, is_whole_blend }
 import ./cut { Cut }
 import ./kit { Blade, Kit, shortest_scissor_cut }
 import ./length { Area, Length, Lengths, length_of }
@@ -66,6 +66,7 @@ pub type Plan {
   claim is_possible(@beard, @kit, @today.at(:beard))
   claim every blade in @fade { @kit.owns(blade) and blade.length < @sides.length }
   claim is_whole_blend(@kit, @sides.length, @crown, @top.length)
+  claim has_none_to_spare(@sides.length, @crown, @top.length)
   // He gets a fade if he asked for one and the barber has anything to start it with. It starts
   // with the closest such blade, and runs all the way up to the sides.
   claim @fade.is_empty()
@@ -74,6 +75,7 @@ pub type Plan {
   claim if @fade.first() is some(first) {
     is_fade_start(first, @cut, @kit, @sides.length)
       and is_whole_blend(@kit, first.length, @fade[1..], @sides.length)
+      and has_none_to_spare(first.length, @fade[1..], @sides.length)
   }
 
 pub fn Plan.new(cut: Cut, today: Lengths, kit: Kit) -> Plan {
@@ -158,3 +160,13 @@ pub fn Plan.crown_passes(self) -> List<Pass> {
 }
 
 fn pass_with(blade: Blade) -> Pass { Pass { tool: :blade(blade), length: blade.length } }
+
+// A barber who has all the guards leaves no line, in the fade or on the way into the top.
+pub proof fn full_kit_blends_smoothly(plan: Plan) {
+  require every blade: Blade { plan.kit.owns(blade) }
+  claim are_smooth(plan.fade_passes()) and are_smooth(plan.crown_passes())
+}
+
+spec fn are_smooth(passes: [Pass]) -> Bool {
+  every i in 1..passes.size { is_smooth(passes[i - 1].length, passes[i].length) }
+}
