@@ -39,7 +39,12 @@ pub fn Services.set(edit self, service: Service, is_wanted: Bool) {
   @bits = if is_wanted { @bits | bit } else { @bits & ~bit }
 }
 
-pub fn Services.list(self) -> List<Service> { Service.all.filter(service => @has(service)) }
+pub fn Services.list(self) -> List<Service> {
+  // Only what he ticked goes on the card.
+  claim every service: Service { result.has(service) == @has(service) }
+
+  Service.all.filter(service => @has(service))
+}
 
 pub data Cut {
   lengths: Lengths,

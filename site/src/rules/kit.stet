@@ -41,6 +41,10 @@ pub fn Kit.owns(self, blade: Blade) -> Bool {
   not blade.is_guard() or not @missing.has(blade)
 }
 
+pub spec fn Kit.is_full(self) -> Bool {
+  every blade: Blade { @owns(blade) }
+}
+
 pub fn Kit.set_owned(edit self, guard: Blade, is_owned: Bool) {
   claim if guard.is_guard() { @owns(guard) == is_owned }
 

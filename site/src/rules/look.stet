@@ -23,6 +23,14 @@ pub fn When.weeks(self) -> Week {
 // rim that's blended into the sides. `is_shaved` is for a spot outside the neckline or the beard.
 pub data Spot { area: Area, height: Height = full_height, is_shaved: Bool = false }
 
+spec fn shortest_in(plan: Plan, area: Area) -> Int {
+  match area {
+    :top => min(plan.top.length, plan.sides.length)
+    :sides => plan.fade.first()?.length else plan.sides.length
+    :beard => plan.beard.length
+  }
+}
+
 pub fn length_at(plan: Plan, spot: Spot, when: When) -> Length {
   // Nothing is shown longer than the hair that's there today, and what it has had time to grow.
   claim result <= plan.today.at(spot.area) + when.weeks() * weekly_growth(spot.area)
@@ -31,6 +39,19 @@ pub fn length_at(plan: Plan, spot: Spot, when: When) -> Length {
   // Away from the blends and the edges, it's the length that the plan gives.
   claim if when is :after_cut(week) and spot.height == full_height and not spot.is_shaved {
     result == plan.pass(spot.area).length + week * weekly_growth(spot.area)
+  }
+
+  // A blend is never drawn closer than its shortest pass, or longer than the area that it leads to.
+  claim if when is :after_cut(week) and not spot.is_shaved {
+    shortest_in(plan, spot.area)
+      <= result - week * weekly_growth(spot.area)
+      <= plan.pass(spot.area).length
+  }
+
+  // A fade is drawn at the height that was chosen.
+  claim if when == :after_cut(0) and spot.area == :sides and not spot.is_shaved {
+    (if spot.height <= plan.cut.fade.foot { result == shortest_in(plan, :sides) })
+      and (if spot.height >= plan.cut.fade.head { result == plan.sides.length })
   }
 
   match when {
@@ -64,8 +85,8 @@ fn fade_length(plan: Plan, height: Height) -> Length {
 
 // Gives each step of a blend an equal band. A step that the kit can't smooth is shown as a line.
 fn along_blend(low: Length, blades: [Blade], high: Length, progress: Height) -> Length {
-  proved require low <= high and every blade in blades { blade.length <= high }
-  claim result <= high
+  proved require low <= high and every blade in blades { low <= blade.length <= high }
+  claim low <= result <= high
   claim if progress == full_height { result == high }
 
   if progress == full_height { return high }

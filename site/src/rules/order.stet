@@ -50,6 +50,11 @@ pub fn Order.restyle(edit self, cut: Cut) {
 }
 
 pub fn Order.set_service(edit self, service: Service, is_wanted: Bool) {
+  claim every other: Service {
+    @cut.services.has(other)
+      == if other == service { is_wanted } else { (old @cut.services).has(other) }
+  }
+
   claim @cut == Cut { ..old @cut, services: @cut.services } and @today == old @today
   claim @has_chosen_beard == old @has_chosen_beard
 

@@ -86,12 +86,21 @@ pub fn Plan.new(cut: Cut, today: Lengths, kit: Kit) -> Plan {
     result.pass(area).length >= min(cut.lengths.at(area), today.at(area))
   }
 
+  // A missing guard costs no more than it must: nothing that he has would come closer.
+  claim every area: Area {
+    every other: Pass {
+      if is_possible(other, kit, today.at(area)) and other.length >= cut.lengths.at(area) {
+        result.pass(area).length <= other.length
+      }
+    }
+  }
+
   claim every blade in result.fade { blade.length >= length_of(cut.fade_start) }
   claim if cut.fade == :off { result.fade.is_empty() }
 
   // With all the guards and enough hair, he gets just what he asked for.
   claim every area: Area {
-    if kit.missing.is_empty() and cut.lengths.at(area) <= today.at(area) {
+    if kit.is_full() and cut.lengths.at(area) <= today.at(area) {
       result.pass(area).length == cut.lengths.at(area)
     }
   }
@@ -163,7 +172,7 @@ fn pass_with(blade: Blade) -> Pass { Pass { tool: :blade(blade), length: blade.l
 
 // A barber who has all the guards leaves no line, in the fade or on the way into the top.
 pub proof fn full_kit_blends_smoothly(plan: Plan) {
-  require every blade: Blade { plan.kit.owns(blade) }
+  require plan.kit.is_full()
   claim are_smooth(plan.fade_passes()) and are_smooth(plan.crown_passes())
 }
 
