@@ -20,6 +20,8 @@ pub fn verdict(plan: Plan) -> Phrase {
 
 // Says why an area won't have the length that was asked for. It's none if the area will.
 pub fn shortfall(plan: Plan, area: Area) -> Phrase? {
+  claim (result is none) == (plan.pass(area).length == plan.cut.lengths.at(area))
+
   (wanted, left) = (plan.cut.lengths.at(area), plan.pass(area).length)
   if left == wanted { return none }
   (asked, given) = (millimetres(wanted), millimetres(left))
@@ -76,7 +78,13 @@ fn fade_shortfall(plan: Plan) -> Phrase? {
   )
 }
 
+pub spec fn count_lines(passes: [Pass]) -> Int {
+  range_list(1, passes.size).count(i => leaves_line(passes[i - 1].length, passes[i].length))
+}
+
 fn line_warnings(passes: [Pass]) -> List<Phrase> {
+  claim result.size == count_lines(passes)
+
   var warnings = List<Phrase>()
   for i in 1..passes.size {
     if not leaves_line(passes[i - 1].length, passes[i].length) { continue }

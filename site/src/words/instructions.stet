@@ -1,6 +1,6 @@
 // What the card tells the barber. A length is always what's left, and never what comes off.
 import ../rules/cut { BeardShape, Styling }
-import ../rules/length { Area }
+import ../rules/length { Area, length_of }
 import ../rules/plan { Pass, Plan }
 import ./advice
 import ./names { area_name, millimetres }
@@ -31,11 +31,23 @@ pub fn instructions_for(plan: Plan) -> List<Instruction> {
 
 // Each way in which today's cut differs from the one that the code stands for.
 pub fn cautions_for(plan: Plan) -> List<Phrase> {
+  // A card with no cautions holds no surprise, and one with no surprise has no cautions.
+  claim result.is_empty() == is_just_as_asked(plan)
+
   shortfalls = Area.all.filter_map(
     area => advice.shortfall(plan, area).map(reason => joined([area_name(area), reason], ": "))
   )
 
   shortfalls + advice.blend_notes(plan)
+}
+
+// Each area and the fade's start have the length that he asked for, and there's no line or step.
+spec fn is_just_as_asked(plan: Plan) -> Bool {
+  (every area: Area { plan.pass(area).length == plan.cut.lengths.at(area) })
+    and (plan.cut.fade == :off or plan.fade.first()?.length == length_of(plan.cut.fade_start))
+    and advice.count_lines(plan.fade_passes()) == 0
+    and advice.count_lines(plan.crown_passes()) == 0
+    and (plan.top.length >= plan.sides.length or plan.top.tool == :untouched)
 }
 
 fn describe(pass: Pass) -> Phrase {
