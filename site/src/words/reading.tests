@@ -1,0 +1,130 @@
+// Reads any card as its readers would, by picking the guards and the figures out of its words.
+// It uses none of the code that writes them.
+import ../rules/cut { Cut }
+import ../rules/kit { Blade, Kit }
+import ../rules/length { Area, Lengths }
+import ../rules/plan { Pass, Plan }
+import ./advice
+import ./instructions { cautions_for, instructions_for }
+import ./phrase { Phrase }
+
+const area_titles: [Str; 3] = ["Üst", "Yanlar ve arka", "Sakal"]
+
+fn words_of(text: Str) -> List<Text> {
+  var plain: Text = text
+  for mark in [", ", ". ", ": ", "(", ")", "#"] { plain = "{plain} ".replace(mark, " ") }
+  plain.words().list().map(word => "{word}")
+}
+
+// Each word that comes just before one of these units, as the 6 does in "6 mm".
+fn figures_before(units: [Str], text: Str) -> List<Text> {
+  words = words_of(text)
+  var figures = List<Text>()
+  for i in 1..words.size {
+    if units.has(words[i]) { figures.push(words[i - 1]) }
+  }
+
+  figures
+}
+
+// In tenths of a millimetre. Turkish writes 4.5 as 4,5.
+fn lengths_in(turkish: Str) -> List<Int> {
+  figures_before(["mm"], turkish).map(figure => {
+    digits = if figure.has(',') { figure.replace(",", "") } else { "{figure}0" }
+    digits.to_int() else panic("a length is a number")
+  })
+}
+
+fn guards_in(turkish: Str) -> List<Text> { figures_before(["no", "numara"], turkish) }
+
+fn numbers_of(passes: [Pass]) -> List<Text> {
+  passes.filter_map(pass => match pass.tool {
+    :blade(blade) if blade != :razor => some("{blade.number}")
+    else => none
+  })
+}
+
+fn turkish_under(title: Str, plan: Plan) -> Text {
+  instructions_for(plan).first_where(line => line.title.tr == title)?.detail.tr else ""
+}
+
+fn all_phrases(plan: Plan) -> List<Phrase> {
+  instructions_for(plan).map(line => line.detail) + cautions_for(plan) + [advice.verdict(plan)]
+}
+
+test "the card never names a guard that the barber hasn't got" (
+  cut: Cut,
+  today: Lengths,
+  kit: Kit,
+) {
+  lacking = kit.missing.filter(blade => blade.length > 5).map(blade => "{blade.number}")
+  for words in all_phrases(Plan(cut, today, kit)) {
+    expect not guards_in(words.tr).any(number => lacking.has(number))
+  }
+}
+
+test "the Turkish gives each area's own guard and length" (cut: Cut, today: Lengths, kit: Kit) {
+  plan = Plan(cut, today, kit)
+  for i, pass in [plan.top, plan.sides, plan.beard] {
+    line = turkish_under(area_titles[i], plan)
+    expect guards_in(line) == numbers_of([pass])
+    expect line.starts_with("Makasla") == (pass.tool == :scissors)
+
+    // Bare skin needs no length, unless he's leaving a bare scalp to grow.
+    is_bare = pass.length == 0 and (pass.tool != :untouched or Area.all[i] == :beard)
+    expect lengths_in(line) == if is_bare { [] } else { [Int(pass.length)] }
+  }
+}
+
+test "the Turkish gives each blend's guards, in order" (cut: Cut, today: Lengths, kit: Kit) {
+  plan = Plan(cut, today, kit)
+  blends = [("Geçiş (fade)", plan.fade_passes()), ("Üste bağlama", plan.crown_passes())]
+  for (title, passes) in blends {
+    line = turkish_under(title, plan)
+    expect guards_in(line) == numbers_of(passes)
+    expect line.split_text(" → ").count(_ => true) == max(1, passes.size)
+  }
+}
+
+test "he reads the same figures in English as the barber does in Turkish" (
+  cut: Cut,
+  today: Lengths,
+  kit: Kit,
+) {
+  for words in all_phrases(Plan(cut, today, kit)) {
+    expect words_of(words.en).filter(is_figure)
+      == words_of(words.tr).filter(is_figure).map(figure => figure.replace(",", "."))
+  }
+}
+
+fn is_figure(word: Str) -> Bool { word == "½" or word[0].is_digit() }
+
+// Lets an area grow a week at a time, by the README's rates.
+fn weeks_to_grow(area: Area, today: Lengths, wanted: Lengths) -> Int {
+  var length: Int = today.at(area), weeks = 0
+  while length < wanted.at(area) {
+    length += if area == :beard { 20 } else { 30 }
+    weeks += 1
+  }
+
+  weeks
+}
+
+test "the card gives each area's wait, and the verdict gives the longest" (
+  cut: Cut,
+  today: Lengths,
+  kit: Kit,
+) {
+  plan = Plan(cut, today, kit)
+  waits = Area.all.map(area => weeks_to_grow(area, today, cut.lengths))
+  for i, title in area_titles {
+    cautions = cautions_for(plan).filter(caution => caution.tr.starts_with("{title}: "))
+    expect cautions.flat_map(caution => figures_before(["hafta"], caution.tr)) == as_read(waits[i])
+  }
+
+  expect figures_before(["hafta"], advice.verdict(plan).tr) == as_read(waits.max() else 0)
+}
+
+fn as_read(weeks: Int) -> List<Text> {
+  if weeks == 0 { [] } else { ["{weeks}"] }
+}
