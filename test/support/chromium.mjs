@@ -66,6 +66,7 @@ class Browser {
       `--user-data-dir=${join(folder, "profile")}`,
       "--window-size=1280,900",
       "--disable-background-networking",
+      "--force-prefers-reduced-motion",
       "--use-angle=swiftshader",
       "--enable-unsafe-swiftshader",
       ...(process.env.STET_NO_BROWSER_SANDBOX === "1" ? ["--no-sandbox"] : []),
