@@ -50,6 +50,9 @@ await inChromium(async browser => {
     await tab.click("Style", style, "Card");
     undisturbed[name] = await pictures(tab);
   }
+
+  await tab.click("Style");
+  undisturbed.gallery = await pictures(tab);
 });
 
 assert.notEqual(undisturbed.quiff.head, undisturbed.buzz.head);
@@ -76,3 +79,22 @@ scenario("after WebGL is lost, the mirror and the card show the cut that's chose
   await tab.click("Finish", "Card");
   await shows(tab, undisturbed.buzz);
 });
+
+// This wipes every canvas as well, and nobody touches the page afterward.
+scenario("the mirror and the card come back after the graphics driver crashes", async (tab, browser) => {
+  await crashDriver(tab, browser);
+  await shows(tab, undisturbed.quiff);
+});
+
+scenario("the gallery comes back after the graphics driver crashes", async (tab, browser) => {
+  await tab.click("Style", "Buzz cut");
+  await shows(tab, undisturbed.gallery);
+  await crashDriver(tab, browser);
+  await shows(tab, undisturbed.gallery);
+});
+
+async function crashDriver(tab, browser) {
+  await tab.run(() => addEventListener("contextlost", () => graphics.wasWiped = true, true));
+  await browser.send("Browser.crashGpuProcess");
+  await eventually(async () => assert.ok(await tab.run(() => graphics.wasWiped)));
+}

@@ -34,6 +34,16 @@ var dummy: Frozen<Mannequin>? = none
 // A browser may also have WebGL and then refuse it, which shows when the studio is opened.
 pub var is_unavailable = not Graphics.has_webgl()
 
+// This goes up whenever a picture may have been spoiled. Whatever paints one reads it first, and
+// paints again when it changes.
+pub var mishaps = 0
+
+// A canvas is blank when it comes back from a crash of the graphics driver.
+task notice_wiped_canvases {
+  window.on_contextrestored(_ => @mishaps += 1, capture: true)
+  await until false
+}
+
 // Growing every hair takes too long to keep up with a slider, so the mirror is rough until it
 // rests.
 pub live mirror_detail: Detail = if hurry.running { :rough } else { :fine }

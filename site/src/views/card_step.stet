@@ -5,6 +5,7 @@ import icons { Icon }
 import widgets/toasts
 import ../card/picture { paint_card }
 import ../rules/code { code_for }
+import ../state/easel
 import ../state/language { either, spoken }
 import ../state/visit
 import ../words/instructions { cautions_for, instructions_for }
@@ -49,9 +50,9 @@ view CardText() {
 
 fn keep_painted(canvas: HTMLCanvasElement) {
   loop {
-    (plan, looks) = (visit.todays_plan, visit.looks)
+    (plan, looks, mishaps) = (visit.todays_plan, visit.looks, easel.mishaps)
     paint_card(canvas, plan, looks)
-    await until visit.todays_plan != plan or visit.looks != looks
+    await until visit.todays_plan != plan or visit.looks != looks or easel.mishaps != mishaps
   }
 }
 

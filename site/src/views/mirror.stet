@@ -75,8 +75,12 @@ fn keep_painted(canvas: HTMLCanvasElement) {
   loop {
     _ = await Window.next_frame()
     (sitting, angle, detail) = (visit.sitting, chair.angle, easel.mirror_detail)
+    mishaps = easel.mishaps
     pen.clear_rect(0, 0, picture_size, picture_size)
     easel.paint(sitting, detail, angle, pen, Frame { size: picture_size })
-    await until visit.sitting != sitting or chair.angle != angle or easel.mirror_detail != detail
+    await until visit.sitting != sitting
+      or chair.angle != angle
+      or easel.mirror_detail != detail
+      or easel.mishaps != mishaps
   }
 }

@@ -45,10 +45,10 @@ view StyleButton(style: Haircut) {
     loop {
       // Each takes a frame of its own, so that the page doesn't freeze while they're all painted.
       for _ in 0..=Int(style) { _ = await Window.next_frame() }
-      painted = @sitting
+      (painted, mishaps) = (@sitting, easel.mishaps)
       pen.clear_rect(0, 0, thumbnail_size, thumbnail_size)
       easel.paint(painted, :rough, thumbnail_angle, pen, Frame { size: thumbnail_size })
-      await until @sitting != painted
+      await until @sitting != painted or easel.mishaps != mishaps
     }
   }
 
