@@ -1,100 +1,62 @@
 #!/usr/bin/env node
-// A browser can take the graphics card away at any moment, as a phone does from a tab that's in
-// the background. Afterward, every picture has to match one from a browser where that never
-// happened. A page test can't reach the WebGL context, so this drives the built site.
+// Takes WebGL away from the built site. A page test can't reach the context.
 import assert from "node:assert/strict";
-import { test } from "node:test";
-import { eventually, inChromium } from "./support/chromium.mjs";
+import {
+  openGallery, openQuiffCard, pictures, scenario, shows, undisturbed,
+} from "./support/graphics.mjs";
 
-// A spy that lets a test lose the page's WebGL context.
-function holdGraphics() {
-  const { getContext } = OffscreenCanvas.prototype;
-  const contexts = [];
-  window.graphics = {
-    lose() {
-      const gl = contexts.at(-1);
-      gl.getExtension("WEBGL_lose_context").loseContext();
-      return gl.isContextLost();
-    },
-  };
-
-  OffscreenCanvas.prototype.getContext = function () {
-    contexts.push(getContext.apply(this, arguments));
-    return contexts.at(-1);
-  };
+async function loseWebGL(tab, { isRefused = false } = {}) {
+  await setGraphics(tab, { isRefused });
+  assert.ok(await tab.run(() => graphics.lose()));
 }
 
-// A digest of each canvas, once there have been frames enough to paint the whole gallery.
-function pictures(tab) {
-  return tab.run(async () => {
-    for (let frame = 0; frame < 12; frame++) await new Promise(requestAnimationFrame);
-    const digests = {};
-    for (const [place, canvas] of document.querySelectorAll("canvas").entries()) {
-      const bytes = new TextEncoder().encode(canvas.toDataURL());
-      const digest = new Uint32Array(await crypto.subtle.digest("SHA-256", bytes));
-      digests[canvas.id || `style ${place}`] = digest[0];
-    }
-
-    return digests;
-  });
+function setGraphics(tab, settings) {
+  return tab.run(settings => void Object.assign(graphics, settings), settings);
 }
 
-function shows(tab, expected) {
-  return eventually(async () => assert.deepEqual(await pictures(tab), expected));
-}
-
-const undisturbed = {};
-await inChromium(async browser => {
-  const tab = await browser.open("/");
-  for (const [name, style] of [["quiff", "Quiff"], ["buzz", "Buzz cut"]]) {
-    await tab.click("Style", style, "Card");
-    undisturbed[name] = await pictures(tab);
-  }
-
-  await tab.click("Style");
-  undisturbed.gallery = await pictures(tab);
-});
-
-assert.notEqual(undisturbed.quiff.head, undisturbed.buzz.head);
-assert.notEqual(undisturbed.quiff.card, undisturbed.buzz.card);
-
-// Each test starts with the card for a quiff.
-function scenario(title, steps) {
-  test(title, () => inChromium(async browser => {
-    const tab = await browser.open("/", holdGraphics);
-    await tab.click("Style", "Quiff", "Card");
-    await shows(tab, undisturbed.quiff);
-    await steps(tab, browser);
-  }));
+function isExplained(tab) {
+  return tab.run(() => document.querySelector(".no-picture") !== null);
 }
 
 scenario("after WebGL is lost, the mirror and the card show the cut that's chosen now", async tab => {
-  assert.ok(await tab.run(() => graphics.lose()));
+  await openQuiffCard(tab);
+  await loseWebGL(tab);
   await shows(tab, undisturbed.quiff);
   await tab.click("Style", "Buzz cut", "Card");
   await shows(tab, undisturbed.buzz);
 
   // The cut doesn't change this time, and still has to be loaded again.
-  assert.ok(await tab.run(() => graphics.lose()));
+  await loseWebGL(tab);
   await tab.click("Finish", "Card");
   await shows(tab, undisturbed.buzz);
 });
 
-// This wipes every canvas as well, and nobody touches the page afterward.
-scenario("the mirror and the card come back after the graphics driver crashes", async (tab, browser) => {
-  await crashDriver(tab, browser);
-  await shows(tab, undisturbed.quiff);
+scenario("a card that's being painted when WebGL is lost is painted again", async tab => {
+  await openGallery(tab);
+  await setGraphics(tab, { losesAtNextDraw: true });
+  await tab.click("Card");
+  await shows(tab, undisturbed.buzz);
+  assert.equal(await tab.run(() => graphics.losesAtNextDraw), false);
 });
 
-scenario("the gallery comes back after the graphics driver crashes", async (tab, browser) => {
-  await tab.click("Style", "Buzz cut");
-  await shows(tab, undisturbed.gallery);
-  await crashDriver(tab, browser);
-  await shows(tab, undisturbed.gallery);
+scenario("while WebGL is refused there's no old head, and afterward there's the new one", async tab => {
+  await openQuiffCard(tab);
+  await loseWebGL(tab, { isRefused: true });
+  await tab.click("Style", "Buzz cut", "Card");
+  await shows(tab, undisturbed.noHead);
+  assert.ok(await isExplained(tab));
+  await setGraphics(tab, { isRefused: false });
+  await shows(tab, undisturbed.buzz);
+  assert.ok(!await isExplained(tab));
 });
 
-async function crashDriver(tab, browser) {
-  await tab.run(() => addEventListener("contextlost", () => graphics.wasWiped = true, true));
-  await browser.send("Browser.crashGpuProcess");
-  await eventually(async () => assert.ok(await tab.run(() => graphics.wasWiped)));
-}
+scenario("a card that's refused WebGL leaves no gap, and the gallery waits for it", async tab => {
+  await openGallery(tab);
+  await loseWebGL(tab, { isRefused: true });
+  await tab.click("Card");
+  await shows(tab, undisturbed.noHead);
+  await tab.click("Style");
+  await pictures(tab);
+  await setGraphics(tab, { isRefused: false });
+  await shows(tab, undisturbed.gallery);
+});

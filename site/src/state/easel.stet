@@ -44,6 +44,16 @@ task notice_wiped_canvases {
   await until false
 }
 
+// A browser that has given us WebGL before will usually give it again, after a while.
+task ask_for_webgl_again {
+  run while @is_unavailable and @dummy is not none
+
+  loop {
+    await sleep(2s)
+    open()
+  }
+}
+
 // Growing every hair takes too long to keep up with a slider, so the mirror is rough until it
 // rests.
 pub live mirror_detail: Detail = if hurry.running { :rough } else { :fine }
@@ -72,15 +82,25 @@ pub fn paint(
 
     ready.studio.draw(stand.model, angle, pen, frame)
   }
+
+  // If WebGL was lost on the way, nothing has been drawn.
+  if @easel?.studio.is_lost() else false { close() }
 }
 
 fn open() {
-  room = Studio.open() else {
-    @is_unavailable = true
-    @easel = none
-    return
-  }
-
+  room = Studio.open() else return close()
   @easel = Easel { studio: room, stands: Detail.all.map(_ => Stand { model: room.new_model() }) }
   if @dummy is none { @dummy = Frozen.of(Mannequin()) }
+  set_unavailable(false)
+}
+
+fn close() {
+  @easel = none
+  set_unavailable(true)
+}
+
+// Every picture is out of date when the head comes or goes.
+fn set_unavailable(is_gone: Bool) {
+  if is_gone != @is_unavailable { @mishaps += 1 }
+  @is_unavailable = is_gone
 }

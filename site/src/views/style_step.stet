@@ -40,7 +40,7 @@ view StyleButton(style: Haircut) {
   }
 
   fn keep_painted(canvas: HTMLCanvasElement) {
-    if easel.is_unavailable { return }
+    await until not easel.is_unavailable
     pen = canvas.get_context("2d") else return
     loop {
       // Each takes a frame of its own, so that the page doesn't freeze while they're all painted.
