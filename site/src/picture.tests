@@ -1,6 +1,6 @@
 // These read the mirror's own pixels, so they have WebGL.
 import test_tabs { BrowserTab, css, open_tab, wait }
-import ./helpers { go_to, slide }
+import ./helpers { go_to, remove_guards, slide }
 
 with test_tabs
 
@@ -80,4 +80,43 @@ test "the gallery's quiff is only as tall as today's hair allows" {
   box = tab.bounding_box(quiff)
   expect tab.color_at(quiff, box.width * 0.55, box.height * 0.4).a == 255
   expect (tab.color_at(quiff, box.width * 0.55, box.height * 0.115).a > 128) == is_tall
+}
+
+// How light the scalp is above the ear, in the gallery's picture at this place, from 0 to 255.
+fn scalp_in_gallery(tab: BrowserTab, place: Int) -> Int {
+  picture = css(".gallery button:nth-of-type({place}) canvas")
+  box = tab.bounding_box(picture)
+  pixels = [0.32, 0.34, 0.36, 0.38].map(
+    across => tab.color_at(picture, box.width * across, box.height * 0.36)
+  )
+
+  expect pixels.all(pixel => pixel.a == 255)
+  pixels.sum(pixel => pixel.r) / pixels.size
+}
+
+test "the gallery gives a shaved head no hair, in any style" {
+  set_time_limit(180s)
+  tab = open_with_head()
+  slide(tab, "Top", 0.0)
+  slide(tab, "Sides and back", 0.0)
+  go_to(tab, "Style")
+  wait(10s)
+
+  // Bare scalp is about 215, and one week's growth brings it down to about 135.
+  for place in 1..=9 { expect scalp_in_gallery(tab, place) > 195 }
+}
+
+test "the gallery shows a buzz cut as long as the barber's guards will leave it" {
+  set_time_limit(180s)
+  tab = open_with_head()
+  go_to(tab, "Style")
+  wait(2s)
+  with_all_guards = scalp_in_gallery(tab, 1)
+  go_to(tab, "Hair")
+  remove_guards(tab, ["#1½ (4.5 mm)", "#2 (6 mm)"])
+  go_to(tab, "Style")
+  wait(2s)
+
+  // The sides go from 4.5 mm to 10 mm, which hides more of the scalp.
+  expect scalp_in_gallery(tab, 1) < with_all_guards - 20
 }

@@ -59,6 +59,23 @@ test "no hair is drawn longer than today's and its growth" (
   }
 }
 
+// Short hair shows mostly as the colour of the skin under it.
+test "no skin is shaded darker than today's hair and its growth would make it" (
+  cut: Cut,
+  today: Lengths,
+  kit: Kit,
+  when: When,
+  places: [(i8, i8, i8); 8],
+) {
+  sitting = Sitting { plan: Plan(cut, today, kit), when, appearance: Appearance {} }
+  for (x, y, z) in places {
+    site = root_near(point(F64(x), F64(y), F64(z))).site
+    grown = when.weeks() * if site.area == :beard { 2 } else { 3 }
+    longest = F64(today.at(site.area)) / 10.0 + F64(grown)
+    expect coverage(site, sitting) <= hidden_by(longest) + 1e-6
+  }
+}
+
 test "the cut that's chosen makes no difference to the hair before it" (cut: Cut) {
   before = Sitting { ..fresh(cut), when: :before_cut }
   uncut = Sitting { ..fresh(Cut { lengths: shaggy }), when: :before_cut }
