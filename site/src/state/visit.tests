@@ -135,3 +135,19 @@ test "a visit that the first version saved opens, and keeps only a beard that he
   go_to(tab, "Beard")
   expect tab.texts(css(".length strong")) == [length] and tab.is_checked(shape)
 }
+
+// The proofs take every Order's claim as given, and storage is the one way to get round it.
+test "a saved visit whose unchosen beard isn't today's is dropped" {
+  tab = open_tab("/")
+  slide(tab, "Top", 90.0)
+  go_to(tab, "Beard")
+  slide(tab, "Beard", 3.0)
+  text = tab.stored(:tab, "visit") else panic("the visit was saved")
+  tab.reload()
+  expect tab.texts(css(".length strong")) == ["90 mm", "25 mm", "10 mm"]
+  tab.store(:tab, "visit", text.replace(`"has_chosen_beard":true`, `"has_chosen_beard":false`))
+  tab.reload()
+  expect tab.texts(css(".length strong")) == ["60 mm", "25 mm", "10 mm"]
+  go_to(tab, "Beard")
+  expect tab.texts(css(".length strong")) == ["10 mm"]
+}
