@@ -53,6 +53,8 @@ pub fn blades_between(kit: Kit, low: Length, high: Length) -> List<Blade> {
   while not is_smooth(reached, high) {
     invariant reached == if blades.is_empty() { low } else { blades[blades.size - 1].length }
     invariant blades.is_empty() or is_best_step(kit, low, blades[0].length)
+
+    // Every blade so far is needed, even if the blend stops here.
     invariant has_none_to_spare(low, blades, high)
 
     // The last blade went as far as it could, so the next one can't make it needless.

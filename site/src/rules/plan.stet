@@ -144,7 +144,8 @@ spec fn runs_between(passes: [Pass], kit: Kit, first: Pass, last: Pass) -> Bool 
 // The whole fade, from the hairline up to the sides. It's empty if there's no fade.
 pub fn Plan.fade_passes(self) -> List<Pass> {
   claim every pass in result { is_possible(pass, @kit, @today.at(:sides)) }
-  claim result.is_empty() == @fade.is_empty()
+  claim result.size == if @fade.is_empty() { 0 } else { @fade.size + 1 }
+  claim every i in 0..@fade.size { result[i].tool == :blade(@fade[i]) }
   claim if @fade.first() is some(first) {
     runs_between(result, @kit, Pass { tool: :blade(first), length: first.length }, @sides)
   }
@@ -157,6 +158,8 @@ pub fn Plan.crown_passes(self) -> List<Pass> {
   claim every pass in result { pass == @sides or is_possible(pass, @kit, @today.at(:top)) }
   claim if @top.length > @sides.length {
     runs_between(result, @kit, @sides, @top)
+      and result.size == @crown.size + 2
+      and every i in 0..@crown.size { result[i + 1].tool == :blade(@crown[i]) }
   } else {
     result.is_empty()
   }
