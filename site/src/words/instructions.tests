@@ -84,3 +84,25 @@ test "the beard's line has a length and a shape just when there's a beard to kee
     }
   }
 }
+
+test "a man who's growing out his sides isn't clipped closer than he asked for them" {
+  shaved_sides = samples.millimetres(60.0, 0.5, 0.0)
+  plan = Plan(Cut { lengths: samples.millimetres(60.0, 25.0, 0.0) }, shaved_sides, Kit {})
+  expect written(plan, :en)[..3] == [
+    "Top | Scissors, leaving 60 mm, combed forward",
+    "Into the top | #8 → Scissors",
+    "Sides and back | Don't shorten (0.5 mm)",
+  ]
+
+  expect cautions_for(plan).map(caution => caution.en) == [
+    "Sides and back: 25 mm needs 9 weeks of growth. Today it stays at 0.5 mm.",
+    "The top isn't cut below 25 mm, so there's a step until the sides have grown.",
+  ]
+}
+
+test "a top and sides that are both being grown out aren't blended" {
+  short = samples.millimetres(16.0, 3.0, 0.0)
+  plan = Plan(Cut { lengths: samples.millimetres(120.0, 35.0, 0.0) }, short, Kit {})
+  expect written(plan, :en)[..2]
+    == ["Top | Don't shorten (16 mm), combed forward", "Sides and back | Don't shorten (3 mm)"]
+}
