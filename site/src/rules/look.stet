@@ -1,9 +1,9 @@
 // How long the hair is at each spot on the head. Every picture takes its lengths from here.
 import ./blend { leaves_line }
-import ./cut { Height, full_height }
+import ./cut { Cut, Height, full_height }
 import ./growth { weekly_growth }
 import ./kit { Blade }
-import ./length { Area, Length }
+import ./length { Area, Length, length_of }
 import ./plan { Plan }
 
 pub const last_week = 8
@@ -31,10 +31,23 @@ spec fn shortest_in(plan: Plan, area: Area) -> Int {
   }
 }
 
+// The closest that he has asked for anywhere in an area, counting its blend.
+spec fn closest_asked(cut: Cut, area: Area) -> Int {
+  match area {
+    :top => min(cut.lengths.at(:top), cut.lengths.at(:sides))
+    :sides if cut.fade != :off => min(cut.lengths.at(:sides), length_of(cut.fade_start))
+    else => cut.lengths.at(area)
+  }
+}
+
 pub fn length_at(plan: Plan, spot: Spot, when: When) -> Length {
   // Nothing is shown longer than the hair that's there today, and what it has had time to grow.
   claim result <= plan.today.at(spot.area) + when.weeks() * weekly_growth(spot.area)
   claim if when == :before_cut { result == plan.today.at(spot.area) }
+
+  // Not even a blend takes hair closer than he asked.
+  claim spot.is_shaved
+    or result >= min(closest_asked(plan.cut, spot.area), plan.today.at(spot.area))
 
   // Away from the blends and the edges, it's the length that the plan gives.
   claim if when is :after_cut(week) and spot.height == full_height and not spot.is_shaved {

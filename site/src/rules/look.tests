@@ -1,6 +1,5 @@
-import ./cut { Cut }
 import ./kit { Kit }
-import ./length { Lengths }
+import ./length { Lengths, Notch }
 import ./samples { millimetres }
 
 const shaggy = millimetres(70.0, 35.0, 16.0)
@@ -41,5 +40,18 @@ test "hair never gets shorter on the way up an area" (
     length = length_at(plan, Spot { area, height }, :after_cut(0))
     expect length >= below
     below = length
+  }
+}
+
+// Otherwise he'd come back after his wait, and find that today's cut had made it longer.
+test "a top that's long enough is cut just as it will be once the sides have grown" (
+  cut: Cut,
+  sides: Notch,
+) {
+  grown = millimetres(150.0, 150.0, 150.0)
+  (now, later) = (Plan(cut, Lengths { ..grown, sides }, Kit {}), Plan(cut, grown, Kit {}))
+  for height in 0..=full_height by 25 {
+    spot = Spot { area: :top, height }
+    expect length_at(now, spot, :after_cut(0)) == length_at(later, spot, :after_cut(0))
   }
 }

@@ -65,6 +65,8 @@ pub type Plan {
   claim is_possible(@sides, @kit, @today.at(:sides))
   claim is_possible(@beard, @kit, @today.at(:beard))
   claim every blade in @fade { @kit.owns(blade) and blade.length < @sides.length }
+  // Hair can't be put back, so no guard goes into the top that's closer than he asked for the sides.
+  claim every blade in @crown { blade.length >= @cut.lengths.at(:sides) }
   claim is_whole_blend(@kit, @sides.length, @crown, @top.length)
   claim has_none_to_spare(@sides.length, @crown, @top.length)
   // He gets a fade if he asked for one and the barber has anything to start it with. It starts
