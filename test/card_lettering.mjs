@@ -72,7 +72,7 @@ test("a card with every service and the longest fade is all legible, with no hea
     assert.deepEqual(card.large, [
       "Usta, böyle olsun lütfen",
       "Üst | Makasla, 150 mm kalacak, geriye taranacak",
-      "Üste bağlama | Kendi boyu → Makas",
+      "Üste bağlama | Makas → Makas",
       "Yanlar ve arka | Kısaltılmayacak (100 mm)",
       "Geçiş (fade) | Yüksek: Ustura → 0 no → ½ no → 1½ no → 2 no → 3 no → 4 no → 6 no → Kendi boyu",
       "Ense | Yuvarlak",
@@ -88,7 +88,7 @@ test("a card with every service and the longest fade is all legible, with no hea
 
     assert.deepEqual(card.small, [
       "Like this, please",
-      "100 mm | 150 mm",
+      "130 mm | 150 mm",
       "0 mm | 0,5 mm | 1,5 mm | 4,5 mm | 6 mm | 10 mm | 13 mm | 19 mm | 100 mm",
     ]);
   }));

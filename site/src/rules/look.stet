@@ -25,7 +25,7 @@ pub data Spot { area: Area, height: Height = full_height, is_shaved: Bool = fals
 
 spec fn shortest_in(plan: Plan, area: Area) -> Int {
   match area {
-    :top => min(plan.top.length, plan.sides.length)
+    :top => min(plan.top.length, plan.rim.length)
     :sides => plan.fade.first()?.length else plan.sides.length
     :beard => plan.beard.length
   }
@@ -83,9 +83,9 @@ fn fresh_length(plan: Plan, spot: Spot) -> Length {
 }
 
 fn crown_length(plan: Plan, height: Height) -> Length {
-  // A top that's shorter than the sides has nothing to blend.
-  if plan.top.length <= plan.sides.length { return plan.top.length }
-  along_blend(plan.sides.length, plan.crown, plan.top.length, height)
+  // A top that's shorter than the rim has nothing to blend.
+  if plan.top.length <= plan.rim.length { return plan.top.length }
+  along_blend(plan.rim.length, plan.crown, plan.top.length, height)
 }
 
 fn fade_length(plan: Plan, height: Height) -> Length {

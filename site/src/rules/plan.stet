@@ -18,6 +18,14 @@ spec fn is_possible(pass: Pass, kit: Kit, available: Length) -> Bool {
   }
 }
 
+// Whether nothing that the barber has would come closer to the wanted length, without going under
+// it.
+spec fn is_closest(pass: Pass, kit: Kit, available: Length, wanted: Length) -> Bool {
+  every other: Pass {
+    if is_possible(other, kit, available) and other.length >= wanted { pass.length <= other.length }
+  }
+}
+
 // Comes as close to the wanted length as the hair and the kit allow. Where a guard is missing it
 // errs on the long side, because hair can't be put back.
 fn pass_for(kit: Kit, available: Length, wanted: Length) -> Pass {
@@ -58,17 +66,31 @@ pub type Plan {
   pub readonly beard: Pass,
   // The blades that lead from the hairline up to the sides, shortest first.
   pub readonly fade: List<Blade>,
-  // The blades that lead on from the sides into the top.
+  // Where the blend into the top starts. That's the sides' own pass, unless they're being grown.
+  pub readonly rim: Pass,
+  // The blades that lead on from the rim into the top.
   pub readonly crown: List<Blade>,
 }
   claim is_possible(@top, @kit, @today.at(:top))
   claim is_possible(@sides, @kit, @today.at(:sides))
   claim is_possible(@beard, @kit, @today.at(:beard))
+  // No area is cut shorter than was asked.
+  claim @top.length >= min(@cut.lengths.at(:top), @today.at(:top))
+  claim @sides.length >= min(@cut.lengths.at(:sides), @today.at(:sides))
+  claim @beard.length >= min(@cut.lengths.at(:beard), @today.at(:beard))
   claim every blade in @fade { @kit.owns(blade) and blade.length < @sides.length }
-  // Hair can't be put back, so no guard goes into the top that's closer than he asked for the sides.
+  // Hair can't be put back, so no guard goes into the top that's closer than he asked for the
+  // sides.
   claim every blade in @crown { blade.length >= @cut.lengths.at(:sides) }
-  claim is_whole_blend(@kit, @sides.length, @crown, @top.length)
-  claim has_none_to_spare(@sides.length, @crown, @top.length)
+  claim if @today.at(:sides) >= @cut.lengths.at(:sides) {
+    @rim == @sides
+  } else {
+    is_possible(@rim, @kit, @today.at(:top))
+      and @rim.length >= min(@cut.lengths.at(:sides), @today.at(:top))
+      and is_closest(@rim, @kit, @today.at(:top), @cut.lengths.at(:sides))
+  }
+  claim is_whole_blend(@kit, @rim.length, @crown, @top.length)
+  claim has_none_to_spare(@rim.length, @crown, @top.length)
   // He gets a fade if he asked for one and the barber has anything to start it with. It starts
   // with the closest such blade, and runs all the way up to the sides.
   claim @fade.is_empty()
@@ -83,18 +105,9 @@ pub type Plan {
 pub fn Plan.new(cut: Cut, today: Lengths, kit: Kit) -> Plan {
   claim result.cut == cut and result.today == today and result.kit == kit
 
-  // No area is cut shorter than was asked.
+  // A missing guard costs no more than it must.
   claim every area: Area {
-    result.pass(area).length >= min(cut.lengths.at(area), today.at(area))
-  }
-
-  // A missing guard costs no more than it must: nothing that he has would come closer.
-  claim every area: Area {
-    every other: Pass {
-      if is_possible(other, kit, today.at(area)) and other.length >= cut.lengths.at(area) {
-        result.pass(area).length <= other.length
-      }
-    }
+    is_closest(result.pass(area), kit, today.at(area), cut.lengths.at(area))
   }
 
   claim every blade in result.fade { blade.length >= length_of(cut.fade_start) }
@@ -111,8 +124,16 @@ pub fn Plan.new(cut: Cut, today: Lengths, kit: Kit) -> Plan {
   sides = pass_for(kit, today.at(:sides), cut.lengths.at(:sides))
   beard = pass_for(kit, today.at(:beard), cut.lengths.at(:beard))
   fade = fade_blades(cut, kit, sides.length)
-  crown = blades_between(kit, sides.length, top.length)
-  Plan { cut, today, kit, top, sides, beard, fade, crown }
+
+  // A blend down to sides that are still too short would take off hair that he's waiting for.
+  rim = if today.at(:sides) < cut.lengths.at(:sides) {
+    pass_for(kit, today.at(:top), cut.lengths.at(:sides))
+  } else {
+    sides
+  }
+
+  crown = blades_between(kit, rim.length, top.length)
+  Plan { cut, today, kit, top, sides, beard, fade, rim, crown }
 }
 
 fn fade_blades(cut: Cut, kit: Kit, sides: Length) -> List<Blade> {
@@ -155,20 +176,20 @@ pub fn Plan.fade_passes(self) -> List<Pass> {
   if @fade.is_empty() { [] } else { @fade.map(pass_with) + [@sides] }
 }
 
-// The whole blend from the sides into the top. It's empty unless the top is the longer.
+// The whole blend from the rim into the top. It's empty unless the top is the longer.
 pub fn Plan.crown_passes(self) -> List<Pass> {
   claim every pass in result { pass == @sides or is_possible(pass, @kit, @today.at(:top)) }
-  claim if @top.length > @sides.length {
-    runs_between(result, @kit, @sides, @top)
+  claim if @top.length > @rim.length {
+    runs_between(result, @kit, @rim, @top)
       and result.size == @crown.size + 2
       and every i in 0..@crown.size { result[i + 1].tool == :blade(@crown[i]) }
   } else {
     result.is_empty()
   }
 
-  if @top.length <= @sides.length { return [] }
+  if @top.length <= @rim.length { return [] }
   var passes = @crown.map(pass_with)
-  passes.insert(0, @sides)
+  passes.insert(0, @rim)
   passes.push(@top)
   passes
 }

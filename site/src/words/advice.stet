@@ -1,5 +1,5 @@
 // What the customer is told when he can't have just what he asked for.
-import ../rules/blend { leaves_line }
+import ../rules/blend { is_smooth, leaves_line }
 import ../rules/growth { weeks_for_area, weeks_for_cut }
 import ../rules/length { Area, length_of }
 import ../rules/plan { Pass, Plan }
@@ -42,6 +42,7 @@ pub fn shortfall(plan: Plan, area: Area) -> Phrase? {
 pub fn blend_notes(plan: Plan) -> List<Phrase> {
   var notes = line_warnings(plan.fade_passes()) + line_warnings(plan.crown_passes())
   if fade_shortfall(plan) is some(note) { notes.insert(0, note) }
+  if step_above_sides(plan) is some(note) { notes.push(note) }
   if plan.top.length < plan.sides.length and plan.top.tool != :untouched {
     notes.push(
       phrase(
@@ -75,6 +76,17 @@ fn fade_shortfall(plan: Plan) -> Phrase? {
   phrase(
     "The barber has no {asked.en} guard, so the fade starts at {given.en}.",
     "Berberde {asked.tr} tarak yok, bu yüzden geçiş {given.tr} ile başlıyor.",
+  )
+}
+
+// Sides that are being grown don't yet reach the edge of the top.
+fn step_above_sides(plan: Plan) -> Phrase? {
+  edge = min(plan.rim.length, plan.top.length)
+  if is_smooth(plan.sides.length, edge) { return none }
+  shortest = millimetres(edge)
+  phrase(
+    "The top isn't cut below {shortest.en}, so there's a step until the sides have grown.",
+    "Üst {shortest.tr} altına inmeyecek, yanlar uzayana kadar basamak kalır.",
   )
 }
 

@@ -106,3 +106,11 @@ test "a top and sides that are both being grown out aren't blended" {
   expect written(plan, :en)[..2]
     == ["Top | Don't shorten (16 mm), combed forward", "Sides and back | Don't shorten (3 mm)"]
 }
+
+test "sides that are nearly long enough run into the top with no step" {
+  nearly = samples.millimetres(60.0, 4.5, 0.0)
+  plan = Plan(Cut { lengths: samples.millimetres(35.0, 6.0, 0.0) }, nearly, Kit {})
+  expect written(plan, :en)[1] == "Into the top | #2 → #3 → #5 → Scissors"
+  expect cautions_for(plan).map(caution => caution.en)
+    == ["Sides and back: 6 mm needs 1 week of growth. Today it stays at 4.5 mm."]
+}
