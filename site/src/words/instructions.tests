@@ -114,3 +114,17 @@ test "sides that are nearly long enough run into the top with no step" {
   expect cautions_for(plan).map(caution => caution.en)
     == ["Sides and back: 6 mm needs 1 week of growth. Today it stays at 4.5 mm."]
 }
+
+// His sides are 3 mm at their shortest, as an old fade leaves them, so the rest still needs
+// cutting.
+test "an area that's left uncut for want of a guard says so, even at the length that he asked for" {
+  lengths = samples.millimetres(6.0, 3.0, 0.0)
+  plan = Plan(Cut { lengths }, samples.millimetres(60.0, 3.0, 0.0), Kit { missing: [:one] })
+  expect written(plan, :en)[2] == "Sides and back | Don't shorten (3 mm)"
+  expect cautions_for(plan) == [
+    phrase(
+      "Sides and back: The barber has no 3 mm guard, so it will be left as it is.",
+      "Yanlar ve arka: Berberde 3 mm tarak yok, bu yüzden olduğu gibi kalacak.",
+    ),
+  ]
+}
