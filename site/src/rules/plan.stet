@@ -19,10 +19,12 @@ spec fn is_possible(pass: Pass, kit: Kit, available: Length) -> Bool {
 }
 
 // Whether nothing that the barber has would come closer to the wanted length, without going under
-// it.
+// it. Leaving the hair alone is the last resort, since only its shortest part has today's length.
 spec fn is_closest(pass: Pass, kit: Kit, available: Length, wanted: Length) -> Bool {
   every other: Pass {
-    if is_possible(other, kit, available) and other.length >= wanted { pass.length <= other.length }
+    if is_possible(other, kit, available) and other.length >= wanted {
+      pass.length <= other.length and (pass.tool != :untouched or other.tool == :untouched)
+    }
   }
 }
 

@@ -18,9 +18,10 @@ pub fn verdict(plan: Plan) -> Phrase {
   phrase("This cut needs {wait.en} of growth", "Bu kesim için {wait.tr} uzatmak gerek")
 }
 
-// Says why an area won't have the length that was asked for. It's none if the area will.
+// Says why an area won't be cut to the length that was asked for. It's none if the area will.
 pub fn shortfall(plan: Plan, area: Area) -> Phrase? {
-  claim (result is none) == (plan.pass(area).length == plan.cut.lengths.at(area))
+  claim (result is none)
+    == (plan.pass(area).tool != :untouched and plan.pass(area).length == plan.cut.lengths.at(area))
 
   (wanted, left) = (plan.cut.lengths.at(area), plan.pass(area).length)
   if left == wanted { return none }

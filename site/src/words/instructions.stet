@@ -41,13 +41,15 @@ pub fn cautions_for(plan: Plan) -> List<Phrase> {
   shortfalls + advice.blend_notes(plan)
 }
 
-// Each area and the fade's start have the length that he asked for, and there's no line or step.
+// Each area and the fade's start are cut to the length that he asked for, with no line or step.
 spec fn is_just_as_asked(plan: Plan) -> Bool {
-  (every area: Area { plan.pass(area).length == plan.cut.lengths.at(area) })
+  (every area: Area {
+    plan.pass(area).tool != :untouched and plan.pass(area).length == plan.cut.lengths.at(area)
+  })
     and (plan.cut.fade == :off or plan.fade.first()?.length == length_of(plan.cut.fade_start))
     and advice.count_lines(plan.fade_passes()) == 0
     and advice.count_lines(plan.crown_passes()) == 0
-    and (plan.top.length >= plan.sides.length or plan.top.tool == :untouched)
+    and plan.top.length >= plan.sides.length
 }
 
 fn describe(pass: Pass) -> Phrase {

@@ -2,7 +2,7 @@
 // It uses none of the code that writes them.
 import ../rules/cut { Cut }
 import ../rules/kit { Blade, Kit }
-import ../rules/length { Area, Lengths }
+import ../rules/length { Area, Lengths, last_notch }
 import ../rules/plan { Pass, Plan }
 import ./advice
 import ./instructions { cautions_for, instructions_for }
@@ -127,4 +127,21 @@ test "the card gives each area's wait, and the verdict gives the longest" (
 
 fn as_read(weeks: Int) -> List<Text> {
   if weeks == 0 { [] } else { ["{weeks}"] }
+}
+
+test "an area that isn't cut has a caution, which blames only a guard that's really missing" (
+  cut: Cut,
+  kit: Kit,
+) {
+  lacking = kit.missing.map(blade => Int(blade.length))
+  for notch in 0..=last_notch {
+    plan = Plan(cut, Lengths { top: notch, sides: notch, beard: notch }, kit)
+    for title in area_titles {
+      reasons = cautions_for(plan).filter(caution => caution.tr.starts_with("{title}: "))
+      if turkish_under(title, plan).starts_with("Kısaltılmayacak") { expect reasons.size == 1 }
+      for reason in reasons {
+        expect not reason.tr.contains("tarak yok") or lacking.has(lengths_in(reason.tr)[0])
+      }
+    }
+  }
 }
