@@ -24,8 +24,16 @@ pub fn shortfall(plan: Plan, area: Area) -> Phrase? {
     == (plan.pass(area).tool != :untouched and plan.pass(area).length == plan.cut.lengths.at(area))
 
   (wanted, left) = (plan.cut.lengths.at(area), plan.pass(area).length)
-  if left == wanted { return none }
+  is_uncut = plan.pass(area).tool == :untouched
+  if left == wanted and not is_uncut { return none }
   (asked, given) = (millimetres(wanted), millimetres(left))
+  if left >= wanted and is_uncut {
+    return phrase(
+      "The barber has no {asked.en} guard, so it will be left as it is.",
+      "Berberde {asked.tr} tarak yok, bu yüzden olduğu gibi kalacak.",
+    )
+  }
+
   if left > wanted {
     return phrase(
       "The barber has no {asked.en} guard, so it will be {given.en}.",
