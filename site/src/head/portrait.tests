@@ -95,6 +95,12 @@ test "the longest hair in each area is as long as the plan says" {
   }
 }
 
+test "the longest sides on the scale are drawn at their full length" {
+  longest = millimetres(150.0, 150.0, 150.0)
+  sitting = fresh(Cut { lengths: longest }, today: longest)
+  expect longest_in(Mannequin(), :sides, sitting).is_near(150.0, 0.1)
+}
+
 test "a higher fade bares more of the scalp" {
   dummy = Mannequin()
   bare = Fade.all.map(fade => {
