@@ -1,6 +1,6 @@
 import ../rules/cut { BeardShape, Cut, Fade, Neckline }
 import ../rules/kit { Kit }
-import ../rules/length { Area, Lengths }
+import ../rules/length { Area, Lengths, last_notch }
 import ../rules/samples { millimetres }
 import ./appearance { Texture }
 import ./geometry { bearing }
@@ -56,6 +56,24 @@ test "no hair is drawn longer than today's and its growth" (
     root = root_near(point(F64(x), F64(y), F64(z)))
     grown = when.weeks() * if root.site.area == :beard { 2 } else { 3 }
     expect measure(root, sitting) <= F64(today.at(root.site.area)) / 10.0 + F64(grown) + 1e-6
+  }
+}
+
+// A neckline trims only the hair that's rooted below the ears.
+test "above the ears, hair of every length is drawn as long as was worked out" (
+  cut: Cut,
+  kit: Kit,
+  when: When,
+  appearance: Appearance,
+  place: (i8, u8, i8),
+) {
+  root = root_near(point(F64(place.0), F64(place.1) / 2.0, F64(place.2)))
+  if root.site.at.y < 0.0 { return }
+  for notch in 0..=last_notch {
+    lengths = Lengths { top: notch, sides: notch, beard: notch }
+    plan = Plan(Cut { ..cut, lengths }, lengths, kit)
+    worked_out = F64(length_at(plan, root.site.spot(false), when)) / 10.0
+    expect measure(root, Sitting { plan, when, appearance }).is_near(worked_out, 1e-6)
   }
 }
 
