@@ -93,7 +93,8 @@ pub fn Site.margin(self, cut: Cut) -> F64 {
   }
 }
 
-const far_inside = 100.0
+// Hair is trimmed to its margin, so where there's no line, any number would put a limit on it.
+const far_inside = F64.infinity()
 
 fn neckline_margin(at: Point, neckline: Neckline) -> F64 {
   if at.y > sideburn_end { return far_inside }
