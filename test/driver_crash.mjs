@@ -16,6 +16,45 @@ scenario("the mirror and the card come back after the graphics driver crashes", 
   await shows(tab, undisturbed.quiff);
 });
 
+// Presses Save picture as the card hears each of these events, and keeps whatever is downloaded.
+function saveDuring(events) {
+  const { createObjectURL } = URL;
+  graphics.saved = [];
+  URL.createObjectURL = file => (graphics.saved.push(file), createObjectURL(file));
+  for (const name of events) {
+    addEventListener(name, event => {
+      if (event.target.id === "card") document.querySelector(".actions .primary").click();
+    }, true);
+  }
+}
+
+// Whether each picture that was saved is painted all over.
+function arePainted() {
+  return Promise.all(graphics.saved.map(async file => {
+    const picture = await createImageBitmap(file);
+    const canvas = Object.assign(document.createElement("canvas"), {
+      width: picture.width,
+      height: picture.height,
+    });
+
+    const pen = canvas.getContext("2d", { willReadFrequently: true });
+    pen.drawImage(picture, 0, 0);
+    const { data } = pen.getImageData(0, 0, picture.width, picture.height);
+    return data.every((byte, at) => at % 4 !== 3 || byte === 255);
+  }));
+}
+
+scenario("a card that a crash has wiped isn't saved, and he's told", async tab => {
+  await openQuiffCard(tab);
+  await tab.run(saveDuring, ["contextlost"]);
+  await crashDriver(tab);
+  await shows(tab, undisturbed.quiff);
+  assert.deepEqual(await tab.run(arePainted), []);
+  assert.match(await tab.run(() => document.body.innerText), /The picture couldn't be saved/);
+  await tab.click("Save picture");
+  assert.deepEqual(await tab.run(arePainted), [true]);
+});
+
 scenario("the gallery comes back after the graphics driver crashes", async tab => {
   await openGallery(tab);
   await crashDriver(tab);
