@@ -55,6 +55,18 @@ scenario("a card that a crash has wiped isn't saved, and he's told", async tab =
   assert.deepEqual(await tab.run(arePainted), [true]);
 });
 
+scenario("whenever Save picture is pressed around a crash, what's saved is whole", async tab => {
+  await openQuiffCard(tab);
+  await tab.run(saveDuring, ["contextlost", "contextrestored"]);
+  await tab.click("Save picture");
+  await crashDriver(tab);
+  for (let press = 0; press < 4; press++) await tab.click("Save picture");
+  await shows(tab, undisturbed.quiff);
+  await tab.click("Save picture");
+  const saved = await tab.run(arePainted);
+  assert.ok(saved.length >= 2 && !saved.includes(false), `painted: ${saved}`);
+});
+
 scenario("the gallery comes back after the graphics driver crashes", async tab => {
   await openGallery(tab);
   await crashDriver(tab);
