@@ -60,8 +60,8 @@ fn save_picture() {
   png = png_of(document.element("canvas#card")) else {
     toasts.show(
       either(
-        "The picture couldn't be saved. Take a screenshot.",
-        "Resim kaydedilemedi. Ekran görüntüsü alın.",
+        "The picture couldn't be saved. Try again, or take a screenshot.",
+        "Resim kaydedilemedi. Tekrar deneyin ya da ekran görüntüsü alın.",
       ),
       kind: :error,
     )
@@ -73,8 +73,15 @@ fn save_picture() {
 
 // A blob is encoded in the background, which can take seconds on a busy page. This is done at once.
 fn png_of(canvas: HTMLCanvasElement) -> List<u8>? {
+  if is_blank(canvas) { return none }
   address = try canvas.to_data_url("image/png").as_text()
   codec.from_base64(try address.strip_prefix("data:image/png;base64,"))
+}
+
+// A crash of the graphics driver wipes the canvas for a few seconds. A painted card is opaque.
+fn is_blank(canvas: HTMLCanvasElement) -> Bool {
+  pen = canvas.get_context("2d") else return true
+  pen.get_image_data(0, 0, 1, 1).data.list()[3] == 0
 }
 
 fn link() -> Text {
