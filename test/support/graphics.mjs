@@ -70,8 +70,10 @@ await inChromium(async browser => {
 assert.notEqual(undisturbed.quiff.head, undisturbed.buzz.head);
 assert.notEqual(undisturbed.quiff.card, undisturbed.buzz.card);
 
-export function scenario(title, steps) {
-  test(title, () => inChromium(async browser => steps(await browser.open("/", holdGraphics))));
+export function scenario(title, steps, ...spies) {
+  test(title, () => inChromium(async browser => {
+    await steps(await browser.open("/", holdGraphics, ...spies));
+  }));
 }
 
 export async function openQuiffCard(tab) {
