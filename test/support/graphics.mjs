@@ -11,6 +11,7 @@ function holdGraphics() {
   const contexts = [];
   window.graphics = {
     isRefused: false,
+    refusals: 0,
     losesAtNextDraw: false,
     lose() {
       const gl = contexts.at(-1);
@@ -20,7 +21,11 @@ function holdGraphics() {
   };
 
   OffscreenCanvas.prototype.getContext = function () {
-    if (graphics.isRefused) return null;
+    if (graphics.isRefused) {
+      graphics.refusals += 1;
+      return null;
+    }
+
     contexts.push(getContext.apply(this, arguments));
     return contexts.at(-1);
   };
