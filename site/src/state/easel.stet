@@ -31,8 +31,10 @@ data Easel { studio: Studio, stands: List<Stand> }
 var easel: Easel? = none
 var dummy: Frozen<Mannequin>? = none
 
+pub var has_webgl = Graphics.has_webgl()
+
 // A browser may also have WebGL and then refuse it, which shows when the studio is opened.
-pub var is_unavailable = not Graphics.has_webgl()
+pub var is_unavailable = not @has_webgl
 
 // This goes up whenever a picture may have been spoiled. Whatever paints one reads it first, and
 // paints again when it changes.
@@ -44,9 +46,9 @@ task notice_wiped_canvases {
   await until false
 }
 
-// A browser that has given us WebGL before will usually give it again, after a while.
+// A browser that refuses WebGL, as one may after a crash, will often give it after a while.
 task ask_for_webgl_again {
-  run while @is_unavailable and @dummy is not none
+  run while @is_unavailable and @has_webgl
 
   loop {
     await sleep(2s)

@@ -41,16 +41,23 @@ pub view Mirror() {
         on.mount={await keep_painted(element)}
       ></canvas>
     </div>
-    if easel.is_unavailable {
-      <p class="no-picture">
-        {either(
-          "This browser can't draw the head, as it has no WebGL. The lengths and the card still work.",
-          "Bu tarayıcıda WebGL olmadığı için baş çizilemiyor. Ölçüler ve kart yine de çalışır.",
-        )}
-      </p>
-    }
+    if easel.is_unavailable { <p class="no-picture">{why_no_head()}</p> }
     <TurnButtons/>
   </div>
+}
+
+fn why_no_head() -> Text {
+  if easel.has_webgl {
+    return either(
+      "The head can't be drawn just now. The lengths and the card still work.",
+      "Baş şu anda çizilemiyor. Ölçüler ve kart yine de çalışır.",
+    )
+  }
+
+  either(
+    "This browser can't draw the head, as it has no WebGL. The lengths and the card still work.",
+    "Bu tarayıcıda WebGL olmadığı için baş çizilemiyor. Ölçüler ve kart yine de çalışır.",
+  )
 }
 
 view TurnButtons() {
@@ -70,7 +77,7 @@ view TurnButtons() {
 
 // Paints at most once a frame, however fast a slider moves, and not at all while nothing changes.
 fn keep_painted(canvas: HTMLCanvasElement) {
-  if easel.is_unavailable { return }
+  if not easel.has_webgl { return }
   pen = canvas.get_context("2d") else return
   loop {
     _ = await Window.next_frame()
