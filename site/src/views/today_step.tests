@@ -31,3 +31,10 @@ test "the sliders still work when nothing can be saved" {
   slide(tab, "Beard", 1.5)
   expect tab.texts(css(".length strong")) == ["80 mm", "25 mm", "1.5 mm"]
 }
+
+test "a man with only a moustache, who gives his shaved cheeks, is told what the card will ask" {
+  tab = open_tab("/")
+  slide(tab, "Beard", 0.0)
+  expect tab.texts(css(".length .hint"))[2]
+    == "The card will ask for a clean shave. To keep a moustache or a goatee, give its length here."
+}
