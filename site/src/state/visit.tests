@@ -92,6 +92,11 @@ fn expect_beard(tab: BrowserTab, told: Told) {
   go_to(tab, "Style")
   expect tab.texts(css(".gallery button"))[0]
     == if weeks == 0 { "Buzz cut" } else { "Buzz cut +{weeks.with_noun("week", "weeks")}" }
+
+  // Where giving no beard for today means a shave, he's told so as he gives it.
+  go_to(tab, "Today")
+  expect tab.texts(css(".length .hint"))[2].contains("clean shave")
+    == (asked == 0 and available == 0)
 }
 
 test "whatever he does, the beard is the one that he chose, or else today's" (
