@@ -112,3 +112,29 @@ test "a link chooses its beard, even if that's as long as today's" {
   set_todays_beard(tab, 50.0)
   expect end_of_card(tab) == ["Beard: Clipper #3 (10 mm), with natural edges", "Code: F78-M22-22P"]
 }
+
+fn buzz_cut_with(todays_beard: F64) -> BrowserTab {
+  tab = open_tab("/")
+  slide(tab, "Beard", todays_beard)
+  go_to(tab, "Style")
+  tab.click("Buzz cut")
+  tab
+}
+
+// He gives his beard's shortest part, which for a man with only a moustache is 0.
+test "a man who picks only a haircut has his beard left as it is, whatever its length" {
+  set_time_limit(120s)
+  tab = buzz_cut_with(each(0.0, 10.0, 25.0, 150.0))
+
+  // The code's digits are 5 4 30, 0 0 1, 0 0, and 109 % 31 is 16.
+  expect end_of_card(tab) == ["Beard: Leave as it is", "Code: 76Z-223-22J"]
+}
+
+test "his code leaves his beard alone next month too" {
+  set_time_limit(120s)
+  [.., code_line] = end_of_card(buzz_cut_with(25.0)) else panic("a card ends with its code")
+  tab = open_tab("/")
+  enter(tab, code_line.replace("Code: ", ""))
+  slide(tab, "Beard", 50.0)
+  expect end_of_card(tab) == ["Beard: Leave as it is", code_line]
+}
