@@ -1,5 +1,6 @@
 // The hair that the customer has, and the cut that he's asking for.
 import json { Json }
+import ./code { code_for, code_restores_cut, read_code }
 import ./cut { Cut, Service }
 import ./growth { weeks_for_area, weeks_for_cut }
 import ./kit { Kit }
@@ -83,13 +84,22 @@ spec fn is_same_but_for_beard_length(one: Cut, other: Cut) -> Bool {
   one == Cut { ..other, lengths: Lengths { ..other.lengths, beard: one.lengths.beard } }
 }
 
-// Whatever guards the barber has, it isn't cut shorter than today's, and it adds nothing to the
-// wait.
+// Whatever guards the barber has, no tool shortens it, and it adds nothing to the wait.
 pub proof fn unchosen_beard_does_no_harm(order: Order, kit: Kit) {
   require not order.has_chosen_beard
+  claim Plan(order.cut, order.today, kit).beard.tool == :untouched
   claim Plan(order.cut, order.today, kit).beard.length >= order.today.at(:beard)
   claim weeks_for_cut(order.today, order.cut.lengths) == max(
     weeks_for_area(order.today, order.cut.lengths, :top),
     weeks_for_area(order.today, order.cut.lengths, :sides),
   )
+}
+
+// Nor does its code touch the beard that he has next time, whatever the page held till then.
+pub proof fn code_chooses_no_beard(order: Order, next_time: Order, kit: Kit) {
+  require not order.has_chosen_beard
+  claim read_code(code_for(order.cut)) returns restored
+    and Plan(restored, next_time.today, kit).beard.tool == :untouched
+
+  code_restores_cut(order.cut)
 }
