@@ -162,6 +162,6 @@ fn paint_code(pen: CanvasRenderingContext2D, plan: Plan, top: F64) -> F64 {
   column = Column { left: margin, width: 440.0 }
   y = turkish_type.in_color(paper).write(pen, "Gelecek sefer için kod", column, top + 30.0)
   english_type.in_color(brass).write(pen, "Your code for next time", column, y)
-  code_type.write(pen, code_for(plan.cut), Column { left: 500.0, width: 532.0 }, top + 24.0)
+  code_type.write(pen, code_for(plan.request()), Column { left: 500.0, width: 532.0 }, top + 24.0)
   bottom
 }

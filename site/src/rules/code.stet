@@ -2,7 +2,7 @@
 //
 // Cards are kept for years, so the order of the digits, the alphabet, the scale of lengths and the
 // order of each choice's cases must never change.
-import ./cut { BeardShape, Cut, Fade, FadeStart, Neckline, Services, Styling }
+import ./cut { BeardShape, Cut, Fade, FadeStart, Neckline, Request, Services, Styling }
 import ./length { Lengths, Notch }
 
 // It leaves out 0, O, 1, I and L, which are easily mistaken for each other.
@@ -12,14 +12,17 @@ const code_size = 9
 
 type Digit = Int where 0 <= it < base
 
+// The one digit that isn't a notch stands for a beard whose length he hasn't chosen.
+const unchosen_beard = 30
+
 pub type CodeProblem = wrong_size | mistyped
 
 // Writes a code such as "H75-NB4-A4R".
-pub fn code_for(cut: Cut) -> Text {
+pub fn code_for(request: Request) -> Text {
   claim result.size == 11 and result[3] == '-' and result[7] == '-'
-  claim every i in 0..code_size { result[i + i / 3] == alphabet[digits_of(cut)[i]] }
+  claim every i in 0..code_size { result[i + i / 3] == alphabet[digits_of(request)[i]] }
 
-  digits = digits_of(cut)
+  digits = digits_of(request)
   var code = ""
   for i in 0..code_size {
     invariant code.size == i + max(0, i - 1) / 3
@@ -32,7 +35,7 @@ pub fn code_for(cut: Cut) -> Text {
 }
 
 // Reads a code in either case, and takes no notice of dashes and spaces.
-pub fn read_code(typed: Str) -> Cut {
+pub fn read_code(typed: Str) -> Request {
   symbols = typed.bytes.filter(is_symbol)
   if symbols.size != code_size { fail CodeProblem.wrong_size }
   var digits: [Digit; code_size] = [0; code_size]
@@ -40,7 +43,7 @@ pub fn read_code(typed: Str) -> Cut {
     digits[i] = digit_of(symbols[i]) else fail CodeProblem.mistyped
   }
 
-  cut_of(digits) else fail CodeProblem.mistyped
+  request_of(digits) else fail CodeProblem.mistyped
 }
 
 fn is_symbol(byte: u8) -> Bool { byte != '-' and not byte.is_space() }
@@ -50,11 +53,12 @@ fn digit_of(byte: u8) -> Digit? {
   Digit.of(try alphabet.find(capital))
 }
 
-fn digits_of(cut: Cut) -> [Digit; code_size] {
+fn digits_of(request: Request) -> [Digit; code_size] {
+  cut = request.cut
   var digits: [Digit; code_size] = [
     cut.lengths.top,
     cut.lengths.sides,
-    cut.lengths.beard,
+    if request.has_chosen_beard { cut.lengths.beard } else { unchosen_beard },
     Int(cut.fade) * 6 + cut.fade_start,
     Int(cut.styling) * 4 + Int(cut.beard_shape),
     Int(cut.neckline),
@@ -67,15 +71,16 @@ fn digits_of(cut: Cut) -> [Digit; code_size] {
   digits
 }
 
-fn cut_of(digits: [Digit]) -> Cut? {
+fn request_of(digits: [Digit]) -> Request? {
   require digits.size == code_size
 
   if digits[8] != check_digit(digits) or digits[7] >= 16 { return none }
-  Cut {
+  has_chosen_beard = digits[2] != unchosen_beard
+  cut = Cut {
     lengths: Lengths {
       top: try Notch.of(digits[0]),
       sides: try Notch.of(digits[1]),
-      beard: try Notch.of(digits[2]),
+      beard: if has_chosen_beard { try Notch.of(digits[2]) } else { 0 },
     },
     fade: try Fade.all.get(digits[3] / 6),
     fade_start: digits[3] % 6,
@@ -84,6 +89,8 @@ fn cut_of(digits: [Digit]) -> Cut? {
     neckline: try Neckline.all.get(digits[5]),
     services: Services { bits: try u8.of(digits[6] * 16 + digits[7]) },
   }
+
+  Request { cut, has_chosen_beard }
 }
 
 // Each place has a weight of its own and the base is prime, so one wrong character always changes
@@ -94,22 +101,35 @@ fn check_digit(d: [Digit]) -> Digit {
   (d[0] + 2 * d[1] + 3 * d[2] + 4 * d[3] + 5 * d[4] + 6 * d[5] + 7 * d[6] + 8 * d[7]) % base
 }
 
-proof fn digits_restore_cut(cut: Cut) { claim cut_of(digits_of(cut)) == cut }
+// A beard that he hasn't chosen has no length to restore, since it keeps whatever it has that day.
+spec fn asks_the_same(one: Request, other: Request) -> Bool {
+  one.has_chosen_beard == other.has_chosen_beard
+    and every today: Lengths { one.on(today) == other.on(today) }
+}
+
+proof fn digits_restore_cut(request: Request) {
+  claim request_of(digits_of(request)) is some(restored) and asks_the_same(restored, request)
+}
 
 proof fn symbol_reads_back(digit: Digit) {
   claim is_symbol(alphabet[digit]) and digit_of(alphabet[digit]) == digit
 }
 
-pub proof fn code_restores_cut(cut: Cut) {
-  claim read_code(code_for(cut)) returns restored and restored == cut
+pub proof fn code_restores_cut(request: Request) {
+  claim read_code(code_for(request)) returns restored and asks_the_same(restored, request)
 
-  digits_restore_cut(cut)
-  digits = digits_of(cut)
+  digits_restore_cut(request)
+  digits = digits_of(request)
   prove every digit in digits {
     is_symbol(alphabet[digit]) and digit_of(alphabet[digit]) == digit
   } by {
     symbol_reads_back(digit)
   }
 
-  prove code_for(cut).bytes.filter(is_symbol) == digits.map(digit => alphabet[digit])
+  prove code_for(request).bytes.filter(is_symbol) == digits.map(digit => alphabet[digit])
+  prove read_code(code_for(request)) returns restored and request_of(digits) == restored
+}
+
+pub proof fn code_leaves_out_todays_hair(request: Request, today: Lengths) {
+  claim digits_of(Request { ..request, cut: request.on(today) }) == digits_of(request)
 }

@@ -2,7 +2,7 @@ import ./cut { Service }
 import ./length { length_of }
 import ./samples { millimetres }
 
-const sample = Cut {
+const sample_cut = Cut {
   lengths: millimetres(45.0, 6.0, 3.0),
   styling: :lifted,
   fade: :mid,
@@ -12,11 +12,20 @@ const sample = Cut {
   services: Services { bits: 130 },
 }
 
+const sample = Request { cut: sample_cut, has_chosen_beard: true }
+
 // This was worked out by hand. The digits are 15 5 3, 19 9 2, 8 2, and 239 % 31 is 22.
 test "a code that's on a card today will always mean the same cut" {
   expect code_for(sample) == "H75-NB4-A4R"
   expect read_code("H75-NB4-A4R") == sample
-  expect Service.all.filter(service => sample.services.has(service)) == [:hot_towel, :cologne]
+  expect Service.all.filter(service => sample_cut.services.has(service)) == [:hot_towel, :cologne]
+}
+
+// The beard's digit is 30 in place of 3, and 320 % 31 is 10.
+test "a beard that he hasn't chosen has a character of its own" {
+  expect code_for(Request { ..sample, has_chosen_beard: false }) == "H7Z-NB4-A4C"
+  restored = read_code("H7Z-NB4-A4C")
+  expect not restored.has_chosen_beard and restored.on(sample_cut.lengths) == sample_cut
 }
 
 test "the lengths and choices keep their places in a code" {
@@ -41,8 +50,8 @@ test "text that isn't a code is refused" {
   expect read_code("H75-NB4-A4O") fails :mistyped
 }
 
-test "one wrong character is always noticed" (cut: Cut) {
-  symbols = code_for(cut).replace("-", "").into_bytes()
+test "one wrong character is always noticed" (request: Request) {
+  symbols = code_for(request).replace("-", "").into_bytes()
   for i in 0..code_size {
     for symbol in alphabet.bytes {
       if symbol == symbols[i] { continue }
@@ -53,8 +62,8 @@ test "one wrong character is always noticed" (cut: Cut) {
   }
 }
 
-test "two characters that have changed places are always noticed" (cut: Cut) {
-  symbols = code_for(cut).replace("-", "").into_bytes()
+test "two characters that have changed places are always noticed" (request: Request) {
+  symbols = code_for(request).replace("-", "").into_bytes()
   for i in 0..code_size {
     for j in 0..i {
       if symbols[i] == symbols[j] { continue }

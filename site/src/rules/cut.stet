@@ -1,6 +1,6 @@
 // Everything that the customer asks for.
 import json { Json }
-import ./length { Lengths }
+import ./length { Lengths, Notch }
 
 // How far up the sides a fade runs, in thousandths from the nape to where the top begins. Below
 // `foot` the hair is at its shortest, and above `head` it has the length of the sides.
@@ -54,6 +54,18 @@ pub data Cut {
   neckline: Neckline = :natural,
   beard_shape: BeardShape = :full,
   services: Services = Services {},
+}
+
+// A cut, and whether he has chosen its beard's length. If he hasn't, the beard is left as it is.
+pub data Request { cut: Cut, has_chosen_beard: Bool }
+
+// The cut as it stands for a man who has this hair, since a beard that's left keeps its length.
+pub fn Request.on(self, today: Lengths) -> Cut {
+  if @has_chosen_beard { @cut } else { with_beard(@cut, today.beard) }
+}
+
+pub fn with_beard(cut: Cut, beard: Notch) -> Cut {
+  Cut { ..cut, lengths: Lengths { ..cut.lengths, beard } }
 }
 
 pub Fade is Json

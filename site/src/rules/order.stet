@@ -1,7 +1,7 @@
 // The hair that the customer has, and the cut that he's asking for.
 import json { Json }
 import ./code { code_for, code_restores_cut, read_code }
-import ./cut { Cut, Service }
+import ./cut { Cut, Request, Service, with_beard }
 import ./growth { weeks_for_area, weeks_for_cut }
 import ./kit { Kit }
 import ./length { Area, Lengths, Notch }
@@ -9,7 +9,7 @@ import ./plan { Plan }
 
 // Only this file can change an Order, so the claim holds whatever the page does.
 pub type Order { pub readonly today: Lengths, pub readonly cut: Cut, has_chosen_beard: Bool }
-  // Until he chooses a length, he's asking for the beard that he has.
+  // Until he chooses a length, the beard's follows today's.
   claim @has_chosen_beard or @cut.lengths.beard == @today.beard
 
 pub Order is Json
@@ -62,16 +62,21 @@ pub fn Order.set_service(edit self, service: Service, is_wanted: Bool) {
   @cut.services.set(service, is_wanted)
 }
 
-// Takes the whole of a cut, as from a code, which chooses its beard.
-pub fn Order.restore(edit self, cut: Cut) {
-  claim @cut == cut and @has_chosen_beard and @today == old @today
+// Takes the whole of a cut, as from a code, and so whether its beard was chosen.
+pub fn Order.restore(edit self, request: Request) {
+  claim @has_chosen_beard == request.has_chosen_beard and @today == old @today
+  claim is_same_but_for_beard_length(@cut, request.cut)
+  claim if request.has_chosen_beard { @cut == request.cut }
 
-  @cut = cut
-  @has_chosen_beard = true
+  @cut = request.on(@today)
+  @has_chosen_beard = request.has_chosen_beard
 }
 
-fn with_beard(cut: Cut, beard: Notch) -> Cut {
-  Cut { ..cut, lengths: Lengths { ..cut.lengths, beard } }
+pub fn Order.plan(self, kit: Kit) -> Plan {
+  claim result.cut == @cut and result.has_chosen_beard == @has_chosen_beard
+  claim result.today == @today and result.kit == kit
+
+  Plan(@cut, @today, kit, has_chosen_beard: @has_chosen_beard)
 }
 
 spec fn is_set(before: Lengths, after: Lengths, area: Area, notch: Notch) -> Bool {
@@ -87,8 +92,8 @@ spec fn is_same_but_for_beard_length(one: Cut, other: Cut) -> Bool {
 // Whatever guards the barber has, no tool shortens it, and it adds nothing to the wait.
 pub proof fn unchosen_beard_does_no_harm(order: Order, kit: Kit) {
   require not order.has_chosen_beard
-  claim Plan(order.cut, order.today, kit).beard.tool == :untouched
-  claim Plan(order.cut, order.today, kit).beard.length >= order.today.at(:beard)
+  claim order.plan(kit).beard.tool == :untouched
+  claim order.plan(kit).beard.length >= order.today.at(:beard)
   claim weeks_for_cut(order.today, order.cut.lengths) == max(
     weeks_for_area(order.today, order.cut.lengths, :top),
     weeks_for_area(order.today, order.cut.lengths, :sides),
@@ -98,8 +103,14 @@ pub proof fn unchosen_beard_does_no_harm(order: Order, kit: Kit) {
 // Nor does its code touch the beard that he has next time, whatever the page held till then.
 pub proof fn code_chooses_no_beard(order: Order, next_time: Order, kit: Kit) {
   require not order.has_chosen_beard
-  claim read_code(code_for(order.cut)) returns restored
-    and Plan(restored, next_time.today, kit).beard.tool == :untouched
+  claim read_code(code_for(order.plan(kit).request())) returns request
+    and restored(next_time, request).plan(kit).beard.tool == :untouched
 
-  code_restores_cut(order.cut)
+  code_restores_cut(order.plan(kit).request())
+}
+
+spec fn restored(order: Order, request: Request) -> Order {
+  var changed = order
+  changed.restore(request)
+  changed
 }

@@ -1,6 +1,6 @@
 // What the barber will do today, given the cut that's wanted, the hair that's there and his kit.
 import ./blend { blades_between, has_none_to_spare, is_best_step, is_smooth, is_whole_blend }
-import ./cut { Cut }
+import ./cut { Cut, Request }
 import ./kit { Blade, Kit, shortest_scissor_cut }
 import ./length { Area, Length, Lengths, length_of }
 
@@ -61,6 +61,7 @@ spec fn is_fade_start(first: Blade, cut: Cut, kit: Kit, sides: Length) -> Bool {
 // Only this file can make a Plan, so these claims hold for every plan that the page has.
 pub type Plan {
   pub readonly cut: Cut,
+  pub readonly has_chosen_beard: Bool,
   pub readonly today: Lengths,
   pub readonly kit: Kit,
   pub readonly top: Pass,
@@ -73,6 +74,7 @@ pub type Plan {
   // The blades that lead on from the rim into the top.
   pub readonly crown: List<Blade>,
 }
+  claim @has_chosen_beard or (@beard.tool == :untouched and @cut.lengths.beard == @today.beard)
   claim is_possible(@top, @kit, @today.at(:top))
   claim is_possible(@sides, @kit, @today.at(:sides))
   claim is_possible(@beard, @kit, @today.at(:beard))
@@ -104,12 +106,15 @@ pub type Plan {
       and has_none_to_spare(first.length, @fade[1..], @sides.length)
   }
 
-pub fn Plan.new(cut: Cut, today: Lengths, kit: Kit) -> Plan {
-  claim result.cut == cut and result.today == today and result.kit == kit
+pub fn Plan.new(cut: Cut, today: Lengths, kit: Kit, has_chosen_beard: Bool = true) -> Plan {
+  claim result.cut == Request { cut, has_chosen_beard }.on(today)
+  claim result.has_chosen_beard == has_chosen_beard and result.today == today and result.kit == kit
 
   // A missing guard costs no more than it must.
   claim every area: Area {
-    is_closest(result.pass(area), kit, today.at(area), cut.lengths.at(area))
+    if area != :beard or has_chosen_beard {
+      is_closest(result.pass(area), kit, today.at(area), cut.lengths.at(area))
+    }
   }
 
   claim every blade in result.fade { blade.length >= length_of(cut.fade_start) }
@@ -117,15 +122,21 @@ pub fn Plan.new(cut: Cut, today: Lengths, kit: Kit) -> Plan {
 
   // With all the guards and enough hair, he gets just what he asked for.
   claim every area: Area {
-    if kit.is_full() and cut.lengths.at(area) <= today.at(area) {
-      result.pass(area).length == cut.lengths.at(area)
+    if kit.is_full() and result.cut.lengths.at(area) <= today.at(area) {
+      result.pass(area).length == result.cut.lengths.at(area)
     }
   }
 
   top = pass_for(kit, today.at(:top), cut.lengths.at(:top))
   sides = pass_for(kit, today.at(:sides), cut.lengths.at(:sides))
-  beard = pass_for(kit, today.at(:beard), cut.lengths.at(:beard))
   fade = fade_blades(cut, kit, sides.length)
+
+  // Today's length is that of the beard's shortest part, so even a pass at that length takes some.
+  beard = if has_chosen_beard {
+    pass_for(kit, today.at(:beard), cut.lengths.at(:beard))
+  } else {
+    Pass { tool: :untouched, length: today.at(:beard) }
+  }
 
   // A blend down to sides that are still too short would take off hair that he's waiting for.
   rim = if today.at(:sides) < cut.lengths.at(:sides) {
@@ -135,7 +146,8 @@ pub fn Plan.new(cut: Cut, today: Lengths, kit: Kit) -> Plan {
   }
 
   crown = blades_between(kit, rim.length, top.length)
-  Plan { cut, today, kit, top, sides, beard, fade, rim, crown }
+  asked = Request { cut, has_chosen_beard }.on(today)
+  Plan { cut: asked, has_chosen_beard, today, kit, top, sides, beard, fade, rim, crown }
 }
 
 fn fade_blades(cut: Cut, kit: Kit, sides: Length) -> List<Blade> {
@@ -146,6 +158,8 @@ fn fade_blades(cut: Cut, kit: Kit, sides: Length) -> List<Blade> {
   blades.insert(0, first)
   blades
 }
+
+pub fn Plan.request(self) -> Request { Request { cut: @cut, has_chosen_beard: @has_chosen_beard } }
 
 pub fn Plan.pass(self, area: Area) -> Pass {
   match area {

@@ -4,11 +4,10 @@ import json { Json }
 import storage
 import ../head/appearance { Appearance }
 import ../head/portrait { Sitting }
-import ../rules/cut { Cut, Service }
+import ../rules/cut { Cut, Request, Service }
 import ../rules/length { Area, Lengths, Notch, notch_at }
 import ../rules/look { When }
 import ../rules/order { Order }
-import ../rules/plan { Plan }
 import ./shop
 
 const usual_hair = Lengths { top: notch_at(60.0), sides: notch_at(25.0), beard: notch_at(10.0) }
@@ -33,7 +32,7 @@ Visit is Json {
   fn upgrade(take old: VisitV1) -> Visit {
     var order = Order(old.today, old.cut)
     if old.cut.lengths.beard != notch_at(3.0) {
-      order.restore(old.cut)
+      order.restore(Request { cut: old.cut, has_chosen_beard: true })
     } else if old.cut.beard_shape == :lined {
       order.restyle(Cut { ..old.cut, beard_shape: :full })
     }
@@ -64,7 +63,8 @@ pub live today = @saved.value.order.today
 pub live wanted = @saved.value.order.cut
 pub live looks = @saved.value.appearance
 pub live has_seen_cut = @saved.value.has_seen_cut
-pub live todays_plan = Plan(@wanted, @today, shop.guards)
+pub live todays_plan = @saved.value.order.plan(shop.guards)
+pub live has_chosen_beard = @todays_plan.has_chosen_beard
 pub live sitting = Sitting { plan: @todays_plan, when: @when, appearance: @looks }
 
 pub fn set_today(area: Area, notch: Notch) {
@@ -85,7 +85,7 @@ pub fn set_length(area: Area, notch: Notch) {
   show(:after_cut(0))
 }
 
-pub fn restore(restored: Cut) {
+pub fn restore(restored: Request) {
   @saved.change(it => it.order.restore(restored))
   show(:after_cut(0))
 }

@@ -17,8 +17,8 @@ type Move =
   | pick_style(Haircut)
   | adjust_hair
   | tick_service
-  | type_code(Cut)
-  | follow_link(Cut)
+  | type_code(Request)
+  | follow_link(Request)
   | reload
   | new_customer
 
@@ -28,6 +28,11 @@ type Moves = List<Move> where it.size <= 8
 data Told { today: Notch = 6, chosen: Notch? = none, shape: BeardShape = :full }
 
 fn Told.asked(self) -> Notch { @chosen else @today }
+
+fn Told.restore(edit self, request: Request) {
+  @chosen = if request.has_chosen_beard { request.cut.lengths.beard } else { none }
+  @shape = request.cut.beard_shape
+}
 
 fn make_move(tab: BrowserTab, move: Move, edit told: Told) {
   match move {
@@ -63,13 +68,13 @@ fn make_move(tab: BrowserTab, move: Move, edit told: Told) {
       go_to(tab, "Finish")
       tab.click("Hair wash")
     }
-    :type_code(cut) => {
-      enter(tab, code_for(cut))
-      told = Told { ..told, chosen: cut.lengths.beard, shape: cut.beard_shape }
+    :type_code(request) => {
+      enter(tab, code_for(request))
+      told.restore(request)
     }
-    :follow_link(cut) => {
-      tab.visit("/?code={code_for(cut)}")
-      told = Told { ..told, chosen: cut.lengths.beard, shape: cut.beard_shape }
+    :follow_link(request) => {
+      tab.visit("/?code={code_for(request)}")
+      told.restore(request)
     }
     :reload => tab.reload()
     :new_customer => {
@@ -92,11 +97,6 @@ fn expect_beard(tab: BrowserTab, told: Told) {
   go_to(tab, "Style")
   expect tab.texts(css(".gallery button"))[0]
     == if weeks == 0 { "Buzz cut" } else { "Buzz cut +{weeks.with_noun("week", "weeks")}" }
-
-  // Where giving no beard for today means a shave, he's told so as he gives it.
-  go_to(tab, "Today")
-  expect tab.texts(css(".length .hint"))[2].contains("clean shave")
-    == (asked == 0 and available == 0)
 }
 
 test "whatever he does, the beard is the one that he chose, or else today's" (

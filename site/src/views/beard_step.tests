@@ -1,5 +1,5 @@
 import test_tabs { BrowserTab, css, open_tab }
-import ../helpers { NoGraphics, enter, go_to, slide, verdict }
+import ../helpers { NoGraphics, enter, go_to, remove_guards, slide, verdict }
 import ../state/easel { Graphics }
 
 with test_tabs, Graphics = NoGraphics {}
@@ -43,7 +43,7 @@ test "a clean-shaven man who picks a haircut doesn't wait for a beard" {
     == ["Undercut +10 weeks", "Slick back +20 weeks"]
   tab.click("Buzz cut")
   expect verdict(tab) == "Your hair is long enough for this cut"
-  expect end_of_card(tab) == ["Beard: Clean shave", "Code: 762-223-22N"]
+  expect end_of_card(tab) == ["Beard: Leave as it is", "Code: 76Z-223-22J"]
 }
 
 test "a bearded man who picks a haircut keeps his beard" {
@@ -55,14 +55,13 @@ test "a bearded man who picks a haircut keeps his beard" {
   expect tab.texts(css(".readout dd")) == ["6 mm", "4.5 mm", "50 mm"]
   go_to(tab, "Beard")
   expect tab.texts(css(".length strong")) == ["50 mm"] and tab.is_checked("Full")
-  expect end_of_card(tab)
-    == ["Beard: Scissors, leaving 50 mm, with natural edges", "Code: 76J-223-227"]
+  expect end_of_card(tab) == ["Beard: Leave as it is", "Code: 76Z-223-22J"]
 
   // He has seen it all, and still hasn't chosen a length.
   tab.reload()
   set_todays_beard(tab, 1.5)
   expect verdict(tab) == "Your hair is long enough for this cut"
-  expect end_of_card(tab) == ["Beard: Clipper #½ (1.5 mm), with natural edges", "Code: 764-223-22U"]
+  expect end_of_card(tab) == ["Beard: Leave as it is", "Code: 76Z-223-22J"]
 }
 
 test "picking a shape doesn't choose a length" {
@@ -72,7 +71,7 @@ test "picking a shape doesn't choose a length" {
   tab.click("Goatee")
   set_todays_beard(tab, 25.0)
   expect end_of_card(tab)
-    == ["Beard: Clipper #8 (25 mm), goatee only, shave the rest", "Code: F7D-M42-22G"]
+    == ["Beard: Don't shorten, goatee only, shave the rest", "Code: F7Z-M42-22B"]
 }
 
 test "a chosen beard outlasts a reload and is waited for, until there's a new customer" {
@@ -92,7 +91,7 @@ test "a chosen beard outlasts a reload and is waited for, until there's a new cu
   tab.click("New customer")
   tab.click("Start again")
   set_todays_beard(tab, 0.0)
-  expect end_of_card(tab) == ["Beard: Clean shave", "Code: F72-M22-224"]
+  expect end_of_card(tab) == ["Beard: Leave as it is", "Code: F7Z-M22-22Z"]
 }
 
 test "a typed code chooses its beard" {
@@ -127,6 +126,14 @@ test "a man who picks only a haircut has his beard left as it is, whatever its l
   tab = buzz_cut_with(each(0.0, 10.0, 25.0, 150.0))
 
   // The code's digits are 5 4 30, 0 0 1, 0 0, and 109 % 31 is 16.
+  expect end_of_card(tab) == ["Beard: Leave as it is", "Code: 76Z-223-22J"]
+}
+
+test "a beard that he hasn't chosen needs no guard" {
+  set_time_limit(120s)
+  tab = buzz_cut_with(3.0)
+  go_to(tab, "Hair")
+  remove_guards(tab, ["#1 (3 mm)"])
   expect end_of_card(tab) == ["Beard: Leave as it is", "Code: 76Z-223-22J"]
 }
 

@@ -10,7 +10,7 @@ import ../state/language { either, spoken }
 import ../state/visit
 import ../words/instructions { cautions_for, instructions_for }
 
-live code_text = code_for(visit.wanted)
+live code_text = code_for(visit.todays_plan.request())
 
 pub view CardStep() {
   <h2 class="sr-only">{either("Your card", "Kartınız")}</h2>

@@ -47,7 +47,7 @@ test "the card is saved as a picture, which grows to hold what's on it" {
   tab.click("Save picture")
 
   [plain, washed] = tab.downloads() else panic("two pictures were saved")
-  expect plain.name == "haircut-F78-M22-22P.png" and plain.body[1..4] == "PNG".bytes
+  expect plain.name == "haircut-F7Z-M22-22Z.png" and plain.body[1..4] == "PNG".bytes
 
   // A PNG's width and height are at these places in its header.
   expect plain.body.be32(16) == 1080

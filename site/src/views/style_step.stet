@@ -34,7 +34,7 @@ view StyleButton(style: Haircut) {
   live styled = style.applied_to(visit.wanted)
   live wait = weeks_for_cut(visit.today, @styled.lengths)
   live sitting = Sitting {
-    plan: Plan(@styled, visit.today, shop.guards),
+    plan: Plan(@styled, visit.today, shop.guards, has_chosen_beard: visit.has_chosen_beard),
     when: :after_cut(0),
     appearance: visit.looks,
   }

@@ -22,17 +22,7 @@ pub view TodayStep() {
       notch={visit.today.notch(area)}
       on.slide={visit.set_today(area, value)}
     >
-      // The shortest part of a moustache or a goatee is bare skin too.
-      if area == :beard and visit.today.beard == 0 and visit.wanted.lengths.beard == 0 {
-        <span class="caution">
-          {either(
-            "The card will ask for a clean shave. To keep a moustache or a goatee, give its length here.",
-            "Kartta sinekkaydı tıraş yazacak. Bıyık ya da top sakal kalacaksa buraya onun boyunu girin.",
-          )}
-        </span>
-      } else {
-        {spoken(names.rule_of_thumb(visit.today.at(area)))}
-      }
+      {spoken(names.rule_of_thumb(visit.today.at(area)))}
     </LengthSlider>
   }
   <Likeness looks={visit.looks}/>

@@ -32,9 +32,8 @@ test "the sliders still work when nothing can be saved" {
   expect tab.texts(css(".length strong")) == ["80 mm", "25 mm", "1.5 mm"]
 }
 
-test "a man with only a moustache, who gives his shaved cheeks, is told what the card will ask" {
+test "giving no beard for today brings no warning" {
   tab = open_tab("/")
   slide(tab, "Beard", 0.0)
-  expect tab.texts(css(".length .hint"))[2]
-    == "The card will ask for a clean shave. To keep a moustache or a goatee, give its length here."
+  expect tab.texts(css(".length .hint"))[2] == "Bare skin"
 }

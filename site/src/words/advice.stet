@@ -18,11 +18,19 @@ pub fn verdict(plan: Plan) -> Phrase {
   phrase("This cut needs {wait.en} of growth", "Bu kesim için {wait.tr} uzatmak gerek")
 }
 
-// Says why an area won't be cut to the length that was asked for. It's none if the area will.
-pub fn shortfall(plan: Plan, area: Area) -> Phrase? {
-  claim (result is none)
-    == (plan.pass(area).tool != :untouched and plan.pass(area).length == plan.cut.lengths.at(area))
+// An area is cut to the length that he asked for, or isn't touched if it's a beard that he hasn't
+// chosen.
+pub spec fn is_as_asked(plan: Plan, area: Area) -> Bool {
+  if area == :beard and not plan.has_chosen_beard { return plan.beard.tool == :untouched }
+  plan.pass(area).tool != :untouched and plan.pass(area).length == plan.cut.lengths.at(area)
+}
 
+// Says why an area won't be cut to the length that was asked for. It's none if the area will,
+// or if no length was asked for.
+pub fn shortfall(plan: Plan, area: Area) -> Phrase? {
+  claim (result is none) == is_as_asked(plan, area)
+
+  if area == :beard and not plan.has_chosen_beard { return none }
   (wanted, left) = (plan.cut.lengths.at(area), plan.pass(area).length)
   is_uncut = plan.pass(area).tool == :untouched
   if left == wanted and not is_uncut { return none }

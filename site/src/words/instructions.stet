@@ -41,11 +41,9 @@ pub fn cautions_for(plan: Plan) -> List<Phrase> {
   shortfalls + advice.blend_notes(plan)
 }
 
-// Each area and the fade's start are cut to the length that he asked for, with no line or step.
+// Each area and the fade's start are as he asked, with no line or step.
 spec fn is_just_as_asked(plan: Plan) -> Bool {
-  (every area: Area {
-    plan.pass(area).tool != :untouched and plan.pass(area).length == plan.cut.lengths.at(area)
-  })
+  (every area: Area { advice.is_as_asked(plan, area) })
     and (plan.cut.fade == :off or plan.fade.first()?.length == length_of(plan.cut.fade_start))
     and advice.count_lines(plan.fade_passes()) == 0
     and advice.count_lines(plan.crown_passes()) == 0
@@ -101,9 +99,16 @@ fn in_order(passes: [Pass]) -> Phrase {
 }
 
 fn describe_beard(plan: Plan) -> Phrase {
+  if not plan.has_chosen_beard { return describe_unchosen_beard(plan) }
   if plan.cut.lengths.at(:beard) == 0 { return phrase("Clean shave", "Sinekkaydı tıraş") }
   if plan.today.at(:beard) == 0 { return phrase("Don't shave", "Tıraş edilmeyecek") }
   joined([describe(plan.beard), shaping(plan.cut.beard_shape)], ", ")
+}
+
+// This gives no length, since the one that's known is only that of the beard's shortest part.
+fn describe_unchosen_beard(plan: Plan) -> Phrase {
+  if plan.today.at(:beard) == 0 or plan.cut.beard_shape == :full { return names.leave_as_it_is }
+  joined([phrase("Don't shorten", "Kısaltılmayacak"), shaping(plan.cut.beard_shape)], ", ")
 }
 
 table shaping(shape: BeardShape) -> Phrase {

@@ -67,20 +67,27 @@ test "the barber is told to leave an area that's being grown, and why" {
   ]
 }
 
-test "the beard's line has a length and a shape just when there's a beard to keep" (
+test "the beard's line has a length only if he chose one, and a shape only for a beard to keep" (
   cut: Cut,
   kit: Kit,
+  has_chosen_beard: Bool,
 ) {
   for beard in 0..=last_notch {
-    lines = instructions_for(Plan(cut, Lengths { ..today, beard }, kit))
+    lines = instructions_for(
+      Plan(cut, Lengths { ..today, beard }, kit, has_chosen_beard: has_chosen_beard)
+    )
+    shape = shaping(cut.beard_shape)
     line = lines.first_where(it => it.title.en == "Beard") else panic("a card has a beard line")
-    if cut.lengths.beard == 0 {
+    if not has_chosen_beard and (beard == 0 or cut.beard_shape == :full) {
+      expect line.detail == phrase("Leave as it is", "Olduğu gibi kalacak")
+    } else if not has_chosen_beard {
+      expect line.detail == phrase("Don't shorten, {shape.en}", "Kısaltılmayacak, {shape.tr}")
+    } else if cut.lengths.beard == 0 {
       expect line.detail == phrase("Clean shave", "Sinekkaydı tıraş")
     } else if beard == 0 {
       expect line.detail == phrase("Don't shave", "Tıraş edilmeyecek")
     } else {
-      expect line.detail.en.contains(" mm")
-        and line.detail.en.ends_with(shaping(cut.beard_shape).en)
+      expect line.detail.en.contains(" mm") and line.detail.en.ends_with(shape.en)
     }
   }
 }

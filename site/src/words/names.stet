@@ -28,6 +28,8 @@ pub table rule_of_thumb(length: Length) -> Phrase {
   else       => phrase("About as long as a phone", "Yaklaşık bir telefon boyu")
 }
 
+pub const leave_as_it_is = phrase("Leave as it is", "Olduğu gibi kalacak")
+
 pub fn tool_name(tool: Tool) -> Phrase {
   match tool {
     :blade(:razor) => phrase("Razor", "Ustura")

@@ -3,6 +3,7 @@
 import ../rules/cut { Cut }
 import ../rules/kit { Blade, Kit }
 import ../rules/length { Area, Lengths, last_notch }
+import ../rules/order { Order }
 import ../rules/plan { Pass, Plan }
 import ./advice
 import ./instructions { cautions_for, instructions_for }
@@ -52,19 +53,15 @@ fn all_phrases(plan: Plan) -> List<Phrase> {
   instructions_for(plan).map(line => line.detail) + cautions_for(plan) + [advice.verdict(plan)]
 }
 
-test "the card never names a guard that the barber hasn't got" (
-  cut: Cut,
-  today: Lengths,
-  kit: Kit,
-) {
+test "the card never names a guard that the barber hasn't got" (order: Order, kit: Kit) {
   lacking = kit.missing.filter(blade => blade.length > 5).map(blade => "{blade.number}")
-  for words in all_phrases(Plan(cut, today, kit)) {
+  for words in all_phrases(order.plan(kit)) {
     expect not guards_in(words.tr).any(number => lacking.has(number))
   }
 }
 
-test "the Turkish gives each area's own guard and length" (cut: Cut, today: Lengths, kit: Kit) {
-  plan = Plan(cut, today, kit)
+test "the Turkish gives each area's own guard and length" (order: Order, kit: Kit) {
+  plan = order.plan(kit)
   for i, pass in [plan.top, plan.sides, plan.beard] {
     line = turkish_under(area_titles[i], plan)
     expect guards_in(line) == numbers_of([pass])
@@ -72,12 +69,13 @@ test "the Turkish gives each area's own guard and length" (cut: Cut, today: Leng
 
     // Bare skin needs no length, unless he's leaving a bare scalp to grow.
     is_bare = pass.length == 0 and (pass.tool != :untouched or Area.all[i] == :beard)
-    expect lengths_in(line) == if is_bare { [] } else { [Int(pass.length)] }
+    is_unchosen = Area.all[i] == :beard and not plan.has_chosen_beard
+    expect lengths_in(line) == if is_bare or is_unchosen { [] } else { [Int(pass.length)] }
   }
 }
 
-test "the Turkish gives each blend's guards, in order" (cut: Cut, today: Lengths, kit: Kit) {
-  plan = Plan(cut, today, kit)
+test "the Turkish gives each blend's guards, in order" (order: Order, kit: Kit) {
+  plan = order.plan(kit)
   blends = [("Geçiş (fade)", plan.fade_passes()), ("Üste bağlama", plan.crown_passes())]
   for (title, passes) in blends {
     line = turkish_under(title, plan)
@@ -86,12 +84,8 @@ test "the Turkish gives each blend's guards, in order" (cut: Cut, today: Lengths
   }
 }
 
-test "he reads the same figures in English as the barber does in Turkish" (
-  cut: Cut,
-  today: Lengths,
-  kit: Kit,
-) {
-  for words in all_phrases(Plan(cut, today, kit)) {
+test "he reads the same figures in English as the barber does in Turkish" (order: Order, kit: Kit) {
+  for words in all_phrases(order.plan(kit)) {
     expect words_of(words.en).filter(is_figure)
       == words_of(words.tr).filter(is_figure).map(figure => figure.replace(",", "."))
   }
@@ -110,13 +104,9 @@ fn weeks_to_grow(area: Area, today: Lengths, wanted: Lengths) -> Int {
   weeks
 }
 
-test "the card gives each area's wait, and the verdict gives the longest" (
-  cut: Cut,
-  today: Lengths,
-  kit: Kit,
-) {
-  plan = Plan(cut, today, kit)
-  waits = Area.all.map(area => weeks_to_grow(area, today, cut.lengths))
+test "the card gives each area's wait, and the verdict gives the longest" (order: Order, kit: Kit) {
+  plan = order.plan(kit)
+  waits = Area.all.map(area => weeks_to_grow(area, order.today, order.cut.lengths))
   for i, title in area_titles {
     cautions = cautions_for(plan).filter(caution => caution.tr.starts_with("{title}: "))
     expect cautions.flat_map(caution => figures_before(["hafta"], caution.tr)) == as_read(waits[i])
@@ -132,13 +122,20 @@ fn as_read(weeks: Int) -> List<Text> {
 test "an area that isn't cut has a caution, which blames only a guard that's really missing" (
   cut: Cut,
   kit: Kit,
+  has_chosen_beard: Bool,
 ) {
   lacking = kit.missing.map(blade => Int(blade.length))
   for notch in 0..=last_notch {
-    plan = Plan(cut, Lengths { top: notch, sides: notch, beard: notch }, kit)
+    today = Lengths { top: notch, sides: notch, beard: notch }
+    plan = Plan(cut, today, kit, has_chosen_beard: has_chosen_beard)
     for title in area_titles {
       reasons = cautions_for(plan).filter(caution => caution.tr.starts_with("{title}: "))
-      if turkish_under(title, plan).starts_with("Kısaltılmayacak") { expect reasons.size == 1 }
+      if title == "Sakal" and not has_chosen_beard {
+        expect reasons.is_empty()
+      } else if turkish_under(title, plan).starts_with("Kısaltılmayacak") {
+        expect reasons.size == 1
+      }
+
       for reason in reasons {
         expect not reason.tr.contains("tarak yok") or lacking.has(lengths_in(reason.tr)[0])
       }
