@@ -42,6 +42,15 @@ pub fn Order.set_length(edit self, area: Area, notch: Notch) {
   if area == :beard { @has_chosen_beard = true }
 }
 
+// Takes back his choice of a length for the beard.
+pub fn Order.leave_beard(edit self) {
+  claim not @has_chosen_beard and @today == old @today
+  claim is_same_but_for_beard_length(@cut, old @cut)
+
+  @has_chosen_beard = false
+  @cut.lengths.beard = @today.beard
+}
+
 // Takes everything from `cut` but the beard's length, which a style or a shape doesn't choose.
 pub fn Order.restyle(edit self, cut: Cut) {
   claim is_same_but_for_beard_length(@cut, cut) and @today == old @today

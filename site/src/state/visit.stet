@@ -85,6 +85,11 @@ pub fn set_length(area: Area, notch: Notch) {
   show(:after_cut(0))
 }
 
+pub fn leave_beard() {
+  @saved.change(it => it.order.leave_beard())
+  show(:after_cut(0))
+}
+
 pub fn restore(restored: Request) {
   @saved.change(it => it.order.restore(restored))
   show(:after_cut(0))

@@ -9,10 +9,13 @@ import ./easel { Graphics }
 
 with test_tabs, Graphics = NoGraphics {}
 
+const leave_box = "Don't shorten my beard"
+
 type Move =
   | give_todays_beard(Notch)
   | give_todays_top
   | slide_beard(Notch)
+  | toggle_box
   | pick_shape(BeardShape)
   | pick_style(Haircut)
   | adjust_hair
@@ -49,6 +52,11 @@ fn make_move(tab: BrowserTab, move: Move, edit told: Told) {
       go_to(tab, "Beard")
       tab.type(css("input[aria-label='Beard']"), "{notch}")
       told.chosen = notch
+    }
+    :toggle_box => {
+      go_to(tab, "Beard")
+      tab.click(leave_box)
+      told.chosen = if told.chosen is none { told.today } else { none }
     }
     :pick_shape(shape) => if told.asked() > 0 {
       go_to(tab, "Beard")
@@ -89,6 +97,7 @@ fn expect_beard(tab: BrowserTab, told: Told) {
   (asked, available) = (length_of(told.asked()), length_of(told.today))
   go_to(tab, "Beard")
   expect tab.texts(css(".length strong")) == [names.millimetres(asked).en]
+  expect tab.is_checked(leave_box) == (told.chosen is none)
   expect asked == 0 or tab.is_checked(names.beard_shape_name(told.shape).en)
   expect tab.texts(css(".readout dd"))[2] == names.millimetres(min(asked, available)).en
 

@@ -4,12 +4,19 @@ import ../state/easel { Graphics }
 
 with test_tabs, Graphics = NoGraphics {}
 
+const leave_box = "Don't shorten my beard"
+
 // The card's lines from the beard's on, which are followed by any cautions and then the code.
 fn end_of_card(tab: BrowserTab) -> List<Text> {
   go_to(tab, "Card")
   lines = tab.texts(css(".card-text li"))
   first = lines.find_where(line => line.starts_with("Beard:")) else panic("a card has a beard line")
   lines[first..]
+}
+
+fn is_box_ticked(tab: BrowserTab) -> Bool {
+  go_to(tab, "Beard")
+  tab.is_checked(leave_box)
 }
 
 fn set_todays_beard(tab: BrowserTab, millimetres: F64) {
@@ -123,7 +130,9 @@ fn buzz_cut_with(todays_beard: F64) -> BrowserTab {
 // He gives his beard's shortest part, which for a man with only a moustache is 0.
 test "a man who picks only a haircut has his beard left as it is, whatever its length" {
   set_time_limit(120s)
-  tab = buzz_cut_with(each(0.0, 10.0, 25.0, 150.0))
+  beard = each(0, 10, 25, 150)
+  tab = buzz_cut_with(F64(beard))
+  expect tab.texts(css(".readout dd")) == ["6 mm", "4.5 mm", "{beard} mm"] and is_box_ticked(tab)
 
   // The code's digits are 5 4 30, 0 0 1, 0 0, and 109 % 31 is 16.
   expect end_of_card(tab) == ["Beard: Leave as it is", "Code: 76Z-223-22J"]
@@ -144,4 +153,43 @@ test "his code leaves his beard alone next month too" {
   enter(tab, code_line.replace("Code: ", ""))
   slide(tab, "Beard", 50.0)
   expect end_of_card(tab) == ["Beard: Leave as it is", code_line]
+  expect is_box_ticked(tab)
+
+  // A code from before there was a box still chooses its beard.
+  enter(tab, "76J-223-227")
+  expect not is_box_ticked(tab)
+  expect end_of_card(tab)
+    == ["Beard: Scissors, leaving 50 mm, with natural edges", "Code: 76J-223-227"]
+}
+
+test "unticking the box chooses the length that's shown, and ticking it takes the choice back" {
+  set_time_limit(120s)
+  tab = buzz_cut_with(0.0)
+  go_to(tab, "Beard")
+  tab.click(leave_box)
+  expect end_of_card(tab) == ["Beard: Clean shave", "Code: 762-223-22N"]
+  go_to(tab, "Beard")
+  slide(tab, "Beard", 6.0)
+  expect verdict(tab) == "This cut needs 3 weeks of growth"
+  tab.click(leave_box)
+  expect verdict(tab) == "Your hair is long enough for this cut"
+  expect tab.texts(css(".length strong")) == ["0 mm"]
+  expect end_of_card(tab) == ["Beard: Leave as it is", "Code: 76Z-223-22J"]
+}
+
+test "the slider unticks the box, and keeps the shape" {
+  set_time_limit(120s)
+  tab = open_tab("/")
+  slide(tab, "Beard", 25.0)
+  go_to(tab, "Beard")
+  tab.click("Goatee")
+  expect tab.is_checked(leave_box)
+  slide(tab, "Beard", 10.0)
+  expect not tab.is_checked(leave_box)
+  expect end_of_card(tab)
+    == ["Beard: Clipper #3 (10 mm), goatee only, shave the rest", "Code: F78-M42-22Z"]
+  go_to(tab, "Beard")
+  tab.click("Türkçe")
+  tab.click("Sakalım kısaltılmasın")
+  expect tab.texts(css(".length strong")) == ["25 mm"] and tab.is_checked("Top sakal")
 }
