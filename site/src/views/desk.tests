@@ -1,8 +1,11 @@
+import clock { FakeClock }
 import test_tabs { BrowserTab, css, open_tab, role, wait }
-import ../helpers { NoGraphics, go_to, verdict }
+import ../helpers { NoGraphics, enter, go_to, verdict }
+import ../rules/length { Area }
 import ../state/easel { Graphics }
+import ../words/names
 
-with test_tabs, Graphics = NoGraphics {}
+with test_tabs, Graphics = NoGraphics {}, Clock = FakeClock.new()
 
 fn open_step(tab: BrowserTab) -> Text { tab.texts(css("[role=tab][aria-selected=true]")).join("") }
 
@@ -25,4 +28,99 @@ test "a card that's left open goes once his hair is 12 hours old" {
   tab.click("Next")
   go_to(tab, "Card")
   expect tab.texts(css(".card-text li")).last() == "Code: VF5-2F2-224"
+}
+
+// A phone that's asleep runs no timers, so each of these is a jump of the date. None of their sums
+// comes near to 12 hours, since the moves take time too.
+table Nap   | length: Duration {
+  lunch     | 5h
+  night     | 8h
+  next_time | 720h
+}
+
+type Move =
+  | slide_today(Area)
+  | pick_colour
+  | press_next
+  | open_hair_and_slide
+  | preview_growth
+  | type_code
+  | follow_link
+  | reload
+  | new_customer
+  | sleep_for(Nap)
+
+type Moves = List<Move> where it.size <= 8
+
+// How long ago he gave today's hair, if he has, and whether the page has had a cut to judge.
+data Known { age: Duration? = none, has_cut: Bool = false }
+
+fn Known.is_fresh(self) -> Bool { @age is some(age) and age < 12h }
+
+fn make_move(tab: BrowserTab, move: Move, edit known: Known) {
+  match move {
+    :slide_today(area) => {
+      go_to(tab, "Today")
+      slider = css("input[aria-label='{names.area_name(area).en}']")
+      tab.type(slider, if tab.value(slider) == "20" { "10" } else { "20" })
+      known.age = 0s
+    }
+    :pick_colour => {
+      go_to(tab, "Today")
+      tab.click("Ginger")
+    }
+    :press_next => {
+      // The Next after Finish opens the card, which is slow to paint.
+      if open_step(tab) == "Finish" { go_to(tab, "Style") }
+      if open_step(tab) == "Today" { known.age = 0s }
+      tab.click("Next")
+      known.has_cut = true
+    }
+    :open_hair_and_slide => if known.is_fresh() {
+      go_to(tab, "Hair")
+      tab.type("Top", "7")
+      known.has_cut = true
+    }
+    :preview_growth => {
+      tab.click(css(".ticks span", text: "8 wk"))
+      if known.is_fresh() { known.has_cut = true }
+    }
+    :type_code => {
+      enter(tab, "765-233-224")
+      known.has_cut = true
+    }
+    :follow_link => {
+      tab.visit("/?code=VF5-2F2-224")
+      known.has_cut = true
+    }
+    :reload => tab.reload()
+    :new_customer => {
+      tab.click("New customer")
+      tab.click("Start again")
+      known = Known {}
+    }
+    :sleep_for(nap) => {
+      Clock.jump_after(0s, nap.length)
+      wait(2s)
+      known.age = known.age.map(age => age + nap.length)
+    }
+  }
+}
+
+test "whatever he does, his hair is judged only if he gave it in the last 12 hours" (moves: Moves) {
+  set_time_limit(180s)
+  tab = open_tab("/")
+  var known = Known {}
+  for move in moves {
+    make_move(tab, move, edit known)
+    expect (verdict(tab) != "") == (known.is_fresh() and known.has_cut)
+    for step in ["Style", "Hair", "Beard", "Finish", "Card"] {
+      expect tab.is_enabled(role(:tab, step)) == known.is_fresh()
+    }
+
+    if not known.is_fresh() {
+      expect open_step(tab) == "Today"
+        and tab.texts(css(".readout h2")) == ["Today, before the cut"]
+    }
+  }
 }
