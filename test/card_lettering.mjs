@@ -10,7 +10,7 @@ import { noteLettering, readCard } from "./support/lettering.mjs";
 const sample = "R75-VD3-26Q";
 
 function removeGuards(tab, ...guards) {
-  return tab.click("Hair", "Barber's guards", ...guards, "Done");
+  return tab.click("Next", "Hair", "Barber's guards", ...guards, "Done");
 }
 
 test("the picture has the Turkish, the cautions and the code, whichever language the page is in", () =>
@@ -96,7 +96,7 @@ test("a card with every service and the longest fade is all legible, with no hea
 test("an open card drops a guard that the barber unticks in another tab", () =>
   inChromium(async browser => {
     const tab = await browser.open(`/?code=${sample}`, noteLettering, withoutWebGL);
-    await tab.click("Card");
+    await tab.click("Next", "Card");
     const sides = async () => (await readCard(tab, sample)).large.filter(row => /^Yanlar/.test(row));
     assert.deepEqual(await sides(), ["Yanlar ve arka | Makineyle 2 numara (6 mm)"]);
     await removeGuards(await browser.open("/", withoutWebGL), "#2 (6 mm)");

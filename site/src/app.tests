@@ -35,6 +35,8 @@ test "every step fits a small phone, in both languages" {
   tab = open_tab("/?code=R75-VD3-26Q")
   tab.click("Dismiss")
   tab.resize(360, 640)
+  expect not tab.overflows_horizontally(css("html, main, .scroller, .desk footer"))
+  tab.click("Next")
   for switch in ["Türkçe", "English"] {
     tab.click(switch)
     for place in 1..=6 {

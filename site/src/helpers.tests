@@ -1,5 +1,5 @@
 // What the page tests share.
-import test_tabs { BrowserTab, css, role }
+import test_tabs { BrowserTab, css, open_tab, role }
 import ./rules/length { notch_at }
 import ./state/easel { Graphics }
 
@@ -12,6 +12,14 @@ pub NoGraphics is Graphics {
 
 pub fn slide(tab: BrowserTab, label: Str, millimetres: F64) {
   tab.type(css("input[aria-label='{label}']"), "{notch_at(millimetres)}")
+}
+
+// Opens the page, and gives today's hair as it starts, which is 60, 25 and 10 mm.
+pub fn open_at(step: Str, address: Str = "/", browser: Str = "tab") -> BrowserTab {
+  tab = open_tab(address, browser: browser)
+  tab.click("Next")
+  go_to(tab, step)
+  tab
 }
 
 pub fn go_to(tab: BrowserTab, step: Str) { tab.click(role(:tab, step)) }

@@ -52,6 +52,7 @@ test "the mirror shows no fringe that he hasn't got, until it has grown" {
 test "the card shows today's cut from three sides, even while the mirror shows growth" {
   set_time_limit(180s)
   tab = open_with_head()
+  tab.click("Next")
   go_to(tab, "Card")
   tab.type("Weeks of growth", "8")
   wait(2s)
@@ -74,7 +75,7 @@ test "the gallery's quiff is only as tall as today's hair allows" {
   (top_today, is_tall) = each((60.0, true), (3.0, false))
   tab = open_with_head()
   slide(tab, "Top", top_today)
-  go_to(tab, "Style")
+  tab.click("Next")
   wait(10s)
   quiff = css(".gallery button:nth-of-type(7) canvas")
   box = tab.bounding_box(quiff)
@@ -109,7 +110,7 @@ test "the gallery gives a shaved head no hair, in any style" {
 test "the gallery shows a buzz cut as long as the barber's guards will leave it" {
   set_time_limit(180s)
   tab = open_with_head()
-  go_to(tab, "Style")
+  tab.click("Next")
   wait(2s)
   with_all_guards = scalp_in_gallery(tab, 1)
   go_to(tab, "Hair")

@@ -59,6 +59,7 @@ export function shows(tab, expected) {
 export const undisturbed = {};
 await inChromium(async browser => {
   const tab = await browser.open("/");
+  await tab.click("Next");
   for (const [name, style] of [["quiff", "Quiff"], ["buzz", "Buzz cut"]]) {
     await tab.click("Style", style, "Card");
     undisturbed[name] = await pictures(tab);
@@ -68,7 +69,7 @@ await inChromium(async browser => {
   undisturbed.gallery = await pictures(tab);
 
   const plain = await browser.open("/", withoutWebGL);
-  await plain.click("Style", "Buzz cut", "Card");
+  await plain.click("Next", "Buzz cut", "Card");
   undisturbed.noHead = await pictures(plain);
 });
 
@@ -77,7 +78,9 @@ assert.notEqual(undisturbed.quiff.card, undisturbed.buzz.card);
 
 export function scenario(title, steps, ...spies) {
   test(title, () => inChromium(async browser => {
-    await steps(await browser.open("/", holdGraphics, ...spies));
+    const tab = await browser.open("/", holdGraphics, ...spies);
+    await tab.click("Next");
+    await steps(tab);
   }));
 }
 

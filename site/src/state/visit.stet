@@ -1,5 +1,5 @@
 // The customer who's in the chair. His visit lasts as long as the tab does, so that a reload loses
-// nothing, and next month he isn't shown this month's hair.
+// nothing. A tab may last for months, so his hair counts only for a while after he has given it.
 import json { Json }
 import storage
 import ../head/appearance { Appearance }
@@ -17,8 +17,11 @@ const first_cut = Cut {
   fade: :mid,
 }
 
+const hair_lasts = 12h
+
 data Visit {
   order: Order = Order(usual_hair, first_cut),
+  today_given_at: Moment? = none,
   appearance: Appearance = Appearance {},
   has_seen_cut: Bool = false,
 }
@@ -57,8 +60,11 @@ VisitV1 is Json
 
 live saved = storage.slot("visit", Visit {}, area: :tab)
 
-pub var when = When.before_cut
+var now = Clock.now()
+var shown = When.before_cut
 
+pub live is_today_given = @saved.value.today_given_at?.is_within_last(hair_lasts, @now) else false
+pub live when: When = if @is_today_given { @shown } else { :before_cut }
 pub live today = @saved.value.order.today
 pub live wanted = @saved.value.order.cut
 pub live looks = @saved.value.appearance
@@ -67,8 +73,26 @@ pub live todays_plan = @saved.value.order.plan(shop.guards)
 pub live has_chosen_beard = @todays_plan.has_chosen_beard
 pub live sitting = Sitting { plan: @todays_plan, when: @when, appearance: @looks }
 
+// One long sleep would end late, since timers stop while a phone is asleep.
+task watch_the_clock {
+  run while @is_today_given
+
+  loop {
+    await sleep(1s)
+    @now = Clock.now()
+  }
+}
+
+// He says that today's lengths are right as they stand.
+pub fn give_today() {
+  moment = Clock.now()
+  @now = moment
+  @saved.change(it => it.today_given_at = moment)
+}
+
 pub fn set_today(area: Area, notch: Notch) {
   @saved.change(it => it.order.set_today(area, notch))
+  give_today()
   show(:before_cut)
 }
 
@@ -100,7 +124,7 @@ pub fn set_service(service: Service, is_wanted: Bool) {
 }
 
 pub fn show(time: When) {
-  @when = time
+  @shown = time
   if time != :before_cut and not @has_seen_cut { @saved.change(it => it.has_seen_cut = true) }
 }
 

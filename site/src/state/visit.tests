@@ -1,5 +1,5 @@
-import test_tabs { BrowserTab, css, open_blank_tab, open_tab }
-import ../helpers { NoGraphics, enter, go_to, slide }
+import test_tabs { BrowserTab, css, open_blank_tab, open_tab, role }
+import ../helpers { NoGraphics, enter, go_to, open_at, slide, verdict }
 import ../rules/code { code_for }
 import ../rules/cut { BeardShape }
 import ../rules/length { length_of }
@@ -88,6 +88,7 @@ fn make_move(tab: BrowserTab, move: Move, edit told: Told) {
     :new_customer => {
       tab.click("New customer")
       tab.click("Start again")
+      tab.click("Next")
       told = Told {}
     }
   }
@@ -113,7 +114,7 @@ test "whatever he does, the beard is the one that he chose, or else today's" (
   last_beard: Notch,
 ) {
   set_time_limit(180s)
-  tab = open_tab("/")
+  tab = open_at("Today")
   var told = Told {}
 
   // Whether a move chose a length may only show when today's beard changes.
@@ -142,12 +143,31 @@ test "a visit that the first version saved opens, and keeps only a beard that he
   tab.store(:tab, "visit", text)
   tab.visit("/")
   expect tab.texts(css(".length strong")) == ["70 mm", "25 mm", "50 mm"] and tab.is_checked("Curly")
+  expect verdict(tab) == "" and tab.is_disabled(role(:tab, "Card"))
   slide(tab, "Beard", 25.0)
   tab.reload()
   go_to(tab, "Hair")
   expect tab.texts(css(".length strong")) == ["6 mm", "4.5 mm"] and tab.is_checked("Square")
   go_to(tab, "Beard")
   expect tab.texts(css(".length strong")) == [length] and tab.is_checked(shape)
+}
+
+// The same, as the second version first saved it, with the beard not chosen.
+const second_version = `{"stet_version":2,"order":{"today":{"top":20,"sides":11,"beard":16},`
+  + `"cut":{"lengths":{"top":5,"sides":4,"beard":16},"styling":"forward","fade":"off",`
+  + `"fade_start":0,"neckline":"square","beard_shape":"full","services":{"bits":0}},`
+  + `"has_chosen_beard":false},`
+  + `"appearance":{"skin":"olive","hair":"dark_brown","texture":"curly"},"has_seen_cut":true}`
+
+test "a visit that has no time for today's hair keeps its lengths, and asks for them first" {
+  tab = open_blank_tab()
+  tab.store(:tab, "visit", second_version)
+  tab.visit("/")
+  expect tab.texts(css(".length strong")) == ["70 mm", "25 mm", "50 mm"]
+  expect verdict(tab) == "" and tab.is_disabled(role(:tab, "Card"))
+  tab.click("Next")
+  go_to(tab, "Beard")
+  expect tab.texts(css(".readout dd")) == ["6 mm", "4.5 mm", "50 mm"] and tab.is_checked(leave_box)
 }
 
 // The proofs take every Order's claim as given, and storage is the one way to get round it.
@@ -162,6 +182,7 @@ test "a saved visit whose unchosen beard isn't today's is dropped" {
   tab.store(:tab, "visit", text.replace(`"has_chosen_beard":true`, `"has_chosen_beard":false`))
   tab.reload()
   expect tab.texts(css(".length strong")) == ["60 mm", "25 mm", "10 mm"]
+  tab.click("Next")
   go_to(tab, "Beard")
   expect tab.texts(css(".length strong")) == ["10 mm"]
 }

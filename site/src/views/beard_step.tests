@@ -1,5 +1,5 @@
 import test_tabs { BrowserTab, css, open_tab }
-import ../helpers { NoGraphics, enter, go_to, remove_guards, slide, verdict }
+import ../helpers { NoGraphics, enter, go_to, open_at, remove_guards, slide, verdict }
 import ../state/easel { Graphics }
 
 with test_tabs, Graphics = NoGraphics {}
@@ -25,15 +25,13 @@ fn set_todays_beard(tab: BrowserTab, millimetres: F64) {
 }
 
 test "a beard grows more slowly than hair" {
-  tab = open_tab("/")
-  go_to(tab, "Beard")
+  tab = open_at("Beard")
   slide(tab, "Beard", 22.0)
   expect verdict(tab) == "This cut needs 6 weeks of growth"
 }
 
 test "a clean shave has no shape to choose" {
-  tab = open_tab("/")
-  go_to(tab, "Beard")
+  tab = open_at("Beard")
   tab.click("Goatee")
   slide(tab, "Beard", 0.0)
   expect not tab.is_visible("Shape")
@@ -73,8 +71,7 @@ test "a bearded man who picks a haircut keeps his beard" {
 
 test "picking a shape doesn't choose a length" {
   set_time_limit(120s)
-  tab = open_tab("/")
-  go_to(tab, "Beard")
+  tab = open_at("Beard")
   tab.click("Goatee")
   set_todays_beard(tab, 25.0)
   expect end_of_card(tab)
@@ -83,8 +80,7 @@ test "picking a shape doesn't choose a length" {
 
 test "a chosen beard outlasts a reload and is waited for, until there's a new customer" {
   set_time_limit(120s)
-  tab = open_tab("/")
-  go_to(tab, "Beard")
+  tab = open_at("Beard")
   slide(tab, "Beard", 6.0)
   tab.reload()
   set_todays_beard(tab, 0.0)
@@ -122,7 +118,7 @@ test "a link chooses its beard, even if that's as long as today's" {
 fn buzz_cut_with(todays_beard: F64) -> BrowserTab {
   tab = open_tab("/")
   slide(tab, "Beard", todays_beard)
-  go_to(tab, "Style")
+  tab.click("Next")
   tab.click("Buzz cut")
   tab
 }

@@ -1,15 +1,11 @@
-import test_tabs { BrowserTab, css, open_tab }
-import ../helpers { NoGraphics, go_to, remove_guards, slide }
+import test_tabs { BrowserTab, css }
+import ../helpers { NoGraphics, open_at, remove_guards, slide }
 import ../state/easel { Graphics }
 
 with test_tabs, Graphics = NoGraphics {}
 
 // The cut starts as a mid fade from skin to 6 mm, under 35 mm on top.
-fn open_hair() -> BrowserTab {
-  tab = open_tab("/")
-  go_to(tab, "Hair")
-  tab
-}
+fn open_hair() -> BrowserTab { open_at("Hair") }
 
 fn ladder(tab: BrowserTab, title: Str) -> Text {
   tab.texts(css("ol[aria-label='{title}'] li")).join(", ")

@@ -1,13 +1,12 @@
-import test_tabs { css, open_tab }
-import ../helpers { NoGraphics, go_to, remove_guards, slide }
+import test_tabs { css }
+import ../helpers { NoGraphics, go_to, open_at, remove_guards, slide }
 import ../state/easel { Graphics }
 
 with test_tabs, Graphics = NoGraphics {}
 
 test "the card has everything that was chosen" {
   set_time_limit(120s)
-  tab = open_tab("/")
-  go_to(tab, "Hair")
+  tab = open_at("Hair")
   slide(tab, "Top", 80.0)
   for choice in ["Up", "High", "1.5 mm", "Square"] { tab.click(choice) }
   remove_guards(tab, ["#3 (10 mm)"])
@@ -38,8 +37,7 @@ test "the card has everything that was chosen" {
 
 test "the card is saved as a picture, which grows to hold what's on it" {
   set_time_limit(120s)
-  tab = open_tab("/")
-  go_to(tab, "Card")
+  tab = open_at("Card")
   tab.click("Save picture")
   go_to(tab, "Finish")
   tab.click("Hair wash")

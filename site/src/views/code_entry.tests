@@ -8,6 +8,8 @@ with test_tabs, Graphics = NoGraphics {}
 const sample = "R75-VD3-26Q"
 
 fn top_length(tab: BrowserTab) -> Text? {
+  go_to(tab, "Today")
+  tab.click("Next")
   go_to(tab, "Hair")
   tab.attribute("Top", "aria-valuetext")
 }
@@ -60,6 +62,7 @@ test "the card's link opens the same cut on another phone" {
   set_time_limit(120s)
   tab = open_tab("/")
   enter(tab, sample)
+  tab.click("Next")
   go_to(tab, "Card")
   tab.click("Copy link")
   (_, query) = (tab.copied() else "").cut('?')

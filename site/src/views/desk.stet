@@ -22,6 +22,12 @@ table step_name(step: Step) -> Text {
 }
 
 pub view Desk() {
+  live closed_steps: List<Int> = if visit.is_today_given {
+    []
+  } else {
+    Step.all[1..].map(step => Int(step))
+  }
+
   <div class="desk">
     <tabs.Tabs
       id="steps"
@@ -29,6 +35,7 @@ pub view Desk() {
       aria-label={either("Steps", "Adımlar")}
       items={Step.all}
       selected={steps.current}
+      disabled={@closed_steps}
       on.select={steps.go_to(value)}
     >
       view label(step) { {step_name(step)} }
@@ -46,7 +53,14 @@ pub view Desk() {
       </tabs.Panel>
     </div>
     <footer>
-      if visit.has_seen_cut {
+      if not visit.is_today_given {
+        <p role="status">
+          {either(
+            "Today's hair comes first. Set its lengths, or press Next if they're right.",
+            "Önce bugünkü saçınızı girin. Ölçüler doğruysa İleri'ye basın.",
+          )}
+        </p>
+      } else if visit.has_seen_cut {
         <Verdict/>
       } else {
         <p>
@@ -57,7 +71,7 @@ pub view Desk() {
         </p>
       }
       if steps.current.next() is some(next) {
-        <button class="primary" on.click={steps.go_to(next)}>
+        <button class="primary" on.click={steps.go_on(next)}>
           {either("Next", "İleri")}
           <Icon name={icons.arrow_right}/>
         </button>

@@ -1,16 +1,29 @@
-import clock { FakeClock }
 import test_tabs { BrowserTab, css, open_tab, role, wait }
-import ../helpers { NoGraphics, enter, go_to, verdict }
+import time
+import ../helpers { NoGraphics, enter, go_to, open_at, slide, verdict }
 import ../rules/length { Area }
 import ../state/easel { Graphics }
 import ../words/names
 
-with test_tabs, Graphics = NoGraphics {}, Clock = FakeClock.new()
+with test_tabs, Graphics = NoGraphics {}
 
 fn open_step(tab: BrowserTab) -> Text { tab.texts(css("[role=tab][aria-selected=true]")).join("") }
 
 test "a code in a link gets no verdict before he has given his hair" {
   expect verdict(open_tab("/?code=765-233-224")) == ""
+}
+
+test "until he gives his hair, he's kept on Today, and a line says why" {
+  tab = open_tab("/?code=VF5-2F2-224")
+  tab.reload()
+  tab.click("Ginger")
+  tab.press_in(role(:tab, "Today"), "end")
+  expect open_step(tab) == "Today" and verdict(tab) == ""
+  expect tab.is_disabled(role(:tab, "Card")) and tab.is_disabled("Weeks of growth")
+  expect tab.has_text(css(".desk footer"), "Today's hair comes first.")
+  tab.click("Next")
+  expect open_step(tab) == "Style" and verdict(tab) == "This cut needs 20 weeks of growth"
+  expect not tab.has_text(css(".desk footer"), "Today's hair comes first.")
 }
 
 test "a card that's left open goes once his hair is 12 hours old" {
@@ -30,8 +43,36 @@ test "a card that's left open goes once his hair is 12 hours old" {
   expect tab.texts(css(".card-text li")).last() == "Code: VF5-2F2-224"
 }
 
-// A phone that's asleep runs no timers, so each of these is a jump of the date. None of their sums
-// comes near to 12 hours, since the moves take time too.
+// Moves the time at which he gave his hair into the past, which is much quicker than waiting.
+// The page reads that only when it's loaded.
+fn backdate(tab: BrowserTab, age: Duration) {
+  text = tab.stored(:tab, "visit") else return
+  (_, some(rest)) = text.cut_text(`"today_given_at":"`) else return
+  (stamp, _) = rest.cut('"')
+  given_at = time.parse(stamp) else panic("the visit holds a time")
+  tab.store(:tab, "visit", text.replace(stamp, "{given_at - age}"))
+  tab.reload()
+}
+
+test "his hair counts for 12 hours, and not at all if the clock is put back to before he gave it" {
+  (age, is_judged) = each((12h - 1m, true), (12h + 1s, false), (-1h, false))
+  tab = open_tab("/")
+  tab.click("Next")
+  backdate(tab, age)
+  expect (verdict(tab) != "") == is_judged
+}
+
+test "when his hair is too old, giving it again leaves him on Today, with his cut" {
+  tab = open_at("Hair")
+  slide(tab, "Top", 80.0)
+  backdate(tab, 12h - 10s)
+  go_to(tab, "Hair")
+  wait(11s)
+  slide(tab, "Top", 70.0)
+  expect open_step(tab) == "Today" and verdict(tab) == "This cut needs 4 weeks of growth"
+}
+
+// No sum of these comes near to 12 hours, since the moves take time too.
 table Nap   | length: Duration {
   lunch     | 5h
   night     | 8h
@@ -49,6 +90,7 @@ type Move =
   | reload
   | new_customer
   | sleep_for(Nap)
+  | linger_over_hair
 
 type Moves = List<Move> where it.size <= 8
 
@@ -100,9 +142,14 @@ fn make_move(tab: BrowserTab, move: Move, edit known: Known) {
       known = Known {}
     }
     :sleep_for(nap) => {
-      Clock.jump_after(0s, nap.length)
-      wait(2s)
+      backdate(tab, nap.length)
       known.age = known.age.map(age => age + nap.length)
+    }
+    :linger_over_hair => if known.age is some(age) and known.is_fresh() {
+      backdate(tab, 12h - age - 1m)
+      go_to(tab, "Hair")
+      wait(61s)
+      known = Known { age: 12h, has_cut: true }
     }
   }
 }

@@ -1,15 +1,11 @@
 import test_tabs { BrowserTab, css, open_tab, role, wait }
-import ../helpers { NoGraphics, go_to, slide, verdict }
+import ../helpers { NoGraphics, go_to, open_at, slide, verdict }
 import ../state/easel { Graphics }
 
 with test_tabs, Graphics = NoGraphics {}
 
 // Today's hair starts as 60 mm on top, 25 mm on the sides and 10 mm of beard.
-fn open_hair() -> BrowserTab {
-  tab = open_tab("/")
-  go_to(tab, "Hair")
-  tab
-}
+fn open_hair() -> BrowserTab { open_at("Hair") }
 
 test "a cut that needs growth says how many weeks, for each area and for the whole" {
   tab = open_hair()

@@ -1,5 +1,5 @@
 import test_tabs { css, open_tab }
-import ../helpers { NoGraphics, go_to, slide, verdict }
+import ../helpers { NoGraphics, go_to, open_at, slide, verdict }
 import ../state/easel { Graphics }
 
 with test_tabs, Graphics = NoGraphics {}
@@ -27,8 +27,7 @@ test "each style that needs growth says how much" {
 }
 
 test "a style sets the hair, and stays chosen until that's changed" {
-  tab = open_tab("/")
-  go_to(tab, "Style")
+  tab = open_at("Style")
   tab.click("Side part")
   expect tab.texts(css(chosen)) == ["Side part"]
   go_to(tab, "Hair")

@@ -24,6 +24,8 @@ input[type="range"] {
 
 .ticks { display: flex; color: #a9c9c9; font-size: 0.78rem; text-align: center }
 .ticks span { flex: 1 1 0; min-width: 0; white-space: nowrap; cursor: pointer }
+.ticks.closed span { cursor: default }
+.ticks.closed span:not(.current) { opacity: 0.5 }
 .ticks .current { color: var(--brass); font-weight: 600 }
 
 /* On a small screen, the lengths move up beside the mirror. */

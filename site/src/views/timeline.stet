@@ -57,17 +57,18 @@ pub view Timeline() {
       aria-label={either("Weeks of growth", "Uzama haftası")}
       aria-valuetext={caption(visit.when)}
       value={place_of(visit.when)}
+      disabled={not visit.is_today_given}
       on.input={
         easel.hurry()
         visit.show(when_at(value))
       }
     />
-    <div class="ticks" aria-hidden="true">
+    <div class="ticks" class.closed={not visit.is_today_given} aria-hidden="true">
       for place in before_place..=last_week {
         <span
           role="presentation"
           class.current={place == place_of(visit.when)}
-          on.click={visit.show(when_at(place))}
+          on.click={if visit.is_today_given { visit.show(when_at(place)) }}
         >
           {tick_label(place)}
         </span>

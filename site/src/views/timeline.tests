@@ -1,5 +1,5 @@
 import test_tabs { BrowserTab, css, open_tab }
-import ../helpers { NoGraphics, go_to, slide }
+import ../helpers { NoGraphics, go_to, open_at, slide }
 import ../state/easel { Graphics }
 
 with test_tabs, Graphics = NoGraphics {}
@@ -23,8 +23,7 @@ test "the lengths under the mirror go from today's hair, through the cut, to its
 }
 
 test "a cut that's too long is shown at today's length, and grows from there" {
-  tab = open_tab("/")
-  go_to(tab, "Hair")
+  tab = open_at("Hair")
   slide(tab, "Top", 150.0)
   expect readout(tab) == "Today, after the cut | 60 mm | 6 mm | 10 mm"
   tab.type("Weeks of growth", "4")
@@ -32,7 +31,7 @@ test "a cut that's too long is shown at today's length, and grows from there" {
 }
 
 test "changing a length brings the mirror back to today" {
-  tab = open_tab("/")
+  tab = open_at("Today")
   tab.type("Weeks of growth", "5")
   slide(tab, "Beard", 13.0)
   expect readout(tab) == "Today, before the cut | 60 mm | 25 mm | 13 mm"
