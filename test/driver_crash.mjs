@@ -48,9 +48,14 @@ scenario("a card that a crash has wiped isn't saved, and he's told", async tab =
   await openQuiffCard(tab);
   await tab.run(saveDuring, ["contextlost"]);
   await crashDriver(tab);
+
+  // The notice may have gone by the time that the card is painted again.
+  await eventually(async () => {
+    assert.match(await tab.run(() => document.body.innerText), /The picture couldn't be saved/);
+  });
+
   await shows(tab, undisturbed.quiff);
   assert.deepEqual(await tab.run(arePainted), []);
-  assert.match(await tab.run(() => document.body.innerText), /The picture couldn't be saved/);
   await tab.click("Save picture");
   assert.deepEqual(await tab.run(arePainted), [true]);
 });
