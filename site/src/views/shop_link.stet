@@ -1,0 +1,1 @@
+// Carries the barber's guards from one browser to another.
