@@ -9,3 +9,5 @@ pub live guards = @saved.value
 pub fn set_owned(guard: Blade, is_owned: Bool) {
   @saved.change(it => it.set_owned(guard, is_owned))
 }
+
+pub fn set_guards(kit: Kit) { @saved.set(kit) }

@@ -8,6 +8,7 @@ import ../state/shop
 import ../state/visit
 import ../words/advice
 import ../words/names
+import ./shop_link { CopyShopLink }
 
 pub view Blends() {
   var is_kit_open = false
@@ -74,6 +75,7 @@ view KitDialog(on.close) {
       }
     </div>
     <footer>
+      <CopyShopLink/>
       <button class="primary" on.click={on.close()}>{either("Done", "Tamam")}</button>
     </footer>
   </dialog.Dialog>

@@ -9,6 +9,7 @@ import ../state/easel
 import ../state/language { either, spoken }
 import ../state/visit
 import ../words/instructions { cautions_for, instructions_for }
+import ./links { copy_out, link_with }
 
 live code_text = code_for(visit.todays_plan.request())
 
@@ -23,7 +24,7 @@ pub view CardStep() {
       <Icon name={icons.copy_icon}/>
       {either("Copy code", "Kodu kopyala")}
     </button>
-    <button on.click={await copy_out(link())}>
+    <button on.click={await copy_out(link_with("code={@code_text}"))}>
       <Icon name={icons.link}/>
       {either("Copy link", "Linki kopyala")}
     </button>
@@ -82,16 +83,4 @@ fn png_of(canvas: HTMLCanvasElement) -> List<u8>? {
 fn is_blank(canvas: HTMLCanvasElement) -> Bool {
   pen = canvas.get_context("2d") else return true
   pen.get_image_data(0, 0, 1, 1).data.list()[3] == 0
-}
-
-fn link() -> Text {
-  "{window.location.origin}{window.location.pathname}?code={@code_text}"
-}
-
-fn copy_out(text: Str) {
-  if await Clipboard.write(text) {
-    toasts.show(either("Copied {text}", "Kopyalandı: {text}"), kind: :success)
-  } else {
-    toasts.show(either("This browser wouldn't copy {text}", "Kopyalanamadı: {text}"), kind: :error)
-  }
 }

@@ -1,5 +1,4 @@
 // Brings back a cut from its code, which is either typed or in a link.
-import router
 import widgets/dialog
 import widgets/toasts
 import ../rules/code { CodeProblem, read_code }
@@ -26,21 +25,13 @@ table explanation(problem: CodeProblem) -> Text {
   :mistyped   => either("That isn't a code. Check each character.", "Kod hatalı. Karakterleri kontrol edin.")
 }
 
-live linked_code = router.query("code")
-
-task follow_link {
-  restart on @linked_code
-
-  linked = @linked_code else return
+pub fn follow(linked: Str) {
   restore(linked) catch _ {
     toasts.show(
       either("The code in this link is damaged.", "Bu bağlantıdaki kod bozuk."),
       kind: :error,
     )
   }
-
-  // The code is taken out of the address, or a reload would undo whatever is changed next.
-  router.replace("?")
 }
 
 pub view CodeDialog(on.close) {

@@ -1,5 +1,5 @@
 import test_tabs { BrowserTab, css, open_tab }
-import ../helpers { NoGraphics, go_to, open_at, remove_guards }
+import ../helpers { NoGraphics, go_to, open_at, remove_guards, slide, verdict }
 import ../state/easel { Graphics }
 
 with test_tabs, Graphics = NoGraphics {}
@@ -51,4 +51,38 @@ test "the shop's link brings its guards to his phone, in place of any that it ha
   tab.visit(link[..link.size - 1])
   expect tab.is_visible("This shop link is damaged, so the guards haven't changed.")
   expect unticked(tab) == ["#½ (1.5 mm)"]
+}
+
+test "a link carries a shop that has all of the guards, some of them or none" {
+  lacking = guards[..each(0, 1, 9, 10)]
+  remove_guards(open_at("Hair"), ["#1 (3 mm)"])
+  tab = open_tab(link_without(lacking))
+  tab.click("Next")
+  expect unticked(tab) == lacking
+}
+
+test "a shop link leaves his visit as it was, and doesn't give his hair for him" {
+  link = link_without(["#8 (25 mm)"])
+  tab = open_tab(link)
+  expect tab.has_text(css(".desk footer"), "Today's hair comes first.")
+  slide(tab, "Top", 70.0)
+  go_to(tab, "Hair")
+  slide(tab, "Top", 80.0)
+  visit = tab.stored(:tab, "visit")
+  tab.visit(link)
+  expect tab.stored(:tab, "visit") == visit and verdict(tab) == "This cut needs 4 weeks of growth"
+}
+
+test "a link that's cut short anywhere is said to be damaged, and changes nothing" {
+  link = link_without(["#8 (25 mm)"])
+  remove_guards(open_at("Hair"), ["#1 (3 mm)"])
+  tab = open_tab(link[..each("/?g".size..link.size)])
+  expect tab.is_visible("This shop link is damaged, so the guards haven't changed.")
+  tab.click("Next")
+  expect unticked(tab) == ["#1 (3 mm)"]
+}
+
+test "a link that has both the guards and a code brings both" {
+  tab = open_at("Hair", address: "{link_without(["#8 (25 mm)"])}&code=765-233-224")
+  expect tab.texts(css(".length strong")) == ["6 mm", "4.5 mm"] and unticked(tab) == ["#8 (25 mm)"]
 }

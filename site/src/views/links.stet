@@ -1,0 +1,32 @@
+// Copies links to this page, and follows them.
+import browser
+import router
+import widgets/toasts
+import ../state/language { either }
+import ./code_entry
+import ./shop_link
+
+// This page's own address, with a query.
+pub fn link_with(query: Str) -> Text { "{window.location.origin}{window.location.pathname}?{query}" }
+
+pub fn copy_out(text: Str) {
+  if await Clipboard.write(text) {
+    toasts.show(either("Copied {text}", "Kopyalandı: {text}"), kind: :success)
+  } else {
+    toasts.show(either("This browser wouldn't copy {text}", "Kopyalanamadı: {text}"), kind: :error)
+  }
+}
+
+live linked_code = router.query("code")
+live linked_kit = router.query(shop_link.parameter)
+
+task follow_link {
+  restart on @linked_code, @linked_kit
+
+  if @linked_code is none and @linked_kit is none { return }
+  if @linked_kit is some(linked) { shop_link.follow(linked) }
+  if @linked_code is some(linked) { code_entry.follow(linked) }
+
+  // They're taken out of the address, or a reload would undo whatever is changed next.
+  router.replace("?")
+}
