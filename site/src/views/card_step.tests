@@ -51,3 +51,28 @@ test "the card is saved as a picture, which grows to hold what's on it" {
   expect plain.body.be32(16) == 1080
   expect (washed.body.be32(20) else 0) > (plain.body.be32(20) else 0)
 }
+
+test "a blend with no tool in it says to leave the hair as it is, on the card and in the Hair step" {
+  set_time_limit(120s)
+  tab = open_at("Today")
+  slide(tab, "Top", 6.0)
+  slide(tab, "Sides and back", 3.0)
+  go_to(tab, "Hair")
+  slide(tab, "Top", 40.0)
+  slide(tab, "Sides and back", 3.0)
+  remove_guards(tab, ["#1 (3 mm)"])
+  ladders = tab.texts(css(".ladder"))
+  go_to(tab, "Card")
+  expect tab.texts(css(".card-text li"))[..8] == [
+    "Top: Don't shorten (6 mm)",
+    "Into the top: Leave as it is",
+    "Sides and back: Don't shorten (3 mm)",
+    "Fade: Mid: Razor → #0 → #½ → As it is",
+    "Neckline: Natural",
+    "Beard: Leave as it is",
+    "Top: 40 mm needs 12 weeks of growth. Today it stays at 6 mm.",
+    "Sides and back: The barber has no 3 mm guard, so it will be left as it is.",
+  ]
+
+  expect ladders[1] == "Into the top Leave as it is"
+}
