@@ -84,6 +84,22 @@ test "the Turkish gives each blend's guards, in order" (order: Order, kit: Kit) 
   }
 }
 
+// A blend can lack a tool only on short hair, which generated lengths seldom give.
+test "a blend's line names a tool, or else says to leave the hair as it is" (cut: Cut, kit: Kit) {
+  for top in 0..=6 {
+    for sides in 0..=top {
+      asked = Cut { ..cut, lengths: Lengths { ..cut.lengths, sides } }
+      for line in instructions_for(Plan(asked, Lengths { top, sides, beard: 0 }, kit)) {
+        if line.title.tr != "Üste bağlama" { continue }
+        words = words_of(line.detail.tr)
+        names_tool = ["Ustura", "no", "Makas"].any(tool => words.has(tool))
+        expect names_tool
+          or line.detail == Phrase { en: "Leave as it is", tr: "Olduğu gibi kalacak" }
+      }
+    }
+  }
+}
+
 test "he reads the same figures in English as the barber does in Turkish" (order: Order, kit: Kit) {
   for words in all_phrases(order.plan(kit)) {
     expect words_of(words.en).filter(is_figure)
