@@ -210,6 +210,9 @@ pub fn Plan.crown_passes(self) -> List<Pass> {
   passes
 }
 
+// A blend between two areas that are both left uncut may have nothing for the barber to do.
+pub fn has_tool(passes: [Pass]) -> Bool { passes.any(pass => pass.tool != :untouched) }
+
 fn pass_with(blade: Blade) -> Pass { Pass { tool: :blade(blade), length: blade.length } }
 
 // A barber who has all the guards leaves no line, in the fade or on the way into the top.

@@ -2,7 +2,7 @@
 import widgets/dialog
 import ../head/appearance { darkness }
 import ../rules/kit { Blade }
-import ../rules/plan { Pass }
+import ../rules/plan { Pass, has_tool }
 import ../state/language { either, spoken }
 import ../state/shop
 import ../state/visit
@@ -37,6 +37,8 @@ view Ladder(title: Str, passes: [Pass]) {
     <h4>{title}</h4>
     if passes.is_empty() {
       <p class="muted">{either("Nothing to blend", "Geçiş gerekmiyor")}</p>
+    } else if not has_tool(passes) {
+      <p class="muted">{spoken(names.leave_as_it_is)}</p>
     } else {
       <ol aria-label={title}>
         for i, pass in passes key i {

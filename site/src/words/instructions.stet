@@ -1,7 +1,7 @@
 // What the card tells the barber. A length is always what's left, and never what comes off.
 import ../rules/cut { BeardShape, Styling }
 import ../rules/length { Area, length_of }
-import ../rules/plan { Pass, Plan }
+import ../rules/plan { Pass, Plan, has_tool }
 import ./advice
 import ./names { area_name, millimetres }
 import ./phrase { Phrase, joined, phrase }
@@ -80,8 +80,9 @@ table combing(styling: Styling) -> Phrase {
 }
 
 fn crown_line(plan: Plan) -> Instruction {
-  blend = plan.crown_passes()
-  Instruction { title: phrase("Into the top", "Üste bağlama"), detail: in_order(blend), blend }
+  (title, blend) = (phrase("Into the top", "Üste bağlama"), plan.crown_passes())
+  if not has_tool(blend) { return Instruction { title, detail: names.leave_as_it_is } }
+  Instruction { title, detail: in_order(blend), blend }
 }
 
 fn fade_line(plan: Plan) -> Instruction {

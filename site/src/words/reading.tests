@@ -80,7 +80,8 @@ test "the Turkish gives each blend's guards, in order" (order: Order, kit: Kit) 
   for (title, passes) in blends {
     line = turkish_under(title, plan)
     expect guards_in(line) == numbers_of(passes)
-    expect line.split_text(" → ").count(_ => true) == max(1, passes.size)
+    is_left = passes.all(pass => pass.tool == :untouched)
+    expect line.split_text(" → ").count(_ => true) == if is_left { 1 } else { passes.size }
   }
 }
 
