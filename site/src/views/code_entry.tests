@@ -68,3 +68,12 @@ test "the card's link opens the same cut on another phone" {
   (_, query) = (tab.copied() else "").cut('?')
   expect top_length(open_tab("/?{query else ""}", browser: "phone")) == "80 mm"
 }
+
+test "a code is restored if its hyphens have become en dashes or no-break spaces" {
+  tab = open_tab("/")
+  enter(tab, each("765–233–224", "765\u{a0}233\u{a0}224"))
+  expect tab.count(role(:dialog)) == 0
+  expect top_length(tab) == "6 mm"
+  go_to(tab, "Beard")
+  expect tab.texts(css(".length strong")) == ["3 mm"] and tab.is_checked("Lined up")
+}
