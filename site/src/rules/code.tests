@@ -43,11 +43,28 @@ test "the lengths and choices keep their places in a code" {
 
 test "case, dashes and spaces don't matter" { expect read_code(" h75 nb4a4r\n") == sample }
 
+const separators: [Str; 8] = ["", "-", " ", "–", "—", "\u{a0}", "\u{2007}", "\u{202f}"]
+
+type Separator = Int where 0 <= it < 8
+
+test "any code reads the same with dashes or spaces of any kind, anywhere in it" (
+  request: Request,
+  gaps: [Separator; 10],
+) {
+  symbols = code_for(request).replace("-", "")
+  var typed: Text = separators[gaps[9]]
+  for i in 0..code_size { typed.add(symbols[i..i + 1] + separators[gaps[i]]) }
+  expect read_code(typed) returns restored and code_for(restored) == code_for(request)
+}
+
 test "text that isn't a code is refused" {
   expect read_code("") fails :wrong_size
   expect read_code("H75-NB4-A4") fails :wrong_size
   expect read_code("H75-NB4-A4RR") fails :wrong_size
   expect read_code("H75-NB4-A4O") fails :mistyped
+
+  // A dagger is made of bytes that are also in an en dash and a no-break space.
+  expect read_code("H75†NB4†A4R") fails :wrong_size
 }
 
 test "one wrong character is always noticed" (request: Request) {
