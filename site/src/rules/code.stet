@@ -36,7 +36,7 @@ pub fn code_for(request: Request) -> Text {
 
 // Reads a code in either case, and takes no notice of dashes and spaces.
 pub fn read_code(typed: Str) -> Request {
-  symbols = typed.bytes.filter(is_symbol)
+  symbols = without_wide_gaps(typed).bytes.filter(is_symbol)
   if symbols.size != code_size { fail CodeProblem.wrong_size }
   var digits: [Digit; code_size] = [0; code_size]
   for i in 0..code_size {
@@ -44,6 +44,23 @@ pub fn read_code(typed: Str) -> Request {
   }
 
   request_of(digits) else fail CodeProblem.mistyped
+}
+
+// A phone or a message may put these in place of hyphens and spaces: the en dash, the em dash, and
+// the no-break spaces.
+const wide_gaps: [Str; 5] = ["–", "—", "\u{a0}", "\u{2007}", "\u{202f}"]
+
+fn without_wide_gaps(typed: Str) -> Text {
+  claim if typed.bytes.all(byte => byte < 128) { result == typed }
+
+  var text: Text = typed
+  for gap in wide_gaps {
+    invariant if typed.bytes.all(byte => byte < 128) { text == typed }
+
+    text = text.replace(gap, "")
+  }
+
+  text
 }
 
 fn is_symbol(byte: u8) -> Bool { byte != '-' and not byte.is_space() }
