@@ -171,3 +171,10 @@ test "whatever he does, his hair is judged only if he gave it in the last 12 hou
     }
   }
 }
+
+test "Enter on the last Next takes the focus to Save picture" {
+  set_time_limit(120s)
+  tab = open_at("Finish")
+  tab.press_in("Next", "enter")
+  expect tab.is_focused("Save picture")
+}
