@@ -178,3 +178,10 @@ test "Enter on the last Next takes the focus to Save picture" {
   tab.press_in("Next", "enter")
   expect tab.is_focused("Save picture")
 }
+
+test "Enter on any step's Next leaves the focus on a control" {
+  set_time_limit(120s)
+  tab = open_at(each("Today", "Style", "Hair", "Beard", "Finish"))
+  tab.press_in("Next", "enter")
+  expect tab.count(css(".desk button:focus")) == 1
+}
