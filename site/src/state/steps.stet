@@ -35,6 +35,9 @@ pub fn go_to(step: Step) {
 pub fn go_on(next: Step) {
   if @current == :today { visit.give_today() }
   go_to(next)
+
+  // The card has no Next for the focus to stay on.
+  if next == :card { Window.focus("save-picture") }
 }
 
 pub fn Step.next(self) -> Step? { Step.all.get(Int(self) + 1) }

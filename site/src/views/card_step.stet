@@ -16,7 +16,7 @@ live code_text = code_for(visit.todays_plan.request())
 pub view CardStep() {
   <h2 class="sr-only">{either("Your card", "Kartınız")}</h2>
   <div class="actions">
-    <button class="primary" on.click={save_picture()}>
+    <button id="save-picture" class="primary" on.click={save_picture()}>
       <Icon name={icons.download}/>
       {either("Save picture", "Resmi kaydet")}
     </button>
