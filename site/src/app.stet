@@ -6,6 +6,7 @@ import ./state/steps
 import ./views/desk { Desk }
 import ./views/masthead { Masthead }
 import ./views/mirror { Mirror }
+import ./views/save_notice { SaveNotice }
 import ./views/timeline { Timeline }
 
 with Graphics = BrowserGraphics {}
@@ -18,6 +19,7 @@ view Page() {
       <Timeline/>
     </section>
     <Desk/>
+    <SaveNotice/>
     <dialog.ConfirmDialog/>
     <toasts.ToastList
       label={either("Notices", "Bildirimler")}

@@ -2,9 +2,10 @@
 import storage
 import ../words/phrase { Language, Phrase, phrase }
 
-live choice = storage.slot("language", Language.en)
+live choice = storage.slot("language", Language.en, shows_notice: false)
 
 pub live current = @choice.value
+pub live has_failed = @choice.has_failed
 
 pub fn switch() {
   @choice.set(if @current == :en { :tr } else { :en })

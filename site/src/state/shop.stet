@@ -2,9 +2,10 @@
 import storage
 import ../rules/kit { Blade, Kit }
 
-live saved = storage.slot("kit", Kit {})
+live saved = storage.slot("kit", Kit {}, shows_notice: false)
 
 pub live guards = @saved.value
+pub live has_failed = @saved.has_failed
 
 pub fn set_owned(guard: Blade, is_owned: Bool) {
   @saved.change(it => it.set_owned(guard, is_owned))

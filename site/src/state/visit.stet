@@ -58,7 +58,7 @@ data VisitV1 {
 
 VisitV1 is Json
 
-live saved = storage.slot("visit", Visit {}, area: :tab)
+live saved = storage.slot("visit", Visit {}, area: :tab, shows_notice: false)
 
 var now = Clock.now()
 var shown = When.before_cut
@@ -68,6 +68,7 @@ pub live when: When = if @is_today_given { @shown } else { :before_cut }
 pub live today = @saved.value.order.today
 pub live wanted = @saved.value.order.cut
 pub live looks = @saved.value.appearance
+pub live has_failed = @saved.has_failed
 pub live has_seen_cut = @saved.value.has_seen_cut
 pub live todays_plan = @saved.value.order.plan(shop.guards)
 pub live has_chosen_beard = @todays_plan.has_chosen_beard

@@ -1,22 +1,29 @@
-import test_tabs { open_tab, role }
+import test_tabs { BrowserTab, css, open_tab }
 import ../helpers { NoGraphics, open_at, slide }
 import ../state/easel { Graphics }
 
 with test_tabs, Graphics = NoGraphics {}
 
-const in_english = "Your changes couldn't be saved on this device. Dismiss"
-const in_turkish = "Değişiklikleriniz bu cihaza kaydedilemedi. Kapat"
+const in_english = "Your changes couldn't be saved on this device. OK"
+const in_turkish = "Değişiklikleriniz bu cihaza kaydedilemedi. Anladım"
+
+// The page's own are toasts, and Stet's are in #notices. A toast also shows a cross, and after a
+// key press, the key that reaches its button.
+fn errors(tab: BrowserTab) -> List<Text> {
+  tab.texts(css("[data-kind=error], #notices"))
+    .map(text => text.replace(" F8", "").replace(" ×", ""))
+}
 
 test "the notice that a change wasn't saved is in the page's language" {
   tab = open_tab("/")
   tab.click("Türkçe")
   tab.set_storage_full(true)
   slide(tab, "Üst", 80.0)
-  expect tab.texts(role(:alert)) == [in_turkish]
+  expect errors(tab) == [in_turkish]
   tab.click("English")
-  expect tab.texts(role(:alert)) == [in_english]
-  tab.click("Dismiss")
-  expect tab.count(role(:alert)) == 0
+  expect errors(tab) == [in_english]
+  tab.click("OK")
+  expect errors(tab).is_empty()
 }
 
 type Saved = visit | language | guards | linked_guards
@@ -36,7 +43,7 @@ test "whatever can't be saved, the Turkish page says so once, in Turkish" {
     :linked_guards => tab.visit("/?g=422532")
   }
 
-  expect tab.texts(role(:alert)) == [in_turkish]
+  expect errors(tab) == [in_turkish]
 }
 
 test "the notice stays in Turkish while a dialog is open" {
@@ -47,5 +54,15 @@ test "the notice stays in Turkish while a dialog is open" {
   tab.click(each("Berberin tarakları", "Kod gir", "Yeni müşteri"))
   expect not tab.screen().contains("couldn't be saved")
   tab.press("escape")
-  expect tab.texts(role(:alert)) == [in_turkish]
+  expect errors(tab) == [in_turkish]
+}
+
+test "the notice goes once his changes have been saved" {
+  tab = open_tab("/")
+  tab.set_storage_full(true)
+  slide(tab, "Top", 80.0)
+  expect errors(tab) == [in_english]
+  tab.set_storage_full(false)
+  slide(tab, "Top", 70.0)
+  expect errors(tab).is_empty()
 }
