@@ -34,3 +34,6 @@
 body { background: var(--paper) }
 
 .caution { color: var(--coral); font-weight: 600 }
+
+/* Toasts stay above the verdict and Next. */
+.toasts { --toasts-inset: auto 1rem 5rem auto }

@@ -1,4 +1,4 @@
-import test_tabs { css, open_tab }
+import test_tabs { css, open_tab, wait }
 import ./helpers { NoGraphics, go_to, remove_guards, slide }
 
 with test_tabs, Graphics = NoGraphics {}
@@ -44,6 +44,16 @@ test "every step fits a small phone, in both languages" {
       expect not tab.overflows_horizontally(css("html, main, .scroller, .choices label"))
     }
   }
+}
+
+test "a link's notice doesn't cover Next, or the line that asks for today's hair" {
+  set_time_limit(120s)
+  (width, height) = each((1280, 800), (360, 640))
+  tab = open_tab("/?code=R75-VD3-26Q")
+  tab.resize(width, height)
+  wait(1s)
+  notice = tab.bounding_box(css("[data-kind=success]"))
+  expect not notice.overlaps(tab.bounding_box(css(".desk footer")))
 }
 
 test "clicking and typing at random never breaks the page" {

@@ -56,7 +56,7 @@ pub view Desk() {
       if not visit.is_today_given {
         <p role="status">
           {either(
-            "Today's hair comes first. Set its lengths, or press Next if they're right.",
+            "Today's hair comes first. Set it, or press Next if it's right.",
             "Önce bugünkü saçınızı girin. Ölçüler doğruysa İleri'ye basın.",
           )}
         </p>
