@@ -54,11 +54,7 @@ fn without_wide_gaps(typed: Str) -> Text {
   claim if typed.bytes.all(byte => byte < 128) { result == typed }
 
   var text: Text = typed
-  for gap in wide_gaps {
-    invariant if typed.bytes.all(byte => byte < 128) { text == typed }
-
-    text = text.replace(gap, "")
-  }
+  for gap in wide_gaps { text = text.replace(gap, "") }
 
   text
 }

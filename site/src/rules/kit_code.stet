@@ -26,7 +26,6 @@ fn missing_bits(kit: Kit) -> u16 {
 
   var bits: u16 = 0
   for at, blade in Blade.all {
-    invariant bits < top_bit
     invariant every other: Blade {
       (bits & bit_of(other) == 0) == (Int(other) >= at or kit.owns(other))
     }

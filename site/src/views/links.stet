@@ -7,7 +7,9 @@ import ./code_entry
 import ./shop_link
 
 // This page's own address, with a query.
-pub fn link_with(query: Str) -> Text { "{window.location.origin}{window.location.pathname}?{query}" }
+pub fn link_with(query: Str) -> Text {
+  "{window.location.origin}{window.location.pathname}?{query}"
+}
 
 pub fn copy_out(text: Str) {
   if await Clipboard.write(text) {
