@@ -22,6 +22,24 @@ pub fn open_at(step: Str, address: Str = "/", browser: Str = "tab") -> BrowserTa
   tab
 }
 
+// Gives today's top, sides, last fade and edge.
+pub fn give(tab: BrowserTab, top: F64, sides: F64, fade: Str, edge: F64) {
+  slide(tab, "Top", top)
+  slide(tab, "Sides and back", sides)
+  tab.click(fade)
+  slide(tab, "Its shortest part", edge)
+}
+
+// Reads the Today step: the top, the sides, the last fade, its edge if it has one, and the beard.
+pub fn todays_hair(tab: BrowserTab) -> Text {
+  var parts = tab.texts(css(".length strong")).map(figure => figure.replace(" mm", ""))
+  parts.insert(
+    2,
+    ["None", "Taper", "Low", "Mid", "High"].filter(fade => tab.is_checked(fade)).join(""),
+  )
+  parts.join(", ")
+}
+
 pub fn go_to(tab: BrowserTab, step: Str) { tab.click(role(:tab, step)) }
 
 pub fn verdict(tab: BrowserTab) -> Text { tab.texts(css(".verdict")).join("") }

@@ -1,6 +1,6 @@
 // These read the mirror's own pixels, so they have WebGL.
 import test_tabs { BrowserTab, css, open_tab, wait }
-import ./helpers { go_to, remove_guards, slide }
+import ./helpers { give, go_to, remove_guards, slide }
 
 with test_tabs
 
@@ -120,4 +120,41 @@ test "the gallery shows a buzz cut as long as the barber's guards will leave it"
 
   // The sides go from 4.5 mm to 10 mm, which hides more of the scalp.
   expect scalp_in_gallery(tab, 1) < with_all_guards - 20
+}
+
+// The places, in hundredths of the mirror's height, that are below and above a mid fade.
+fn back_of_head(tab: BrowserTab) -> List<Seen> {
+  tab.click("Back")
+  wait(3s)
+  [55.0, 35.0].map(down => seen_at(tab, 50.0, down))
+}
+
+test "a last fade's bare skin shows in the mirror, and after a buzz cut, on the card too" {
+  set_time_limit(180s)
+  (edge, nape) = each((0.0, Seen.skin), (10.0, Seen.hair))
+  tab = open_with_head()
+  give(tab, 40.0, 10.0, "Mid", edge)
+  expect back_of_head(tab) == [nape, :hair]
+  tab.click("Next")
+  tab.click(css(".gallery button:nth-of-type(1)"))
+  go_to(tab, "Card")
+  expect back_of_head(tab) == [nape, :hair]
+  scale = tab.bounding_box(css("#card")).width / 1080.0
+  expect (tab.color_at(css("#card"), 900.0 * scale, 392.0 * scale).r > 125) == (nape == :skin)
+  tab.type("Weeks of growth", "2")
+  expect back_of_head(tab) == [:hair, :hair]
+}
+
+test "the gallery's buzz cut keeps the skin that a last fade left bare" {
+  set_time_limit(180s)
+  (last_fade, is_bare) = each(("High", true), ("None", false))
+  tab = open_with_head()
+  tab.click(last_fade)
+  tab.click("Next")
+  wait(2s)
+
+  // This is just in front of the ear, which is below where a high fade starts to rise.
+  buzz = css(".gallery button:nth-of-type(1) canvas")
+  box = tab.bounding_box(buzz)
+  expect (tab.color_at(buzz, box.width * 0.43, box.height * 0.46).r > 170) == is_bare
 }

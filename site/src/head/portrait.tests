@@ -1,6 +1,7 @@
 import ../rules/cut { BeardShape, Cut, Fade, Neckline }
 import ../rules/kit { Kit }
-import ../rules/length { Area, Lengths, last_notch }
+import ../rules/last_fade { LastFade }
+import ../rules/length { Area, Lengths, last_notch, length_of }
 import ../rules/samples { millimetres }
 import ./appearance { Texture }
 import ./geometry { bearing }
@@ -43,19 +44,29 @@ fn root_near(target: Point) -> Root {
 
 fn has_hair(at: Point, cut: Cut) -> Bool { measure(root_near(at), fresh(cut)) > 0.0 }
 
+// The millimetres of hair that he says he has at a place.
+fn there_today(site: Site, today: Lengths, last_fade: LastFade?) -> F64 {
+  full = F64(today.at(site.area)) / 10.0
+  last = last_fade else return full
+  if site.area != :sides { return full }
+  share = F64(site.height - last.height.foot) / F64(last.height.head - last.height.foot)
+  min(full, mix(F64(length_of(last.edge)) / 10.0, full, share.clamp(0.0, 1.0)))
+}
+
 test "no hair is drawn longer than today's and its growth" (
   cut: Cut,
   today: Lengths,
+  last_fade: LastFade?,
   kit: Kit,
   when: When,
   appearance: Appearance,
   places: [(i8, i8, i8); 8],
 ) {
-  sitting = Sitting { plan: Plan(cut, today, kit), when, appearance }
+  sitting = Sitting { plan: Plan(cut, today, kit, last_fade: last_fade), when, appearance }
   for (x, y, z) in places {
     root = root_near(point(F64(x), F64(y), F64(z)))
     grown = when.weeks() * if root.site.area == :beard { 2 } else { 3 }
-    expect measure(root, sitting) <= F64(today.at(root.site.area)) / 10.0 + F64(grown) + 1e-6
+    expect measure(root, sitting) <= there_today(root.site, today, last_fade) + F64(grown) + 1e-6
   }
 }
 
@@ -81,15 +92,21 @@ test "above the ears, hair of every length is drawn as long as was worked out" (
 test "no skin is shaded darker than today's hair and its growth would make it" (
   cut: Cut,
   today: Lengths,
+  last_fade: LastFade?,
   kit: Kit,
   when: When,
   places: [(i8, i8, i8); 8],
 ) {
-  sitting = Sitting { plan: Plan(cut, today, kit), when, appearance: Appearance {} }
+  sitting = Sitting {
+    plan: Plan(cut, today, kit, last_fade: last_fade),
+    when,
+    appearance: Appearance {},
+  }
+
   for (x, y, z) in places {
     site = root_near(point(F64(x), F64(y), F64(z))).site
     grown = when.weeks() * if site.area == :beard { 2 } else { 3 }
-    longest = F64(today.at(site.area)) / 10.0 + F64(grown)
+    longest = there_today(site, today, last_fade) + F64(grown)
     expect coverage(site, sitting) <= hidden_by(longest) + 1e-6
   }
 }

@@ -40,39 +40,64 @@ spec fn closest_asked(cut: Cut, area: Area) -> Int {
   }
 }
 
+// The hair that he has at a spot today. A last fade rises evenly from its edge to the sides.
+spec fn hair_today(plan: Plan, spot: Spot) -> Int {
+  full = plan.today.at(spot.area)
+  last = plan.last_fade else return full
+  (edge, foot, head) = (length_of(last.edge), last.height.foot, last.height.head)
+  if spot.area != :sides or spot.height >= head { return full }
+  if spot.height <= foot { return edge }
+  (edge * (head - spot.height) + full * (spot.height - foot)) / (head - foot)
+}
+
 pub fn length_at(plan: Plan, spot: Spot, when: When) -> Length {
   // Nothing is shown longer than the hair that's there today, and what it has had time to grow.
   claim result <= plan.today.at(spot.area) + when.weeks() * weekly_growth(spot.area)
-  claim if when == :before_cut { result == plan.today.at(spot.area) }
+  claim result <= hair_today(plan, spot) + when.weeks() * weekly_growth(spot.area)
+  claim if when == :before_cut { result == hair_today(plan, spot) }
 
   // Not even a blend takes hair closer than he asked.
-  claim spot.is_shaved
-    or result >= min(closest_asked(plan.cut, spot.area), plan.today.at(spot.area))
+  claim spot.is_shaved or result >= min(closest_asked(plan.cut, spot.area), hair_today(plan, spot))
 
   // Away from the blends and the edges, it's the length that the plan gives.
   claim if when is :after_cut(week) and spot.height == full_height and not spot.is_shaved {
     result == plan.pass(spot.area).length + week * weekly_growth(spot.area)
   }
 
-  // A blend is never drawn closer than its shortest pass, or longer than the area that it leads to.
+  // A blend is never drawn closer than its shortest pass, unless the hair there is already, or
+  // longer than the area that it leads to.
   claim if when is :after_cut(week) and not spot.is_shaved {
-    shortest_in(plan, spot.area)
+    min(shortest_in(plan, spot.area), hair_today(plan, spot))
       <= result - week * weekly_growth(spot.area)
       <= plan.pass(spot.area).length
   }
 
   // A fade is drawn at the height that was chosen.
   claim if when == :after_cut(0) and spot.area == :sides and not spot.is_shaved {
-    (if spot.height <= plan.cut.fade.foot { result == shortest_in(plan, :sides) })
-      and (if spot.height >= plan.cut.fade.head { result == plan.sides.length })
+    (if spot.height <= plan.cut.fade.foot {
+      result == min(shortest_in(plan, :sides), hair_today(plan, spot))
+    })
+      and (if spot.height >= plan.cut.fade.head {
+        result == min(plan.sides.length, hair_today(plan, spot))
+      })
   }
 
+  uncut = uncut_length(plan, spot)
   match when {
-    :before_cut => plan.today.at(spot.area)
-    :after_cut(week) => fresh_length(plan, spot) + week * weekly_growth(spot.area)
+    :before_cut => uncut
+    :after_cut(week) => min(uncut, fresh_length(plan, spot)) + week * weekly_growth(spot.area)
   }
 }
 
+fn uncut_length(plan: Plan, spot: Spot) -> Length {
+  if spot.area != :sides { return plan.today.at(spot.area) }
+  sides = plan.today.at(:sides)
+  last = plan.last_fade else return sides
+  (edge, foot, head) = (length_of(last.edge), last.height.foot, last.height.head)
+  edge + (sides - edge) * (spot.height.clamp(foot, head) - foot) / (head - foot)
+}
+
+// What the cut would leave at a spot that had the whole of its area's length.
 fn fresh_length(plan: Plan, spot: Spot) -> Length {
   if spot.is_shaved { return 0 }
   match spot.area {

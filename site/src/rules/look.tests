@@ -1,4 +1,5 @@
 import ./kit { Kit }
+import ./last_fade { LastFade }
 import ./length { Lengths, Notch }
 import ./samples { millimetres }
 
@@ -32,9 +33,10 @@ test "hair never gets shorter on the way up an area" (
   cut: Cut,
   today: Lengths,
   kit: Kit,
+  last_fade: LastFade?,
   area: Area,
 ) {
-  plan = Plan(cut, today, kit)
+  plan = Plan(cut, today, kit, last_fade: last_fade)
   var below = 0
   for height in 0..=full_height by 25 {
     length = length_at(plan, Spot { area, height }, :after_cut(0))
@@ -53,5 +55,37 @@ test "a top that's long enough is cut just as it will be once the sides have gro
   for height in 0..=full_height by 25 {
     spot = Spot { area: :top, height }
     expect length_at(now, spot, :after_cut(0)) == length_at(later, spot, :after_cut(0))
+  }
+}
+
+const faded = millimetres(40.0, 10.0, 10.0)
+const mid_from_skin = LastFade { height: :mid, edge: 0 }
+
+test "a last fade rises evenly from its edge to the sides" {
+  plan = Plan(skin_fade, faded, Kit {}, last_fade: mid_from_skin)
+  heights: List<Height> = [0, 320, 430, 540, 650, 760, 1000]
+  expect heights.map(height => length_at(plan, Spot { area: :sides, height }, :before_cut))
+    == [0, 0, 25, 50, 75, 100, 100]
+}
+
+test "skin that a last fade left bare is still bare after a buzz cut, and grows from there" {
+  buzz = Cut { lengths: millimetres(6.0, 4.5, 10.0) }
+  plan = Plan(buzz, faded, Kit {}, last_fade: mid_from_skin)
+  heights: List<Height> = [0, 430, 540, 1000]
+  expect heights.map(height => side_at(plan, height)) == [0, 25, 45, 45]
+  expect heights.map(height => side_at(plan, height, week: 2)) == [60, 85, 105, 105]
+}
+
+test "after the cut, each spot has the shorter of today's hair and the cut, and grows from there" (
+  cut: Cut,
+  today: Lengths,
+  kit: Kit,
+  last_fade: LastFade,
+  week: Week,
+) {
+  (plan, unfaded) = (Plan(cut, today, kit, last_fade: last_fade), Plan(cut, today, kit))
+  for height in 0..=full_height by 25 {
+    there = length_at(plan, Spot { area: :sides, height }, :before_cut)
+    expect side_at(plan, height, week: week) == min(there, side_at(unfaded, height)) + 30 * week
   }
 }

@@ -1,23 +1,30 @@
 // The hair that the customer has, and the cut that he's asking for.
 import json { Json }
 import ./code { code_for, code_restores_cut, read_code }
-import ./cut { Cut, Request, Service, with_beard }
+import ./cut { Cut, Fade, Request, Service, with_beard }
 import ./growth { weeks_for_area, weeks_for_cut }
 import ./kit { Kit }
+import ./last_fade { LastFade, showing }
 import ./length { Area, Lengths, Notch }
 import ./plan { Plan }
 
 // Only this file can change an Order, so the claim holds whatever the page does.
-pub type Order { pub readonly today: Lengths, pub readonly cut: Cut, has_chosen_beard: Bool }
+pub type Order {
+  pub readonly today: Lengths,
+  pub readonly last_fade: LastFade? = none,
+  pub readonly cut: Cut,
+  has_chosen_beard: Bool,
+}
   // Until he chooses a length, the beard's follows today's.
   claim @has_chosen_beard or @cut.lengths.beard == @today.beard
+  claim if @last_fade is some(last) { last.edge <= @today.sides }
 
 pub Order is Json
 
 // Starts from `cut`, with today's beard in place of its own.
 pub fn Order.new(today: Lengths, cut: Cut) -> Order {
   claim result.today == today and is_same_but_for_beard_length(result.cut, cut)
-  claim not result.has_chosen_beard
+  claim not result.has_chosen_beard and result.last_fade is none
 
   Order { today, cut: with_beard(cut, today.beard), has_chosen_beard: false }
 }
@@ -28,8 +35,34 @@ pub fn Order.set_today(edit self, area: Area, notch: Notch) {
   claim is_same_but_for_beard_length(@cut, old @cut)
   claim if @has_chosen_beard { @cut == old @cut }
 
+  // The sides push the edge down, and never pull it up.
+  claim @last_fade?.height == (old @last_fade)?.height
+  claim if old @last_fade is some(last) { @last_fade?.edge == min(last.edge, @today.sides) }
+
   @today.set(area, notch)
   if not @has_chosen_beard { @cut.lengths.beard = @today.beard }
+  if edit @last_fade is some(last) { last.edge = min(last.edge, @today.sides) }
+}
+
+// The edge starts at 0, and is kept from one height to another.
+pub fn Order.set_last_fade(edit self, height: Fade) {
+  claim self == Order { ..old self, last_fade: @last_fade }
+  claim (@last_fade?.height else :off) == height
+  claim if @last_fade is some(last) { last.edge == ((old @last_fade)?.edge else 0) }
+
+  @last_fade = if height == :off {
+    none
+  } else {
+    LastFade { height, edge: @last_fade?.edge else 0 }
+  }
+}
+
+pub fn Order.set_edge(edit self, notch: Notch) {
+  claim self == Order { ..old self, last_fade: @last_fade }
+  claim @last_fade?.height == (old @last_fade)?.height
+  claim if @last_fade is some(last) { last.edge == min(notch, @today.sides) }
+
+  if edit @last_fade is some(last) { last.edge = min(notch, @today.sides) }
 }
 
 // Giving the beard a length chooses it, even if that's today's.
@@ -84,8 +117,9 @@ pub fn Order.restore(edit self, request: Request) {
 pub fn Order.plan(self, kit: Kit) -> Plan {
   claim result.cut == @cut and result.has_chosen_beard == @has_chosen_beard
   claim result.today == @today and result.kit == kit
+  claim result.last_fade == showing(@last_fade, @today.sides)
 
-  Plan(@cut, @today, kit, has_chosen_beard: @has_chosen_beard)
+  Plan(@cut, @today, kit, has_chosen_beard: @has_chosen_beard, last_fade: @last_fade)
 }
 
 spec fn is_set(before: Lengths, after: Lengths, area: Area, notch: Notch) -> Bool {

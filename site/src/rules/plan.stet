@@ -2,6 +2,7 @@
 import ./blend { blades_between, has_none_to_spare, is_best_step, is_smooth, is_whole_blend }
 import ./cut { Cut, Request }
 import ./kit { Blade, Kit, shortest_scissor_cut }
+import ./last_fade { LastFade, showing }
 import ./length { Area, Length, Lengths, length_of }
 
 pub type Tool = blade(Blade) | scissors | untouched
@@ -62,7 +63,9 @@ spec fn is_fade_start(first: Blade, cut: Cut, kit: Kit, sides: Length) -> Bool {
 pub type Plan {
   pub readonly cut: Cut,
   pub readonly has_chosen_beard: Bool,
+  // If he has a last fade, today's sides are the hair above it.
   pub readonly today: Lengths,
+  pub readonly last_fade: LastFade?,
   pub readonly kit: Kit,
   pub readonly top: Pass,
   pub readonly sides: Pass,
@@ -75,6 +78,7 @@ pub type Plan {
   pub readonly crown: List<Blade>,
 }
   claim @has_chosen_beard or (@beard.tool == :untouched and @cut.lengths.beard == @today.beard)
+  claim if @last_fade is some(last) { last.edge < @today.sides }
   claim is_possible(@top, @kit, @today.at(:top))
   claim is_possible(@sides, @kit, @today.at(:sides))
   claim is_possible(@beard, @kit, @today.at(:beard))
@@ -106,9 +110,16 @@ pub type Plan {
       and has_none_to_spare(first.length, @fade[1..], @sides.length)
   }
 
-pub fn Plan.new(cut: Cut, today: Lengths, kit: Kit, has_chosen_beard: Bool = true) -> Plan {
+pub fn Plan.new(
+  cut: Cut,
+  today: Lengths,
+  kit: Kit,
+  has_chosen_beard: Bool = true,
+  last_fade: LastFade? = none,
+) -> Plan {
   claim result.cut == Request { cut, has_chosen_beard }.on(today)
   claim result.has_chosen_beard == has_chosen_beard and result.today == today and result.kit == kit
+  claim result.last_fade == showing(last_fade, today.sides)
 
   // A missing guard costs no more than it must.
   claim every area: Area {
@@ -147,7 +158,19 @@ pub fn Plan.new(cut: Cut, today: Lengths, kit: Kit, has_chosen_beard: Bool = tru
 
   crown = blades_between(kit, rim.length, top.length)
   asked = Request { cut, has_chosen_beard }.on(today)
-  Plan { cut: asked, has_chosen_beard, today, kit, top, sides, beard, fade, rim, crown }
+  Plan {
+    cut: asked,
+    has_chosen_beard,
+    today,
+    last_fade: showing(last_fade, today.sides),
+    kit,
+    top,
+    sides,
+    beard,
+    fade,
+    rim,
+    crown,
+  }
 }
 
 fn fade_blades(cut: Cut, kit: Kit, sides: Length) -> List<Blade> {
@@ -223,4 +246,18 @@ pub proof fn full_kit_blends_smoothly(plan: Plan) {
 
 spec fn are_smooth(passes: [Pass]) -> Bool {
   every i in 1..passes.size { is_smooth(passes[i - 1].length, passes[i].length) }
+}
+
+// His last fade makes no difference to the tools or the blends.
+pub proof fn last_fade_changes_no_tool(
+  cut: Cut,
+  today: Lengths,
+  kit: Kit,
+  has_chosen_beard: Bool,
+  last: LastFade,
+) {
+  claim Plan {
+    ..Plan(cut, today, kit, has_chosen_beard: has_chosen_beard, last_fade: last),
+    last_fade: none,
+  } == Plan(cut, today, kit, has_chosen_beard: has_chosen_beard)
 }

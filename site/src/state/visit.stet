@@ -4,10 +4,11 @@ import json { Json }
 import storage
 import ../head/appearance { Appearance }
 import ../head/portrait { Sitting }
-import ../rules/cut { Cut, Request, Service }
+import ../rules/cut { Cut, Fade, Request, Service }
 import ../rules/length { Area, Lengths, Notch, notch_at }
 import ../rules/look { When }
 import ../rules/order { Order }
+import ../rules/plan { Plan }
 import ./shop
 
 const usual_hair = Lengths { top: notch_at(60.0), sides: notch_at(25.0), beard: notch_at(10.0) }
@@ -66,6 +67,7 @@ var shown = When.before_cut
 pub live is_today_given = @saved.value.today_given_at?.is_within_last(hair_lasts, @now) else false
 pub live when: When = if @is_today_given { @shown } else { :before_cut }
 pub live today = @saved.value.order.today
+pub live last_fade = @saved.value.order.last_fade
 pub live wanted = @saved.value.order.cut
 pub live looks = @saved.value.appearance
 pub live has_failed = @saved.has_failed
@@ -73,6 +75,13 @@ pub live has_seen_cut = @saved.value.has_seen_cut
 pub live todays_plan = @saved.value.order.plan(shop.guards)
 pub live has_chosen_beard = @todays_plan.has_chosen_beard
 pub live sitting = Sitting { plan: @todays_plan, when: @when, appearance: @looks }
+
+// What today's plan would be if he picked another style.
+pub fn plan_if_restyled(styled: Cut) -> Plan {
+  var order = copy @saved.value.order
+  order.restyle(styled)
+  order.plan(shop.guards)
+}
 
 // One long sleep would end late, since timers stop while a phone is asleep.
 task watch_the_clock {
@@ -93,6 +102,17 @@ pub fn give_today() {
 
 pub fn set_today(area: Area, notch: Notch) {
   @saved.change(it => it.order.set_today(area, notch))
+  give_today()
+  show(:before_cut)
+}
+
+pub fn set_last_fade(height: Fade) {
+  @saved.change(it => it.order.set_last_fade(height))
+  show(:before_cut)
+}
+
+pub fn set_edge(notch: Notch) {
+  @saved.change(it => it.order.set_edge(notch))
   give_today()
   show(:before_cut)
 }

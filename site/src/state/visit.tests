@@ -1,5 +1,5 @@
 import test_tabs { BrowserTab, css, open_blank_tab, open_tab, role }
-import ../helpers { NoGraphics, enter, go_to, open_at, slide, verdict }
+import ../helpers { NoGraphics, enter, go_to, open_at, slide, todays_hair, verdict }
 import ../rules/code { code_for }
 import ../rules/cut { BeardShape }
 import ../rules/length { length_of }
@@ -142,7 +142,7 @@ test "a visit that the first version saved opens, and keeps only a beard that he
   tab = open_blank_tab()
   tab.store(:tab, "visit", text)
   tab.visit("/")
-  expect tab.texts(css(".length strong")) == ["70 mm", "25 mm", "50 mm"] and tab.is_checked("Curly")
+  expect todays_hair(tab) == "70, 25, None, 50" and tab.is_checked("Curly")
   expect verdict(tab) == "" and tab.is_disabled(role(:tab, "Card"))
   slide(tab, "Beard", 25.0)
   tab.reload()
@@ -163,7 +163,7 @@ test "a visit that has no time for today's hair keeps its lengths, and asks for 
   tab = open_blank_tab()
   tab.store(:tab, "visit", second_version)
   tab.visit("/")
-  expect tab.texts(css(".length strong")) == ["70 mm", "25 mm", "50 mm"]
+  expect todays_hair(tab) == "70, 25, None, 50"
   expect verdict(tab) == "" and tab.is_disabled(role(:tab, "Card"))
   tab.click("Next")
   go_to(tab, "Beard")

@@ -3,11 +3,9 @@ import browser
 import ../head/portrait { Sitting }
 import ../head/studio { Frame }
 import ../rules/growth { weeks_for_cut }
-import ../rules/plan { Plan }
 import ../rules/styles { Haircut }
 import ../state/easel
 import ../state/language { either, spoken }
-import ../state/shop
 import ../state/visit
 import ../words/advice
 import ../words/names
@@ -34,7 +32,7 @@ view StyleButton(style: Haircut) {
   live styled = style.applied_to(visit.wanted)
   live wait = weeks_for_cut(visit.today, @styled.lengths)
   live sitting = Sitting {
-    plan: Plan(@styled, visit.today, shop.guards, has_chosen_beard: visit.has_chosen_beard),
+    plan: visit.plan_if_restyled(@styled),
     when: :after_cut(0),
     appearance: visit.looks,
   }

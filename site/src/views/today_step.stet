@@ -1,10 +1,12 @@
 // The first step, where the customer describes the hair that he has walked in with.
 import ../head/appearance { Appearance, HairColor, SkinTone, Texture }
-import ../rules/length { Area }
+import ../rules/cut { Fade }
+import ../rules/length { Area, length_of }
 import ../state/language { either, spoken }
 import ../state/visit
 import ../words/names
 import ./controls { Choices, LengthSlider, Swatch }
+import ./sketches { FadeSketch }
 
 pub view TodayStep() {
   <hgroup>
@@ -16,16 +18,58 @@ pub view TodayStep() {
       )}
     </p>
   </hgroup>
-  for area in Area.all {
+  <TodaySlider area={:top}/>
+  <TodaySlider area={:sides}/>
+  <LastFadeChoices/>
+  <TodaySlider area={:beard}/>
+  <Likeness looks={visit.looks}/>
+}
+
+view TodaySlider(area: Area) {
+  <LengthSlider
+    label={spoken(names.area_name(area))}
+    notch={visit.today.notch(area)}
+    on.slide={visit.set_today(area, value)}
+  >
+    if area == :sides and visit.last_fade is not none {
+      <b>{either("The hair above the fade: ", "Geçişin üstündeki saç: ")}</b>
+    }
+    {spoken(names.rule_of_thumb(visit.today.at(area)))}
+  </LengthSlider>
+}
+
+view LastFadeChoices() {
+  <Choices
+    name="last-fade"
+    legend={either("Your last fade", "Önceki geçişiniz")}
+    items={Fade.all}
+    chosen={visit.last_fade?.height else :off}
+    on.choose={visit.set_last_fade(value)}
+  >
+    view face(fade) {
+      <FadeSketch fade={fade}/>
+      {spoken(names.fade_name(fade))}
+    }
+  </Choices>
+  if visit.last_fade is some(last) {
     <LengthSlider
-      label={spoken(names.area_name(area))}
-      notch={visit.today.notch(area)}
-      on.slide={visit.set_today(area, value)}
+      label={either("Its shortest part", "En kısa yeri")}
+      notch={last.edge}
+      available={visit.today.sides}
+      on.slide={visit.set_edge(value)}
     >
-      {spoken(names.rule_of_thumb(visit.today.at(area)))}
+      if visit.todays_plan.last_fade is none {
+        {
+          either(
+            "As long as the sides, so it counts as no fade",
+            "Yanlarla aynı boyda, geçiş yok sayılır",
+          )
+        }
+      } else {
+        {spoken(names.rule_of_thumb(length_of(last.edge)))}
+      }
     </LengthSlider>
   }
-  <Likeness looks={visit.looks}/>
 }
 
 view Likeness(looks: Appearance) {
