@@ -1,6 +1,7 @@
 // What the page tests share.
 import test_tabs { BrowserTab, css, open_tab, role }
 import ./rules/length { notch_at }
+import ./rules/styles { Haircut }
 import ./state/easel { Graphics }
 
 // A test's browser draws WebGL in software, which is slow. So only picture.tests has a head.
@@ -41,6 +42,12 @@ pub fn todays_hair(tab: BrowserTab) -> Text {
 }
 
 pub fn go_to(tab: BrowserTab, step: Str) { tab.click(role(:tab, step)) }
+
+// Picks a cut in the gallery, whatever wait it's labelled with.
+pub fn pick(tab: BrowserTab, style: Haircut) {
+  go_to(tab, "Style")
+  tab.click(css(".gallery button:nth-of-type({Int(style) + 1})"))
+}
 
 pub fn verdict(tab: BrowserTab) -> Text { tab.texts(css(".verdict")).join("") }
 

@@ -1,6 +1,6 @@
 // These read the mirror's own pixels, so they have WebGL.
 import test_tabs { BrowserTab, css, open_tab, wait }
-import ./helpers { give, go_to, remove_guards, slide }
+import ./helpers { give, go_to, pick, remove_guards, slide }
 
 with test_tabs
 
@@ -135,8 +135,7 @@ test "a last fade's bare skin shows in the mirror, and after a buzz cut, on the 
   tab = open_with_head()
   give(tab, 40.0, 10.0, "Mid", edge)
   expect back_of_head(tab) == [nape, :hair]
-  tab.click("Next")
-  tab.click(css(".gallery button:nth-of-type(1)"))
+  pick(tab, :buzz)
   go_to(tab, "Card")
   expect back_of_head(tab) == [nape, :hair]
   scale = tab.bounding_box(css("#card")).width / 1080.0

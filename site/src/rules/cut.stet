@@ -12,6 +12,13 @@ pub table Fade | foot: Height | head: Height {
   high         | 520          | 960
 }
 
+// The fades are listed in rising order, and None is lower than any.
+pub fn Fade.is_lower_than(self, other: Fade) -> Bool {
+  claim result == (@foot < other.foot) and result == (@head < other.head)
+
+  Int(self) < Int(other)
+}
+
 pub const full_height = 1000
 pub type Height = Int where 0 <= it <= full_height
 

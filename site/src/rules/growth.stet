@@ -1,5 +1,8 @@
 // How fast hair grows, and how long someone has to wait for it.
-import ./length { Area, Length, Lengths }
+import ./cut { Cut }
+import ./last_fade { LastFade }
+import ./length { Area, Length, Lengths, length_of }
+import ./plan { Plan }
 
 // These are averages: about 13 mm a month on the head, and 9 mm on the face.
 pub table weekly_growth(area: Area) -> Length {
@@ -16,19 +19,54 @@ pub fn weeks_for_area(today: Lengths, wanted: Lengths, area: Area) -> Int {
   claim result >= 0 and is_ready(today, wanted, area, result)
   claim result == 0 or not is_ready(today, wanted, area, result - 1)
 
-  missing = max(0, wanted.at(area) - today.at(area))
-  missing.ceil_div(weekly_growth(area))
+  weeks_to_grow(today.at(area), wanted.at(area), area)
+}
+
+fn weeks_to_grow(from: Length, to: Length, area: Area) -> Int {
+  max(0, to - from).ceil_div(weekly_growth(area))
+}
+
+// The length that the last fade's edge has to have for this cut. A fade that's at least as high
+// cuts the old one away, but above a lower one, or with none, the edge becomes part of the sides.
+pub fn needed_at_edge(last: LastFade, cut: Cut) -> Length {
+  sides = cut.lengths.at(:sides)
+  if cut.fade.is_lower_than(last.height) { sides } else { min(length_of(cut.fade_start), sides) }
+}
+
+// Whether the edge, if he has one, will be long enough once it has grown for some weeks.
+pub spec fn is_edge_ready(plan: Plan, weeks: Int) -> Bool {
+  last = plan.last_fade else return true
+  grown = length_of(last.edge) + weeks * weekly_growth(:sides)
+  grown >= plan.cut.lengths.at(:sides)
+    or (plan.cut.fade.head >= last.height.head and grown >= length_of(plan.cut.fade_start))
+}
+
+pub fn weeks_for_edge(plan: Plan) -> Int {
+  claim result >= 0 and is_edge_ready(plan, result)
+  claim result == 0 or not is_edge_ready(plan, result - 1)
+
+  last = plan.last_fade else return 0
+  weeks_to_grow(length_of(last.edge), needed_at_edge(last, plan.cut), :sides)
+}
+
+spec fn is_all_ready(plan: Plan, weeks: Int) -> Bool {
+  is_edge_ready(plan, weeks)
+    and every area: Area { is_ready(plan.today, plan.cut.lengths, area, weeks) }
 }
 
 // The wait for the whole cut, which is 0 if it can be had today.
-pub fn weeks_for_cut(today: Lengths, wanted: Lengths) -> Int {
+pub fn weeks_for_cut(plan: Plan) -> Int {
   // Nobody comes back too early, and nobody is kept waiting for a week too long.
-  claim every area: Area { is_ready(today, wanted, area, result) }
-  claim result == 0 or any area: Area { not is_ready(today, wanted, area, result - 1) }
+  claim result >= 0 and is_all_ready(plan, result)
+  claim result == 0 or not is_all_ready(plan, result - 1)
 
   // Nobody is promised a cut that he hasn't the hair for, or turned away from one that he has.
-  claim (result == 0) == every area: Area { wanted.at(area) <= today.at(area) }
+  claim (result == 0)
+    == (is_edge_ready(plan, 0)
+      and every area: Area { plan.cut.lengths.at(area) <= plan.today.at(area) })
 
-  on_head = max(weeks_for_area(today, wanted, :top), weeks_for_area(today, wanted, :sides))
+  (today, wanted) = (plan.today, plan.cut.lengths)
+  on_sides = max(weeks_for_area(today, wanted, :sides), weeks_for_edge(plan))
+  on_head = max(weeks_for_area(today, wanted, :top), on_sides)
   max(on_head, weeks_for_area(today, wanted, :beard))
 }

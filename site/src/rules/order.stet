@@ -2,7 +2,7 @@
 import json { Json }
 import ./code { code_for, code_restores_cut, read_code }
 import ./cut { Cut, Fade, Request, Service, with_beard }
-import ./growth { weeks_for_area, weeks_for_cut }
+import ./growth { weeks_for_area, weeks_for_cut, weeks_for_edge }
 import ./kit { Kit }
 import ./last_fade { LastFade, showing }
 import ./length { Area, Lengths, Notch }
@@ -137,9 +137,9 @@ pub proof fn unchosen_beard_does_no_harm(order: Order, kit: Kit) {
   require not order.has_chosen_beard
   claim order.plan(kit).beard.tool == :untouched
   claim order.plan(kit).beard.length >= order.today.at(:beard)
-  claim weeks_for_cut(order.today, order.cut.lengths) == max(
+  claim weeks_for_cut(order.plan(kit)) == max(
     weeks_for_area(order.today, order.cut.lengths, :top),
-    weeks_for_area(order.today, order.cut.lengths, :sides),
+    max(weeks_for_area(order.today, order.cut.lengths, :sides), weeks_for_edge(order.plan(kit))),
   )
 }
 

@@ -1,5 +1,5 @@
 import test_tabs { BrowserTab, css, open_blank_tab, open_tab, role }
-import ../helpers { NoGraphics, enter, go_to, open_at, slide, todays_hair, verdict }
+import ../helpers { NoGraphics, enter, go_to, open_at, pick, slide, todays_hair, verdict }
 import ../rules/code { code_for }
 import ../rules/cut { BeardShape }
 import ../rules/length { length_of }
@@ -63,10 +63,7 @@ fn make_move(tab: BrowserTab, move: Move, edit told: Told) {
       tab.click(names.beard_shape_name(shape).en)
       told.shape = shape
     }
-    :pick_style(style) => {
-      go_to(tab, "Style")
-      tab.click(css(".gallery button:nth-of-type({Int(style) + 1})"))
-    }
+    :pick_style(style) => pick(tab, style)
     :adjust_hair => {
       go_to(tab, "Hair")
       slide(tab, "Top", 45.0)

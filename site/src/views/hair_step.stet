@@ -4,6 +4,7 @@ import ../rules/length { length_of }
 import ../state/chair { Pose }
 import ../state/language { either, spoken }
 import ../state/visit
+import ../words/advice
 import ../words/names
 import ./area_slider { AreaSlider }
 import ./blends { Blends }
@@ -31,6 +32,9 @@ pub view HairStep() {
   </Choices>
   <AreaSlider area={:sides} pose={:side}/>
   <FadeChoices/>
+  if advice.edge_shortfall(visit.todays_plan) is some(reason) {
+    <p class="caution">{spoken(reason)}</p>
+  }
   <Blends/>
   <Choices
     name="neckline"

@@ -1,5 +1,5 @@
 import test_tabs { BrowserTab, css, open_tab, role, wait }
-import ../helpers { NoGraphics, go_to, open_at, slide, verdict }
+import ../helpers { NoGraphics, give, go_to, open_at, pick, slide, verdict }
 import ../state/easel { Graphics }
 
 with test_tabs, Graphics = NoGraphics {}
@@ -66,4 +66,19 @@ test "each slider is hatched from its own area's length today" {
     expect (tab.attribute(label, "style") else "").replace(" ", "")
       .contains("--available:{notch / 29.0}")
   }
+}
+
+test "a fade that starts longer than his last one's edge needs growth, and the step says why" {
+  tab = open_tab("/")
+  give(tab, 40.0, 10.0, "Mid", 0.0)
+  pick(tab, :crop)
+  go_to(tab, "Hair")
+  expect verdict(tab) == "Your hair is long enough for this cut" and tab.count(css(".caution")) == 0
+  tab.click("3 mm")
+  expect verdict(tab) == "This cut needs 1 week of growth" and tab.count(css(".must-wait")) == 1
+  expect tab.texts(css(".caution"))
+    == ["Last fade: 3 mm needs 1 week of growth. Its shortest part is 0 mm today."]
+  tab.click("Türkçe")
+  expect tab.texts(css(".caution"))
+    == ["Önceki geçiş: 3 mm için 1 hafta uzaması gerek. En kısa yeri bugün 0 mm."]
 }

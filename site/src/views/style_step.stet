@@ -30,12 +30,9 @@ pub view StyleStep() {
 
 view StyleButton(style: Haircut) {
   live styled = style.applied_to(visit.wanted)
-  live wait = weeks_for_cut(visit.today, @styled.lengths)
-  live sitting = Sitting {
-    plan: visit.plan_if_restyled(@styled),
-    when: :after_cut(0),
-    appearance: visit.looks,
-  }
+  live plan = visit.plan_if_restyled(@styled)
+  live wait = weeks_for_cut(@plan)
+  live sitting = Sitting { plan: @plan, when: :after_cut(0), appearance: visit.looks }
 
   fn keep_painted(canvas: HTMLCanvasElement) {
     await until not easel.is_unavailable

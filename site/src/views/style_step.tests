@@ -1,5 +1,5 @@
 import test_tabs { css, open_tab }
-import ../helpers { NoGraphics, go_to, open_at, slide, verdict }
+import ../helpers { NoGraphics, give, go_to, open_at, slide, verdict }
 import ../state/easel { Graphics }
 
 with test_tabs, Graphics = NoGraphics {}
@@ -36,4 +36,12 @@ test "a style sets the hair, and stays chosen until that's changed" {
   tab.click("Round")
   go_to(tab, "Style")
   expect tab.count(css(chosen)) == 0
+}
+
+test "a style's wait counts the edge of his last fade" {
+  tab = open_tab("/")
+  give(tab, 40.0, 10.0, "Mid", 3.0)
+  go_to(tab, "Style")
+  expect tab.texts(css(".gallery button"))[..4]
+    == ["Buzz cut +1 week", "High and tight", "Crew cut +3 weeks", "French crop"]
 }

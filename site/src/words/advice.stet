@@ -1,6 +1,6 @@
 // What the customer is told when he can't have just what he asked for.
 import ../rules/blend { is_smooth, leaves_line }
-import ../rules/growth { weeks_for_area, weeks_for_cut }
+import ../rules/growth { is_edge_ready, needed_at_edge, weeks_for_area, weeks_for_cut, weeks_for_edge }
 import ../rules/length { Area, length_of }
 import ../rules/plan { Pass, Plan }
 import ./names { millimetres }
@@ -9,7 +9,7 @@ import ./phrase { Phrase, phrase }
 pub fn weeks(count: Int) -> Phrase { phrase(count.with_noun("week", "weeks"), "{count} hafta") }
 
 pub fn verdict(plan: Plan) -> Phrase {
-  count = weeks_for_cut(plan.today, plan.cut.lengths)
+  count = weeks_for_cut(plan)
   if count == 0 {
     return phrase("Your hair is long enough for this cut", "Saçınız bu kesim için yeterince uzun")
   }
@@ -53,6 +53,20 @@ pub fn shortfall(plan: Plan, area: Area) -> Phrase? {
   phrase(
     "{asked.en} needs {wait.en} of growth. Today it stays at {given.en}.",
     "{asked.tr} için {wait.tr} uzaması gerek. Bugün {given.tr} kalıyor.",
+  )
+}
+
+// Says that the last fade's edge is too short for this cut, if it is.
+pub fn edge_shortfall(plan: Plan) -> Phrase? {
+  claim (result is none) == is_edge_ready(plan, 0)
+
+  (last, count) = (try plan.last_fade, weeks_for_edge(plan))
+  if count == 0 { return none }
+  (needed, edge) = (millimetres(needed_at_edge(last, plan.cut)), millimetres(length_of(last.edge)))
+  wait = weeks(count)
+  phrase(
+    "Last fade: {needed.en} needs {wait.en} of growth. Its shortest part is {edge.en} today.",
+    "Önceki geçiş: {needed.tr} için {wait.tr} uzaması gerek. En kısa yeri bugün {edge.tr}.",
   )
 }
 

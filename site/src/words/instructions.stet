@@ -1,5 +1,6 @@
 // What the card tells the barber. A length is always what's left, and never what comes off.
 import ../rules/cut { BeardShape, Styling }
+import ../rules/growth { is_edge_ready }
 import ../rules/length { Area, length_of }
 import ../rules/plan { Pass, Plan, has_tool }
 import ./advice
@@ -34,16 +35,19 @@ pub fn cautions_for(plan: Plan) -> List<Phrase> {
   // A card with no cautions holds no surprise, and one with no surprise has no cautions.
   claim result.is_empty() == is_just_as_asked(plan)
 
-  shortfalls = Area.all.filter_map(
+  var shortfalls = Area.all.filter_map(
     area => advice.shortfall(plan, area).map(reason => joined([area_name(area), reason], ": "))
   )
 
+  if advice.edge_shortfall(plan) is some(caution) { shortfalls.push(caution) }
   shortfalls + advice.blend_notes(plan)
 }
 
-// Each area and the fade's start are as he asked, with no line or step.
+// Each area and the fade's start are as he asked, with no line or step, and no short edge left
+// from his last fade.
 spec fn is_just_as_asked(plan: Plan) -> Bool {
   (every area: Area { advice.is_as_asked(plan, area) })
+    and is_edge_ready(plan, 0)
     and (plan.cut.fade == :off or plan.fade.first()?.length == length_of(plan.cut.fade_start))
     and advice.count_lines(plan.fade_passes()) == 0
     and advice.count_lines(plan.crown_passes()) == 0

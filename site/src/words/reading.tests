@@ -2,7 +2,7 @@
 // It uses none of the code that writes them.
 import ../rules/cut { Cut }
 import ../rules/kit { Blade, Kit }
-import ../rules/length { Area, Lengths, last_notch }
+import ../rules/length { Area, Lengths, last_notch, length_of }
 import ../rules/order { Order }
 import ../rules/plan { Pass, Plan }
 import ./advice
@@ -121,10 +121,28 @@ fn weeks_to_grow(area: Area, today: Lengths, wanted: Lengths) -> Int {
   weeks
 }
 
-test "the card gives each area's wait, and the verdict gives the longest" (order: Order, kit: Kit) {
+// The same for the edge of his last fade, by the README's words.
+fn weeks_for_edge(order: Order) -> Int {
+  last = order.last_fade else return 0
+  if last.edge == order.today.sides { return 0 }
+  var needed: Int = order.cut.lengths.at(:sides)
+  if Int(order.cut.fade) >= Int(last.height) {
+    needed = min(needed, length_of(order.cut.fade_start))
+  }
+
+  var weeks = 0
+  while length_of(last.edge) + 30 * weeks < needed { weeks += 1 }
+  weeks
+}
+
+test "the card gives each area's wait and the edge's, and the verdict gives the longest" (
+  order: Order,
+  kit: Kit,
+) {
   plan = order.plan(kit)
-  waits = Area.all.map(area => weeks_to_grow(area, order.today, order.cut.lengths))
-  for i, title in area_titles {
+  var waits = Area.all.map(area => weeks_to_grow(area, order.today, order.cut.lengths))
+  waits.push(weeks_for_edge(order))
+  for i, title in ["Üst", "Yanlar ve arka", "Sakal", "Önceki geçiş"] {
     cautions = cautions_for(plan).filter(caution => caution.tr.starts_with("{title}: "))
     expect cautions.flat_map(caution => figures_before(["hafta"], caution.tr)) == as_read(waits[i])
   }
