@@ -13,7 +13,7 @@ function removeGuards(tab, ...guards) {
   return tab.click("Next", "Hair", "Barber's guards", ...guards, "Done");
 }
 
-test("the picture has the Turkish, the cautions and the code, whichever language the page is in", () =>
+test("the picture has the Turkish, the cautions, the dates and the code, whichever language the page is in", () =>
   inChromium(async browser => {
     const tab = await browser.open(`/?code=${sample}`, noteLettering);
     await removeGuards(tab, "#3 (10 mm)");
@@ -30,6 +30,9 @@ test("the picture has the Turkish, the cautions and the code, whichever language
       "Bakım | Kulak tüyü yakma",
       "Üst: 80 mm için 7 hafta uzaması gerek. Bugün 60 mm kalıyor.",
       "6 mm ile 13 mm arasında tarak yok, iz kalabilir.",
+      "Tarih | 1 Mart 2027",
+      "Sonraki tıraş | 22 Mart 2027",
+      "Yeterince uzayacağı gün | 19 Nisan 2027",
       "Gelecek sefer için kod",
       sample,
     ]);
@@ -44,6 +47,9 @@ test("the picture has the Turkish, the cautions and the code, whichever language
       "Finish", "Ear flame",
       "Top: 80 mm needs 7 weeks of growth. Today it stays at 60 mm.",
       "No guard between 6 mm and 13 mm, so a line may show.",
+      "Date", "1 March 2027",
+      "Next visit", "22 March 2027",
+      "Long enough on", "19 April 2027",
       "Your code for next time",
     ]);
 
@@ -82,6 +88,9 @@ test("a card with every service and the longest fade is all legible, with no hea
       "Yanlar ve arka: 130 mm için 10 hafta uzaması gerek. Bugün 100 mm kalıyor.",
       "Sakal: 25 mm için 8 hafta uzaması gerek. Bugün 10 mm kalıyor.",
       "1,5 mm ile 4,5 mm arasında tarak yok, iz kalabilir.",
+      "Tarih | 1 Mart 2027",
+      "Sonraki tıraş | 15 Mart 2027",
+      "Yeterince uzayacağı gün | 10 Mayıs 2027",
       "Gelecek sefer için kod",
       code,
     ]);

@@ -13,6 +13,14 @@ const types = { ".html": "text/html", ".js": "text/javascript", ".svg": "image/s
 // Drawing in software is slow, and slower on a busy machine. Only a failing test waits this long.
 const patience = 90_000;
 
+// The card has dates, so every browser starts at this time, in UTC.
+const opening = Date.parse("2027-03-01T09:00:00Z");
+
+function shiftDate(milliseconds) {
+  const { now } = Date;
+  Date.now = () => now() + milliseconds;
+}
+
 // Tries `check` until it stops throwing, and returns its answer.
 export async function eventually(check) {
   const deadline = Date.now() + patience;
@@ -55,6 +63,7 @@ class Browser {
   errors = [];
   #waiting = new Map();
   #lastId = 0;
+  #shift = opening - Date.now();
   #process;
   #closed;
 
@@ -113,8 +122,9 @@ class Browser {
     const tab = new Tab(this, sessionId);
     await tab.send("Page.enable");
     await tab.send("Runtime.enable");
-    for (const spy of spies) {
-      await tab.send("Page.addScriptToEvaluateOnNewDocument", { source: `(${spy})()` });
+    await tab.send("Emulation.setTimezoneOverride", { timezoneId: "UTC" });
+    for (const source of [`(${shiftDate})(${this.#shift})`, ...spies.map(spy => `(${spy})()`)]) {
+      await tab.send("Page.addScriptToEvaluateOnNewDocument", { source });
     }
 
     await tab.send("Page.navigate", { url: this.origin + address });

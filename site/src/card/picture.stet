@@ -5,11 +5,12 @@ import ../head/appearance { Appearance, darkness }
 import ../head/geometry { mix }
 import ../head/portrait { Sitting }
 import ../head/studio { Frame }
+import ../rules/card { Card }
 import ../rules/code { code_for }
 import ../rules/plan { Pass, Plan }
 import ../state/chair { Pose }
 import ../state/easel
-import ../words/instructions { Instruction, cautions_for, instructions_for }
+import ../words/instructions { Instruction, cautions_for, dates_for, instructions_for }
 import ../words/names
 import ../words/phrase { Phrase }
 import ./lettering { Column, Lettering, mono, serif }
@@ -47,22 +48,23 @@ const code_type = Lettering {
   is_centered: true,
 }
 
-pub fn paint_card(canvas: HTMLCanvasElement, plan: Plan, appearance: Appearance) {
+pub fn paint_card(canvas: HTMLCanvasElement, card: Card, appearance: Appearance) {
   pen = canvas.get_context("2d") else return
   banner_end = 132.0
   words_top = if easel.is_unavailable { banner_end } else { banner_end + 440.0 }
 
   // The card's height is found by writing it once, which setting the height then wipes.
-  bottom = paint_words(pen, plan, words_top)
+  bottom = paint_words(pen, card, words_top)
   canvas.width = card_width
   canvas.height = bottom
   fill_band(pen, paper, 0.0, bottom)
   if not easel.is_unavailable {
-    paint_heads(pen, Sitting { plan, when: :after_cut(0), appearance }, banner_end, words_top)
+    sitting = Sitting { plan: card.plan, when: :after_cut(0), appearance }
+    paint_heads(pen, sitting, banner_end, words_top)
   }
 
   paint_banner(pen, banner_end)
-  _ = paint_words(pen, plan, words_top)
+  _ = paint_words(pen, card, words_top)
 }
 
 fn fill_band(pen: CanvasRenderingContext2D, color: Str, top: F64, bottom: F64) {
@@ -98,15 +100,22 @@ fn paint_heads(pen: CanvasRenderingContext2D, sitting: Sitting, top: F64, bottom
   }
 }
 
-fn paint_words(pen: CanvasRenderingContext2D, plan: Plan, top: F64) -> F64 {
-  var y = top + 8.0
-  for i, instruction in instructions_for(plan) {
+fn paint_words(pen: CanvasRenderingContext2D, card: Card, top: F64) -> F64 {
+  var y = paint_rows(pen, instructions_for(card.plan), top + 8.0)
+  for caution in cautions_for(card.plan) { y = paint_caution(pen, caution, y + 8.0) }
+  paint_rule(pen, y + 8.0)
+  y = paint_rows(pen, dates_for(card), y + 8.0)
+  paint_code(pen, card.plan, (y + 8.0).round())
+}
+
+fn paint_rows(pen: CanvasRenderingContext2D, rows: [Instruction], top: F64) -> F64 {
+  var y = top
+  for i, row in rows {
     if i > 0 { paint_rule(pen, y) }
-    y = paint_instruction(pen, instruction, y + 14.0) + 12.0
+    y = paint_instruction(pen, row, y + 14.0) + 12.0
   }
 
-  for caution in cautions_for(plan) { y = paint_caution(pen, caution, y + 8.0) }
-  paint_code(pen, plan, (y + 16.0).round())
+  y
 }
 
 fn paint_rule(pen: CanvasRenderingContext2D, y: F64) {

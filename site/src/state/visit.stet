@@ -1,9 +1,12 @@
 // The customer who's in the chair. His visit lasts as long as the tab does, so that a reload loses
 // nothing. A tab may last for months, so his hair counts only for a while after he has given it.
 import json { Json }
+import locale
 import storage
+import time { Date }
 import ../head/appearance { Appearance }
 import ../head/portrait { Sitting }
+import ../rules/card { Card }
 import ../rules/cut { Cut, Fade, Request, Service }
 import ../rules/length { Area, Lengths, Notch, notch_at }
 import ../rules/look { When }
@@ -75,6 +78,14 @@ pub live has_seen_cut = @saved.value.has_seen_cut
 pub live todays_plan = @saved.value.order.plan(shop.guards)
 pub live has_chosen_beard = @todays_plan.has_chosen_beard
 pub live sitting = Sitting { plan: @todays_plan, when: @when, appearance: @looks }
+
+// The card is dated the day that he last gave his hair.
+pub live todays_card: Card? =
+  @saved.value.today_given_at.map(moment => Card { plan: @todays_plan, date: day_of(moment) })
+
+fn day_of(moment: Moment) -> Date {
+  locale.local_date(moment) else panic("a device knows its own time zone")
+}
 
 // What today's plan would be if he picked another style.
 pub fn plan_if_restyled(styled: Cut) -> Plan {

@@ -6,12 +6,13 @@ with test_tabs, Graphics = NoGraphics {}
 
 const leave_box = "Don't shorten my beard"
 
-// The card's lines from the beard's on, which are followed by any cautions and then the code.
+// The card's line for the beard, any cautions, and the cut's code.
 fn end_of_card(tab: BrowserTab) -> List<Text> {
   go_to(tab, "Card")
   lines = tab.texts(css(".card-text li"))
   first = lines.find_where(line => line.starts_with("Beard:")) else panic("a card has a beard line")
-  lines[first..]
+  dates = lines.find_where(line => line.starts_with("Date:")) else panic("a card has a date")
+  lines[first..dates] + lines.filter(line => line.starts_with("Code:"))
 }
 
 fn is_box_ticked(tab: BrowserTab) -> Bool {

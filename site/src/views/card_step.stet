@@ -4,16 +4,17 @@ import codec
 import icons { Icon }
 import widgets/toasts
 import ../card/picture { paint_card }
+import ../rules/card { Card }
 import ../rules/code { code_for }
 import ../state/easel
 import ../state/language { either, spoken }
 import ../state/visit
-import ../words/instructions { cautions_for, instructions_for }
+import ../words/instructions { Instruction, cautions_for, dates_for, instructions_for }
 import ./links { copy_out, link_with }
 
 live code_text = code_for(visit.todays_plan.request())
 
-pub view CardStep() {
+pub view CardStep(card: Card) {
   <h2 class="sr-only">{either("Your card", "Kartınız")}</h2>
   <div class="actions">
     <button id="save-picture" class="primary" on.click={save_picture()}>
@@ -35,25 +36,28 @@ pub view CardStep() {
     aria-label={either("Your haircut card", "Tıraş kartınız")}
     on.mount={await keep_painted(element)}
   ></canvas>
-  <CardText/>
+  <CardText card={card}/>
 }
 
 // The card's words, for someone who can't see the picture.
-view CardText() {
+view CardText(card: Card) {
   <ul class="sr-only card-text">
-    for i, line in instructions_for(visit.todays_plan) key i {
-      <li>"{spoken(line.title)}: {spoken(line.detail)}"</li>
-    }
-    for i, caution in cautions_for(visit.todays_plan) key i { <li>{spoken(caution)}</li> }
+    <Lines lines={instructions_for(card.plan)}/>
+    for i, caution in cautions_for(card.plan) key i { <li>{spoken(caution)}</li> }
+    <Lines lines={dates_for(card)}/>
     <li>{either("Code: {@code_text}", "Kod: {@code_text}")}</li>
   </ul>
 }
 
+view Lines(lines: [Instruction]) {
+  for i, line in lines key i { <li>"{spoken(line.title)}: {spoken(line.detail)}"</li> }
+}
+
 fn keep_painted(canvas: HTMLCanvasElement) {
   loop {
-    (plan, looks, mishaps) = (visit.todays_plan, visit.looks, easel.mishaps)
-    paint_card(canvas, plan, looks)
-    await until visit.todays_plan != plan or visit.looks != looks or easel.mishaps != mishaps
+    (painted, looks, mishaps) = (visit.todays_card, visit.looks, easel.mishaps)
+    if painted is some(card) { paint_card(canvas, card, looks) }
+    await until visit.todays_card != painted or visit.looks != looks or easel.mishaps != mishaps
   }
 }
 

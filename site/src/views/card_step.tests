@@ -1,4 +1,5 @@
-import test_tabs { css }
+import test_tabs { css, open_blank_tab, wait }
+import time
 import ../helpers { NoGraphics, go_to, open_at, remove_guards, slide }
 import ../state/easel { Graphics }
 
@@ -28,6 +29,9 @@ test "the card has everything that was chosen" {
     "Finish: Ear flame",
     "Top: 80 mm needs 7 weeks of growth. Today it stays at 60 mm.",
     "No guard between 6 mm and 13 mm, so a line may show.",
+    "Date: 1 March 2027",
+    "Next visit: 22 March 2027",
+    "Long enough on: 19 April 2027",
     "Code: R75-VD3-26Q",
   ]
 
@@ -75,4 +79,24 @@ test "a blend with no tool in it says to leave the hair as it is, on the card an
   ]
 
   expect ladders[1] == "Into the top Leave as it is"
+}
+
+test "the card is dated the day that he gave his hair, by the device's calendar" {
+  set_time_limit(120s)
+  (pressed_at, date, next_visit) = each(
+    ("2027-03-01T23:50:00+03:00", "1 March 2027", "15 March 2027"),
+    ("2027-03-02T00:10:00+03:00", "2 March 2027", "16 March 2027"),
+  )
+
+  tab = open_blank_tab()
+  tab.set_time_zone("Europe/Istanbul")
+
+  // This language has a calendar of its own, which the card mustn't use.
+  tab.set_language("fa-IR")
+  wait((time.parse(pressed_at) else panic("it's a time")) - Clock.now())
+  tab.visit("/")
+  tab.click("Next")
+  wait(20m)
+  go_to(tab, "Card")
+  expect tab.texts(css(".card-text li"))[6..8] == ["Date: {date}", "Next visit: {next_visit}"]
 }

@@ -48,7 +48,7 @@ pub view Desk() {
           :hair => <HairStep/>
           :beard => <BeardStep/>
           :finish => <FinishStep/>
-          :card => <CardStep/>
+          :card => if visit.todays_card is some(card) { <CardStep card={card}/> }
         }
       </tabs.Panel>
     </div>

@@ -1,6 +1,8 @@
 // What the customer is told when he can't have just what he asked for.
 import ../rules/blend { is_smooth, leaves_line }
-import ../rules/growth { is_edge_ready, needed_at_edge, weeks_for_area, weeks_for_cut, weeks_for_edge }
+import ../rules/growth {
+  is_edge_ready, needed_at_edge, weeks_for_area, weeks_for_cut, weeks_for_edge,
+}
 import ../rules/length { Area, length_of }
 import ../rules/plan { Pass, Plan }
 import ./names { millimetres }

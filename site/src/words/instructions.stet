@@ -1,10 +1,11 @@
 // What the card tells the barber. A length is always what's left, and never what comes off.
+import ../rules/card { Card }
 import ../rules/cut { BeardShape, Styling }
 import ../rules/growth { is_edge_ready }
 import ../rules/length { Area, length_of }
 import ../rules/plan { Pass, Plan, has_tool }
 import ./advice
-import ./names { area_name, millimetres }
+import ./names { area_name, date_name, millimetres }
 import ./phrase { Phrase, joined, phrase }
 
 // `blend` is the passes of a blend, for the card to draw. Other lines have none.
@@ -25,6 +26,23 @@ pub fn instructions_for(plan: Plan) -> List<Instruction> {
   services = plan.cut.services.list().map(names.service_name)
   if not services.is_empty() {
     lines.push(Instruction { title: phrase("Finish", "Bakım"), detail: joined(services, ", ") })
+  }
+
+  lines
+}
+
+pub fn dates_for(card: Card) -> List<Instruction> {
+  var lines: List<Instruction> = [
+    Instruction { title: phrase("Date", "Tarih"), detail: date_name(card.date) },
+    Instruction {
+      title: phrase("Next visit", "Sonraki tıraş"),
+      detail: date_name(card.next_visit()),
+    },
+  ]
+
+  if card.long_enough_on() is some(day) {
+    title = phrase("Long enough on", "Yeterince uzayacağı gün")
+    lines.push(Instruction { title, detail: date_name(day) })
   }
 
   lines

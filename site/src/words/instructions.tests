@@ -135,3 +135,15 @@ test "an area that's left uncut for want of a guard says so, even at the length 
     ),
   ]
 }
+
+test "a card's dates are in both languages" {
+  plan = Plan(Cut { lengths: samples.millimetres(120.0, 35.0, 10.0) }, today, Kit {})
+  lines = dates_for(Card { plan, date: samples.day("2027-03-01") })
+  expect lines.map(line => joined([line.title, line.detail], ": ")) == [
+    phrase("Date: 1 March 2027", "Tarih: 1 Mart 2027"),
+    phrase("Next visit: 5 April 2027", "Sonraki tıraş: 5 Nisan 2027"),
+    phrase("Long enough on: 19 July 2027", "Yeterince uzayacağı gün: 19 Temmuz 2027"),
+  ]
+  expect date_name(samples.day("2027-01-31")) == phrase("31 January 2027", "31 Ocak 2027")
+  expect date_name(samples.day("2027-12-09")) == phrase("9 December 2027", "9 Aralık 2027")
+}

@@ -1,4 +1,5 @@
 // What each choice is called. The Turkish uses a barber's own words.
+import time { Date }
 import ../head/appearance { HairColor, SkinTone, Texture }
 import ../rules/cut { BeardShape, Fade, Neckline, Service, Styling }
 import ../rules/kit { Blade }
@@ -11,6 +12,18 @@ pub fn millimetres(length: Length) -> Phrase {
   (whole, tenths) = (length / 10, length % 10)
   if tenths == 0 { return phrase("{whole} mm", "{whole} mm") }
   phrase("{whole}.{tenths} mm", "{whole},{tenths} mm")
+}
+
+const turkish_months: [Str; 12] = [
+  "Ocak", "Şubat", "Mart", "Nisan", "Mayıs", "Haziran", "Temmuz", "Ağustos", "Eylül", "Ekim",
+  "Kasım", "Aralık",
+]
+
+pub fn date_name(date: Date) -> Phrase {
+  phrase(
+    "{date.day} {time.month_names[date.month - 1]} {date.year}",
+    "{date.day} {turkish_months[date.month - 1]} {date.year}",
+  )
 }
 
 // Few people know their hair in millimetres, but everyone has fingers to measure it with.

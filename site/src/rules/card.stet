@@ -1,0 +1,31 @@
+// A card is a plan and a date, and says when to come back.
+import time { Date, days_between }
+import ./growth { weeks_for_cut }
+import ./plan { Plan }
+
+pub data Card { plan: Plan, date: Date }
+
+// The closer a fade starts, the sooner it grows out.
+pub fn Card.next_visit(self) -> Date {
+  claim days_between(@date, result) == match @plan.fade.first()?.length {
+    some(0..=5) => 14
+    some(_) => 21
+    none => 35
+  }
+
+  first = @plan.fade.first() else return @weeks_later(5)
+  @weeks_later(if first.is_guard() { 3 } else { 2 })
+}
+
+// The day that the wait ends. It's none if the cut needs no growth.
+pub fn Card.long_enough_on(self) -> Date? {
+  claim (result is none) == (weeks_for_cut(@plan) == 0)
+  claim if result is some(day) { days_between(@date, day) == 7 * weeks_for_cut(@plan) }
+
+  wait = weeks_for_cut(@plan)
+  if wait == 0 { none } else { @weeks_later(wait) }
+}
+
+fn Card.weeks_later(self, weeks: Int) -> Date {
+  @date.plus_days(7 * weeks) else panic("a card is made well before the year 10000")
+}
