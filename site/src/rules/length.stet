@@ -31,6 +31,14 @@ pub fn notch_at(millimetres: F64) -> Notch {
   found
 }
 
+// The same, for a length in tenths of a millimetre.
+pub fn notch_within(length: Int) -> Notch {
+  require length >= 0
+  claim every notch: Notch { (notch <= result) == (length_of(notch) <= length) }
+
+  Notch(scale.count(step => step <= length) - 1)
+}
+
 // The sides take in the back of the head.
 pub type Area = top | sides | beard
 
