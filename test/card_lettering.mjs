@@ -13,7 +13,7 @@ function removeGuards(tab, ...guards) {
   return tab.click("Next", "Hair", "Barber's guards", ...guards, "Done");
 }
 
-test("the picture has the Turkish, the cautions, the dates and the code, whichever language the page is in", () =>
+test("the picture has the Turkish, the cautions, the dates and the codes, whichever language the page is in", () =>
   inChromium(async browser => {
     const tab = await browser.open(`/?code=${sample}`, noteLettering);
     await removeGuards(tab, "#3 (10 mm)");
@@ -35,6 +35,8 @@ test("the picture has the Turkish, the cautions, the dates and the code, whichev
       "Yeterince uzayacağı gün | 19 Nisan 2027",
       "Gelecek sefer için kod",
       sample,
+      "Saç kodu",
+      "M764-2TVG-44A",
     ]);
 
     assert.deepEqual(card.middling, [
@@ -51,6 +53,7 @@ test("the picture has the Turkish, the cautions, the dates and the code, whichev
       "Next visit", "22 March 2027",
       "Long enough on", "19 April 2027",
       "Your code for next time",
+      "Hair code",
     ]);
 
     assert.deepEqual(card.small, [
@@ -93,6 +96,8 @@ test("a card with every service and the longest fade is all legible, with no hea
       "Yeterince uzayacağı gün | 10 Mayıs 2027",
       "Gelecek sefer için kod",
       code,
+      "Saç kodu",
+      "YT62-2TVG-4ZM",
     ]);
 
     assert.deepEqual(card.small, [

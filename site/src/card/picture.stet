@@ -7,12 +7,14 @@ import ../head/portrait { Sitting }
 import ../head/studio { Frame }
 import ../rules/card { Card }
 import ../rules/code { code_for }
-import ../rules/plan { Pass, Plan }
+import ../rules/hair_code { hair_code_for }
+import ../rules/plan { Pass }
+import ../rules/regrowth { record_of }
 import ../state/chair { Pose }
 import ../state/easel
 import ../words/instructions { Instruction, cautions_for, dates_for, instructions_for }
 import ../words/names
-import ../words/phrase { Phrase }
+import ../words/phrase { Phrase, phrase }
 import ./lettering { Column, Lettering, mono, serif }
 
 const card_width = 1080
@@ -105,7 +107,7 @@ fn paint_words(pen: CanvasRenderingContext2D, card: Card, top: F64) -> F64 {
   for caution in cautions_for(card.plan) { y = paint_caution(pen, caution, y + 8.0) }
   paint_rule(pen, y + 8.0)
   y = paint_rows(pen, dates_for(card), y + 8.0)
-  paint_code(pen, card.plan, (y + 8.0).round())
+  paint_codes(pen, card, (y + 8.0).round())
 }
 
 fn paint_rows(pen: CanvasRenderingContext2D, rows: [Instruction], top: F64) -> F64 {
@@ -165,12 +167,31 @@ fn paint_caution(pen: CanvasRenderingContext2D, caution: Phrase, top: F64) -> F6
   bottom + 6.0
 }
 
-fn paint_code(pen: CanvasRenderingContext2D, plan: Plan, top: F64) -> F64 {
-  bottom = top + 150.0
+fn paint_codes(pen: CanvasRenderingContext2D, card: Card, top: F64) -> F64 {
+  bottom = top + 260.0
   fill_band(pen, wall, top, bottom)
-  column = Column { left: margin, width: 440.0 }
-  y = turkish_type.in_color(paper).write(pen, "Gelecek sefer için kod", column, top + 30.0)
-  english_type.in_color(brass).write(pen, "Your code for next time", column, y)
-  code_type.write(pen, code_for(plan.request()), Column { left: 500.0, width: 532.0 }, top + 24.0)
+  for_next_time = phrase("Your code for next time", "Gelecek sefer için kod")
+  paint_code(pen, for_next_time, code_for(card.plan.request()), code_type, top)
+  hair_type = Lettering { ..code_type, size: 64.0 }
+  paint_code(
+    pen,
+    phrase("Hair code", "Saç kodu"),
+    hair_code_for(record_of(card)),
+    hair_type,
+    top + 110.0,
+  )
   bottom
+}
+
+fn paint_code(
+  pen: CanvasRenderingContext2D,
+  title: Phrase,
+  code: Str,
+  lettering: Lettering,
+  top: F64,
+) {
+  column = Column { left: margin, width: 440.0 }
+  y = turkish_type.in_color(paper).write(pen, title.tr, column, top + 30.0)
+  english_type.in_color(brass).write(pen, title.en, column, y)
+  lettering.write(pen, code, Column { left: 500.0, width: 532.0 }, top + 100.0 - lettering.size)
 }

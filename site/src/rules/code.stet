@@ -6,11 +6,11 @@ import ./cut { BeardShape, Cut, Fade, FadeStart, Neckline, Request, Services, St
 import ./length { Lengths, Notch }
 
 // It leaves out 0, O, 1, I and L, which are easily mistaken for each other.
-const alphabet = "23456789ABCDEFGHJKMNPQRSTUVWXYZ"
-const base = 31
+pub const alphabet = "23456789ABCDEFGHJKMNPQRSTUVWXYZ"
+pub const base = 31
 const code_size = 9
 
-type Digit = Int where 0 <= it < base
+pub type Digit = Int where 0 <= it < base
 
 // The one digit that isn't a notch stands for a beard whose length he hasn't chosen.
 const unchosen_beard = 30
@@ -34,17 +34,21 @@ pub fn code_for(request: Request) -> Text {
   code
 }
 
-// Reads a code in either case, and takes no notice of dashes and spaces.
 pub fn read_code(typed: Str) -> Request {
-  symbols = without_wide_gaps(typed).bytes.filter(is_symbol)
-  if symbols.size != code_size { fail CodeProblem.wrong_size }
-  var digits: [Digit; code_size] = [0; code_size]
-  for i in 0..code_size {
-    digits[i] = digit_of(symbols[i]) else fail CodeProblem.mistyped
-  }
-
-  request_of(digits) else fail CodeProblem.mistyped
+  request_of(read_digits(typed, code_size)) else fail CodeProblem.mistyped
 }
+
+// Reads either kind of code in either case, and takes no notice of dashes and spaces.
+pub fn read_digits(typed: Str, size: Int) -> List<Digit> {
+  symbols = symbols_in(typed)
+  if symbols.size != size { fail CodeProblem.wrong_size }
+  var digits = List<Digit>()
+  for symbol in symbols { digits.push(digit_of(symbol) else fail CodeProblem.mistyped) }
+
+  digits
+}
+
+pub fn symbols_in(typed: Str) -> List<u8> { without_wide_gaps(typed).bytes.filter(is_symbol) }
 
 // A phone or a message may put these in place of hyphens and spaces: the en dash, the em dash, and
 // the no-break spaces.

@@ -6,6 +6,8 @@ import widgets/toasts
 import ../card/picture { paint_card }
 import ../rules/card { Card }
 import ../rules/code { code_for }
+import ../rules/hair_code { hair_code_for }
+import ../rules/regrowth { record_of }
 import ../state/easel
 import ../state/language { either, spoken }
 import ../state/visit
@@ -46,6 +48,7 @@ view CardText(card: Card) {
     for i, caution in cautions_for(card.plan) key i { <li>{spoken(caution)}</li> }
     <Lines lines={dates_for(card)}/>
     <li>{either("Code: {@code_text}", "Kod: {@code_text}")}</li>
+    <li>"{either("Hair code", "Saç kodu")}: {hair_code_for(record_of(card))}"</li>
   </ul>
 }
 

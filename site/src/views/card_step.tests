@@ -18,7 +18,8 @@ test "the card has everything that was chosen" {
   tab.click("Ear flame")
   tab.click("Next")
 
-  // The code's digits are 22 5 3, 26 11 1, 0 4, and 238 % 31 is 21.
+  // The code's digits are 22 5 3, 26 11 1, 0 4, and 238 % 31 is 21. The hair code has the 60 mm
+  // that's left on top, so it starts with 18 5 4 2.
   expect tab.texts(css(".card-text li")) == [
     "Top: Don't shorten (60 mm), lifted at the front",
     "Into the top: #2 → #4 → #6 → As it is",
@@ -33,6 +34,7 @@ test "the card has everything that was chosen" {
     "Next visit: 22 March 2027",
     "Long enough on: 19 April 2027",
     "Code: R75-VD3-26Q",
+    "Hair code: M764-2TVG-44A",
   ]
 
   tab.click("Copy code")

@@ -33,14 +33,14 @@ test "a card that's left open goes once his hair is 12 hours old" {
   expect verdict(tab) == "This cut needs 20 weeks of growth"
   go_to(tab, "Card")
   wait(11h)
-  expect tab.texts(css(".card-text li")).last() == "Code: VF5-2F2-224"
+  expect tab.texts(css(".card-text li")).has("Code: VF5-2F2-224")
   wait(2h)
   if each(false, true) { tab.reload() }
   expect open_step(tab) == "Today" and verdict(tab) == "" and tab.count(css("#card")) == 0
   expect tab.texts(css(".length strong")) == ["60 mm", "25 mm", "10 mm"]
   tab.click("Next")
   go_to(tab, "Card")
-  expect tab.texts(css(".card-text li")).last() == "Code: VF5-2F2-224"
+  expect tab.texts(css(".card-text li")).has("Code: VF5-2F2-224")
 }
 
 // Moves the time at which he gave his hair into the past, which is much quicker than waiting.
