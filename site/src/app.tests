@@ -32,7 +32,7 @@ test "a new customer starts afresh once that's confirmed, with the barber's guar
 
 test "every step fits a small phone, in both languages" {
   set_time_limit(120s)
-  tab = open_tab("/?code=R75-VD3-26Q")
+  tab = open_tab(each("/?code=R75-VD3-26Q", "/?code=R75-VD3-26Q&h=F752-2TVG-4US"))
   tab.click("Dismiss")
   tab.resize(360, 640)
   expect not tab.overflows_horizontally(css("html, main, .scroller, .desk footer"))
@@ -49,7 +49,7 @@ test "every step fits a small phone, in both languages" {
 test "a link's notice doesn't cover Next, or the line that asks for today's hair" {
   set_time_limit(120s)
   (width, height) = each((1280, 800), (360, 640))
-  tab = open_tab("/?code=R75-VD3-26Q")
+  tab = open_tab(each("/?code=R75-VD3-26Q", "/?code=R75-VD3-26Q&h=F752-2TVG-4US"))
   tab.resize(width, height)
   wait(1s)
   notice = tab.bounding_box(css("[data-kind=success]"))

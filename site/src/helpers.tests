@@ -51,8 +51,9 @@ pub fn pick(tab: BrowserTab, style: Haircut) {
 
 pub fn verdict(tab: BrowserTab) -> Text { tab.texts(css(".verdict")).join("") }
 
-pub fn enter(tab: BrowserTab, typed: Str) {
+pub fn enter(tab: BrowserTab, typed: Str, hair: Str = "") {
   tab.click("Enter code")
+  if hair != "" { tab.type("Hair code (optional)", hair) }
   tab.type("The code on your card", typed)
   tab.press("enter")
 }

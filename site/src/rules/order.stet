@@ -7,6 +7,7 @@ import ./kit { Kit }
 import ./last_fade { LastFade, showing }
 import ./length { Area, Lengths, Notch }
 import ./plan { Plan }
+import ./regrowth { Scalp }
 
 // Only this file can change an Order, so the claim holds whatever the page does.
 pub type Order {
@@ -63,6 +64,17 @@ pub fn Order.set_edge(edit self, notch: Notch) {
   claim if @last_fade is some(last) { last.edge == min(notch, @today.sides) }
 
   if edit @last_fade is some(last) { last.edge = min(notch, @today.sides) }
+}
+
+// Takes all of today's hair but the beard, as from a hair code.
+pub fn Order.set_scalp(edit self, scalp: Scalp) {
+  claim @today == Lengths { top: scalp.top, sides: scalp.sides, beard: old @today.beard }
+  claim @last_fade == scalp.fade
+  claim @cut == old @cut and @has_chosen_beard == old @has_chosen_beard
+
+  @today.top = scalp.top
+  @today.sides = scalp.sides
+  @last_fade = scalp.fade
 }
 
 // Giving the beard a length chooses it, even if that's today's.

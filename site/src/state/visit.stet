@@ -12,6 +12,7 @@ import ../rules/length { Area, Lengths, Notch, notch_at }
 import ../rules/look { When }
 import ../rules/order { Order }
 import ../rules/plan { Plan }
+import ../rules/regrowth { HairRecord }
 import ./shop
 
 const usual_hair = Lengths { top: notch_at(60.0), sides: notch_at(25.0), beard: notch_at(10.0) }
@@ -26,6 +27,8 @@ const hair_lasts = 12h
 data Visit {
   order: Order = Order(usual_hair, first_cut),
   today_given_at: Moment? = none,
+  // The date of the card whose hair code set today's lengths, until he gives them.
+  estimated_from: Date? = none,
   appearance: Appearance = Appearance {},
   has_seen_cut: Bool = false,
 }
@@ -69,6 +72,7 @@ var shown = When.before_cut
 
 pub live is_today_given = @saved.value.today_given_at?.is_within_last(hair_lasts, @now) else false
 pub live when: When = if @is_today_given { @shown } else { :before_cut }
+pub live estimated_from = @saved.value.estimated_from
 pub live today = @saved.value.order.today
 pub live last_fade = @saved.value.order.last_fade
 pub live wanted = @saved.value.order.cut
@@ -108,7 +112,10 @@ task watch_the_clock {
 pub fn give_today() {
   moment = Clock.now()
   @now = moment
-  @saved.change(it => it.today_given_at = moment)
+  @saved.change(it => {
+    it.today_given_at = moment
+    it.estimated_from = none
+  })
 }
 
 pub fn set_today(area: Area, notch: Notch) {
@@ -149,6 +156,16 @@ pub fn leave_beard() {
 pub fn restore(restored: Request) {
   @saved.change(it => it.order.restore(restored))
   show(:after_cut(0))
+}
+
+// The lengths are only an estimate, so he has to give them again.
+pub fn restore_hair(record: HairRecord) {
+  scalp = record.grown_to(day_of(Clock.now()))
+  @saved.change(it => {
+    it.order.set_scalp(scalp)
+    it.today_given_at = none
+    it.estimated_from = record.date
+  })
 }
 
 pub fn set_service(service: Service, is_wanted: Bool) {

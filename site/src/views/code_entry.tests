@@ -1,5 +1,5 @@
 import test_tabs { BrowserTab, css, open_tab, role }
-import ../helpers { NoGraphics, enter, go_to, slide, verdict }
+import ../helpers { NoGraphics, enter, go_to, slide, todays_hair, verdict }
 import ../state/easel { Graphics }
 
 with test_tabs, Graphics = NoGraphics {}
@@ -76,4 +76,84 @@ test "a code is restored if its hyphens have become en dashes or no-break spaces
   expect top_length(tab) == "6 mm"
   go_to(tab, "Beard")
   expect tab.texts(css(".length strong")) == ["3 mm"] and tab.is_checked("Lined up")
+}
+
+// A French crop on 1 March 2027, which is the day that a test starts on. It left 35, 6, Mid and 0.
+const crop_hair = "F752-2TVG-4US"
+const buzz_cut = "76Z-223-22J"
+const estimate = "Estimated from your card of 1 March 2027. Check the lengths, and give your beard."
+
+fn open_shaggy() -> BrowserTab {
+  tab = open_tab("/")
+  slide(tab, "Top", 90.0)
+  slide(tab, "Beard", 25.0)
+  tab.click("Next")
+  tab
+}
+
+test "a hair code sets all of today's hair but the beard, and he then has to give it" {
+  tab = open_shaggy()
+  enter(tab, buzz_cut, hair: each(crop_hair, " f752–2tvg\u{a0}4us "))
+  for _ in 0..2 {
+    expect todays_hair(tab) == "35, 6, Mid, 0, 25" and verdict(tab) == ""
+    expect tab.is_visible(estimate) and tab.is_disabled(role(:tab, "Card"))
+    tab.reload()
+  }
+
+  slide(tab, "Beard", 22.0)
+  expect verdict(tab) == "This cut needs 2 weeks of growth" and not tab.is_visible(estimate)
+}
+
+test "the dialog says which code is wrong, and changes nothing" {
+  (cut, hair, faults) = each(
+    (buzz_cut, "F852-2TVG-4US", "That isn't a hair code. Check each character."),
+    (buzz_cut, "F572-2TVG-4US", "That isn't a hair code. Check each character."),
+    (buzz_cut, "F752-2TV-4US", "A hair code has eleven letters and digits."),
+    ("76Z-223-22K", crop_hair, "That isn't a code. Check each character."),
+    ("", crop_hair, "A code has nine letters and digits."),
+    (
+      crop_hair,
+      buzz_cut,
+      "That's the hair code. It goes in the second field. | That's the cut's code. It goes in the first field.",
+    ),
+  )
+
+  tab = open_shaggy()
+  visit = tab.stored(:tab, "visit")
+  enter(tab, cut, hair: hair)
+  expect tab.texts(css("form p")).join(" | ") == faults
+  expect (tab.attribute("The code on your card", "aria-invalid") == "true") == (cut != buzz_cut)
+  expect (tab.attribute("Hair code (optional)", "aria-invalid") == "true") == (hair != crop_hair)
+  tab.click("Cancel")
+  expect tab.stored(:tab, "visit") == visit
+    and verdict(tab) == "Your hair is long enough for this cut"
+}
+
+test "a hair field that has only spaces in it is left out" {
+  tab = open_shaggy()
+  enter(tab, buzz_cut, hair: " \u{a0}")
+  expect todays_hair(tab) == "90, 25, None, 25" and verdict(tab) != ""
+}
+
+test "a link whose hair code alone is damaged restores the cut, keeps his hair, and says so" {
+  tab = open_shaggy()
+  tab.visit("/?code={buzz_cut}&{each("h=F852-2TVG-4US", "h=F752-2T", "h=", "h")}")
+  expect tab.has_text(css("[data-kind=error]"), "the hair code in this link is damaged")
+  expect todays_hair(tab) == "90, 25, None, 25" and verdict(tab) != ""
+  expect top_length(tab) == "6 mm"
+}
+
+test "a link whose cut's code is damaged or lost doesn't set his hair either" {
+  tab = open_shaggy()
+  visit = tab.stored(:tab, "visit")
+  tab.visit("/?{each("code=76Z-223-22K&", "")}h={crop_hair}")
+  expect tab.is_visible("The code in this link is damaged.") and tab.stored(:tab, "visit") == visit
+}
+
+test "a new customer isn't told of the last one's card" {
+  tab = open_tab("/?code={buzz_cut}&h={crop_hair}")
+  expect tab.is_visible(estimate)
+  tab.click("New customer")
+  tab.click("Start again")
+  expect todays_hair(tab) == "60, 25, None, 10" and not tab.is_visible(estimate)
 }

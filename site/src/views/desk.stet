@@ -4,6 +4,7 @@ import widgets/tabs
 import ../state/language { either }
 import ../state/steps { Step }
 import ../state/visit
+import ../words/names
 import ./beard_step { BeardStep }
 import ./card_step { CardStep }
 import ./finish_step { FinishStep }
@@ -19,6 +20,19 @@ table step_name(step: Step) -> Text {
   :beard  => either("Beard", "Sakal")
   :finish => either("Finish", "Bakım")
   :card   => either("Card", "Kart")
+}
+
+fn request_for_hair() -> Text {
+  card_date = visit.estimated_from else return either(
+    "Today's hair comes first. Set it, or press Next if it's right.",
+    "Önce bugünkü saçınızı girin. Ölçüler doğruysa İleri'ye basın.",
+  )
+
+  date = names.date_name(card_date)
+  either(
+    "Estimated from your card of {date.en}. Check the lengths, and give your beard.",
+    "{date.tr} tarihli karta göre tahmindir. Ölçüleri kontrol edip sakalınızı girin.",
+  )
 }
 
 pub view Desk() {
@@ -54,12 +68,7 @@ pub view Desk() {
     </div>
     <footer>
       if not visit.is_today_given {
-        <p role="status">
-          {either(
-            "Today's hair comes first. Set it, or press Next if it's right.",
-            "Önce bugünkü saçınızı girin. Ölçüler doğruysa İleri'ye basın.",
-          )}
-        </p>
+        <p role="status">{request_for_hair()}</p>
       } else if visit.has_seen_cut {
         <Verdict/>
       } else {

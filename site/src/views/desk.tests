@@ -87,6 +87,8 @@ type Move =
   | preview_growth
   | type_code
   | follow_link
+  | type_both_codes
+  | follow_link_with_both_codes
   | reload
   | new_customer
   | sleep_for(Nap)
@@ -94,8 +96,9 @@ type Move =
 
 type Moves = List<Move> where it.size <= 8
 
-// How long ago he gave today's hair, if he has, and whether the page has had a cut to judge.
-data Known { age: Duration? = none, has_cut: Bool = false }
+// How long ago he gave today's hair, if he has, whether the page has had a cut to judge, and
+// whether a hair code has set the lengths.
+data Known { age: Duration? = none, has_cut: Bool = false, is_estimated: Bool = false }
 
 fn Known.is_fresh(self) -> Bool { @age is some(age) and age < 12h }
 
@@ -135,6 +138,14 @@ fn make_move(tab: BrowserTab, move: Move, edit known: Known) {
       tab.visit("/?code=VF5-2F2-224")
       known.has_cut = true
     }
+    :type_both_codes => {
+      enter(tab, "765-233-224", hair: "F752-2TVG-4US")
+      known = Known { has_cut: true, is_estimated: true }
+    }
+    :follow_link_with_both_codes => {
+      tab.visit("/?code=VF5-2F2-224&h=F752-2TVG-4US")
+      known = Known { has_cut: true, is_estimated: true }
+    }
     :reload => tab.reload()
     :new_customer => {
       tab.click("New customer")
@@ -161,6 +172,8 @@ test "whatever he does, his hair is judged only if he gave it in the last 12 hou
   for move in moves {
     make_move(tab, move, edit known)
     expect (verdict(tab) != "") == (known.is_fresh() and known.has_cut)
+    expect tab.has_text(css(".desk footer"), "1 March 2027")
+      == (known.is_estimated and known.age is none)
     for step in ["Style", "Hair", "Beard", "Finish", "Card"] {
       expect tab.is_enabled(role(:tab, step)) == known.is_fresh()
     }

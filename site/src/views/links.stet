@@ -20,14 +20,18 @@ pub fn copy_out(text: Str) {
 }
 
 live linked_code = router.query("code")
+live linked_hair = router.query(code_entry.hair_parameter)
 live linked_kit = router.query(shop_link.parameter)
 
 task follow_link {
-  restart on @linked_code, @linked_kit
+  restart on @linked_code, @linked_hair, @linked_kit
 
-  if @linked_code is none and @linked_kit is none { return }
+  has_codes = @linked_code is not none or @linked_hair is not none
+  if not has_codes and @linked_kit is none { return }
   if @linked_kit is some(linked) { shop_link.follow(linked) }
-  if @linked_code is some(linked) { code_entry.follow(linked) }
+
+  // A link that has lost the cut's code is as damaged as one where it's empty.
+  if has_codes { code_entry.follow(@linked_code else "", @linked_hair) }
 
   // They're taken out of the address, or a reload would undo whatever is changed next.
   router.replace("?")
