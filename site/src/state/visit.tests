@@ -1,5 +1,5 @@
 import test_tabs { BrowserTab, css, open_blank_tab, open_tab, role }
-import ../helpers { NoGraphics, enter, go_to, open_at, pick, slide, todays_hair, verdict }
+import ../helpers { NoGraphics, enter, give, go_to, open_at, pick, slide, todays_hair, verdict }
 import ../rules/code { code_for }
 import ../rules/cut { BeardShape }
 import ../rules/length { length_of }
@@ -167,6 +167,18 @@ test "a visit that has no time for today's hair keeps its lengths, and asks for 
   expect tab.texts(css(".readout dd")) == ["6 mm", "4.5 mm", "50 mm"] and tab.is_checked(leave_box)
 }
 
+test "a visit that was saved before there were last fades has none, and its card has a date" {
+  set_time_limit(120s)
+  tab = open_blank_tab()
+  given = `"today_given_at":"2027-02-28T23:00:00Z","has_seen_cut"`
+  tab.store(:tab, "visit", second_version.replace(`"has_seen_cut"`, given))
+  tab.visit("/")
+  expect todays_hair(tab) == "70, 25, None, 50"
+    and verdict(tab) == "Your hair is long enough for this cut"
+  go_to(tab, "Card")
+  expect tab.texts(css(".card-text li")).has("Date: 28 February 2027")
+}
+
 // The proofs take every Order's claim as given, and storage is the one way to get round it.
 test "a saved visit whose unchosen beard isn't today's is dropped" {
   tab = open_tab("/")
@@ -182,4 +194,13 @@ test "a saved visit whose unchosen beard isn't today's is dropped" {
   tab.click("Next")
   go_to(tab, "Beard")
   expect tab.texts(css(".length strong")) == ["10 mm"]
+}
+
+test "a saved visit whose edge is longer than its sides is dropped" {
+  tab = open_tab("/")
+  give(tab, 40.0, 10.0, "Mid", 3.0)
+  text = tab.stored(:tab, "visit") else panic("the visit was saved")
+  tab.store(:tab, "visit", text.replace(`"edge":3`, `"edge":7`))
+  tab.reload()
+  expect todays_hair(tab) == "60, 25, None, 10"
 }

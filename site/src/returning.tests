@@ -1,0 +1,200 @@
+// A customer's first visit and his return, from end to end. A test starts on 1 March 2027.
+import clock { FakeClock }
+import test_tabs { BrowserTab, css, open_blank_tab, open_tab, wait }
+import time
+import ./helpers {
+  NoGraphics, enter, give, go_to, open_at, pick, remove_guards, slide, todays_hair, verdict,
+}
+import ./state/easel { Graphics }
+
+with test_tabs, Graphics = NoGraphics {}
+
+const long_enough = "Your hair is long enough for this cut"
+const crop_link = "/?code=F7Z-M22-22Z&h=F752-2TVG-4US"
+
+// The card's lines from the sides' on.
+fn card_of(tab: BrowserTab) -> List<Text> {
+  go_to(tab, "Card")
+  tab.texts(css(".card-text li"))
+    .filter(line => not ["Top:", "Into the top:"].any(title => line.starts_with(title)))
+}
+
+// Copies the card's link, and leaves.
+fn link_from(tab: BrowserTab) -> Text {
+  go_to(tab, "Card")
+  tab.click("Copy link")
+  (_, query) = (tab.copied() else "").cut('?')
+  tab.close()
+  "/?{query else ""}"
+}
+
+fn moment(text: Str) -> Moment { time.parse(text) else panic("a test's time is a real one") }
+
+// Opens an address in a new browser. It's early, so that less than a whole day has to count as one.
+fn return_on(date: Str, address: Str) -> BrowserTab {
+  // The tab comes first, since a page's clock counts a wait twice if no tab had been opened yet.
+  tab = open_blank_tab(browser: "return")
+  wait(moment("{date}T00:30:00Z") - Clock.now())
+  tab.visit(address)
+  tab
+}
+
+test "a man with a grown-out French crop has the hair for another" {
+  set_time_limit(120s)
+  tab = open_tab("/")
+  give(tab, 40.0, 10.0, "Mid", 3.0)
+  pick(tab, :crop)
+  expect verdict(tab) == long_enough
+  expect card_of(tab) == [
+    "Sides and back: Clipper #2 (6 mm)",
+    "Fade: Mid: Razor → #0 → #½ → #1 → #2",
+    "Neckline: Natural",
+    "Beard: Leave as it is",
+    "Date: 1 March 2027",
+    "Next visit: 15 March 2027",
+    "Code: F7Z-M22-22Z",
+    "Hair code: F752-2TVG-4US",
+  ]
+
+  pick(tab, :high_and_tight)
+  expect verdict(tab) == long_enough
+  tab.reload()
+  expect todays_hair(tab) == "40, 10, Mid, 3, 10"
+  slide(tab, "Sides and back", 1.5)
+  expect todays_hair(tab) == "40, 1.5, Mid, 1.5, 10"
+}
+
+test "a lower fade has to wait for the old one to grow out" {
+  set_time_limit(120s)
+  tab = open_tab("/")
+  give(tab, 40.0, 10.0, "Mid", 3.0)
+  pick(tab, :crew)
+  expect verdict(tab) == "This cut needs 3 weeks of growth"
+  expect card_of(tab) == [
+    "Sides and back: Clipper #3 (10 mm)",
+    "Fade: Low: #½ → #1 → #2 → #3",
+    "Neckline: Natural",
+    "Beard: Leave as it is",
+    "Last fade: 10 mm needs 3 weeks of growth. Its shortest part is 3 mm today.",
+    "Date: 1 March 2027",
+    "Next visit: 22 March 2027",
+    "Long enough on: 22 March 2027",
+    "Code: D8Z-GA2-22S",
+    "Hair code: D544-2TVG-4RR",
+  ]
+
+  (date, hair, judged) = each(
+    ("2027-03-08", "25, 6, Low, 4.5, 10", "This cut needs 2 weeks of growth"),
+    ("2027-03-22", "30, 10, None, 10", long_enough),
+  )
+
+  back = return_on(date, link_from(tab))
+  expect todays_hair(back) == hair
+  back.click("Next")
+  expect verdict(back) == judged
+}
+
+// picture.tests has what the mirror and the card show of this.
+test "a buzz cut leaves what remains of a skin fade" {
+  set_time_limit(120s)
+  tab = open_tab("/")
+  give(tab, 40.0, 10.0, "Mid", 0.0)
+  pick(tab, :buzz)
+  expect verdict(tab) == "This cut needs 2 weeks of growth"
+  expect tab.texts(css(".readout dd"))[1] == "4.5 mm"
+  tab.type("Weeks of growth", "2")
+  expect tab.texts(css(".readout dd"))[1] == "10.5 mm"
+  card = card_of(tab)
+  expect card.has("Next visit: 5 April 2027") and card.has("Long enough on: 15 March 2027")
+  expect todays_hair(return_on("2027-03-08", link_from(tab))) == "6, 6, Mid, 3, 10"
+}
+
+test "a man who's back for his next visit only has to check his hair" {
+  set_time_limit(120s)
+  expect link_from(open_at("Card")) == crop_link
+  tab = return_on("2027-03-15", crop_link)
+  expect todays_hair(tab) == "40, 10, Mid, 6, 10" and verdict(tab) == ""
+  expect tab.has_text(css(".desk footer"), "your card of 1 March 2027")
+  tab.click("Next")
+  expect verdict(tab) == long_enough
+  expect card_of(tab)[4..7]
+    == ["Date: 15 March 2027", "Next visit: 29 March 2027", "Code: F7Z-M22-22Z"]
+  go_to(tab, "Today")
+  slide(tab, "Top", 45.0)
+  tab.reload()
+  expect todays_hair(tab) == "45, 10, Mid, 6, 10" and verdict(tab) == long_enough
+}
+
+test "a link's hair has grown by the whole weeks since its card" {
+  (date, hair) = each(
+    ("2027-03-07", "35, 6, Mid, 0, 10"),
+    ("2027-03-14", "35, 6, Mid, 3, 10"),
+    ("2028-03-01", "150, 150, None, 10"),
+  )
+
+  expect todays_hair(return_on(date, crop_link)) == hair
+}
+
+test "a card from the future adds no growth"
+    with Clock = FakeClock { ms: moment("2027-02-28T09:00:00Z").ms() } {
+  tab = open_tab(crop_link)
+  expect todays_hair(tab) == "35, 6, Mid, 0, 10"
+  tab.click("Next")
+  expect card_of(tab).has("Date: 28 February 2027")
+}
+
+test "a man who's growing his hair is long enough on the day that his card says" {
+  set_time_limit(120s)
+  tab = open_at("Style")
+  pick(tab, :slick_back)
+  expect verdict(tab) == "This cut needs 20 weeks of growth"
+  card = card_of(tab)
+  expect card[card.size - 4..] == [
+    "Next visit: 5 April 2027",
+    "Long enough on: 19 July 2027",
+    "Code: VFZ-2E2-22J",
+    "Hair code: MD22-2TVG-442",
+  ]
+
+  tab.close()
+  (date, hair_code, hair, judged) = each(
+    ("2027-04-05", "md22-2tvg-442", "75, 40, None, 10", "This cut needs 15 weeks of growth"),
+    ("2027-07-19", "md22-2tvg-442", "120, 80, None, 10", long_enough),
+    ("2027-07-19", "", "60, 25, None, 10", "This cut needs 20 weeks of growth"),
+  )
+
+  back = return_on(date, "/")
+  enter(back, "vfz-2e2-22j", hair: hair_code)
+  expect todays_hair(back) == hair
+  back.click("Next")
+  expect verdict(back) == judged
+}
+
+test "a missing guard changes the hair code, and not the cut's" {
+  set_time_limit(120s)
+  tab = open_at("Hair")
+  remove_guards(tab, ["#2 (6 mm)"])
+  link = link_from(tab)
+  expect link == "/?code=F7Z-M22-22Z&h=F852-2TVG-4VU"
+  expect todays_hair(return_on("2027-03-15", link)) == "40, 16, Mid, 6, 10"
+}
+
+test "a week has passed at midnight, by the device's calendar" {
+  (opened_at, hair) = each(
+    ("2027-03-07T23:55:00+03:00", "35, 6, Mid, 0, 10"),
+    ("2027-03-08T00:05:00+03:00", "35, 6, Mid, 3, 10"),
+  )
+
+  tab = open_blank_tab()
+  tab.set_time_zone("Europe/Istanbul")
+  wait(moment(opened_at) - Clock.now())
+  tab.visit(crop_link)
+  expect todays_hair(tab) == hair
+}
+
+test "a tab that has been open for a fortnight grows the hair to the day that the code is typed" {
+  tab = open_tab("/")
+  wait(14 * 24h)
+  enter(tab, "F7Z-M22-22Z", hair: "F752-2TVG-4US")
+  expect todays_hair(tab) == "40, 10, Mid, 6, 10"
+}
