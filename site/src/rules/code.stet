@@ -63,9 +63,9 @@ fn without_wide_gaps(typed: Str) -> Text {
   text
 }
 
-fn is_symbol(byte: u8) -> Bool { byte != '-' and not byte.is_space() }
+pub fn is_symbol(byte: u8) -> Bool { byte != '-' and not byte.is_space() }
 
-fn digit_of(byte: u8) -> Digit? {
+pub fn digit_of(byte: u8) -> Digit? {
   capital = if byte is 'a'..='z' { byte - 'a' + 'A' } else { byte }
   Digit.of(try alphabet.find(capital))
 }
@@ -128,7 +128,7 @@ proof fn digits_restore_cut(request: Request) {
   claim request_of(digits_of(request)) is some(restored) and asks_the_same(restored, request)
 }
 
-proof fn symbol_reads_back(digit: Digit) {
+pub proof fn symbol_reads_back(digit: Digit) {
   claim is_symbol(alphabet[digit]) and digit_of(alphabet[digit]) == digit
 }
 

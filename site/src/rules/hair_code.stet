@@ -4,7 +4,9 @@
 // Cards are kept for years, so the order of the digits and the way that each is worked out must
 // never change.
 import time { Date, DayNumber }
-import ./code { CodeProblem, Digit, alphabet, base, read_digits }
+import ./code {
+  CodeProblem, Digit, alphabet, base, digit_of, is_symbol, read_digits, symbol_reads_back,
+}
 import ./cut { Fade }
 import ./last_fade { LastFade }
 import ./length { Notch }
@@ -81,6 +83,19 @@ fn check_digits(d: [Digit]) -> (Digit, Digit) {
   (plain % base, weighted % base)
 }
 
+proof fn digits_restore_record(record: HairRecord) { claim record_in(digits_of(record)) == record }
+
 pub proof fn hair_code_restores_record(record: HairRecord) {
   claim read_hair_code(hair_code_for(record)) returns restored and restored == record
+
+  digits_restore_record(record)
+  digits = digits_of(record)
+  prove every digit in digits {
+    is_symbol(alphabet[digit]) and digit_of(alphabet[digit]) == digit
+  } by {
+    symbol_reads_back(digit)
+  }
+
+  prove hair_code_for(record).bytes.filter(is_symbol) == digits.map(digit => alphabet[digit])
+  prove read_digits(hair_code_for(record), code_size) returns found and found == digits
 }

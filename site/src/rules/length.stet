@@ -39,6 +39,10 @@ pub fn notch_within(length: Int) -> Notch {
   Notch(scale.count(step => step <= length) - 1)
 }
 
+pub spec fn is_on_scale(length: Length) -> Bool {
+  any notch: Notch { length_of(notch) == length }
+}
+
 // The sides take in the back of the head.
 pub type Area = top | sides | beard
 

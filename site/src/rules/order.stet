@@ -1,15 +1,18 @@
 // The hair that the customer has, and the cut that he's asking for.
 import json { Json }
+import time { Date, days_between }
+import ./card { Card }
 import ./code { code_for, code_restores_cut, read_code }
 import ./cut { Cut, Fade, Request, Service, with_beard }
 import ./growth { weeks_for_area, weeks_for_cut, weeks_for_edge }
+import ./hair_code { hair_code_for, hair_code_restores_record, read_hair_code }
 import ./kit { Kit }
 import ./last_fade { LastFade, showing }
 import ./length { Area, Lengths, Notch }
 import ./plan { Plan }
-import ./regrowth { Scalp }
+import ./regrowth { Scalp, record_of, wait_regrows_enough }
 
-// Only this file can change an Order, so the claim holds whatever the page does.
+// Only this file can change an Order, so the claims hold whatever the page does.
 pub type Order {
   pub readonly today: Lengths,
   pub readonly last_fade: LastFade? = none,
@@ -80,7 +83,7 @@ pub fn Order.set_scalp(edit self, scalp: Scalp) {
 // Giving the beard a length chooses it, even if that's today's.
 pub fn Order.set_length(edit self, area: Area, notch: Notch) {
   claim is_set(old @cut.lengths, @cut.lengths, area, notch)
-  claim @cut == Cut { ..old @cut, lengths: @cut.lengths } and @today == old @today
+  claim @cut == Cut { ..old @cut, lengths: @cut.lengths } and has_same_hair(self, old self)
   claim @has_chosen_beard == (area == :beard or old @has_chosen_beard)
 
   @cut.lengths.set(area, notch)
@@ -89,7 +92,7 @@ pub fn Order.set_length(edit self, area: Area, notch: Notch) {
 
 // Takes back his choice of a length for the beard.
 pub fn Order.leave_beard(edit self) {
-  claim not @has_chosen_beard and @today == old @today
+  claim not @has_chosen_beard and has_same_hair(self, old self)
   claim is_same_but_for_beard_length(@cut, old @cut)
 
   @has_chosen_beard = false
@@ -98,7 +101,7 @@ pub fn Order.leave_beard(edit self) {
 
 // Takes everything from `cut` but the beard's length, which a style or a shape doesn't choose.
 pub fn Order.restyle(edit self, cut: Cut) {
-  claim is_same_but_for_beard_length(@cut, cut) and @today == old @today
+  claim is_same_but_for_beard_length(@cut, cut) and has_same_hair(self, old self)
   claim @cut.lengths.beard == old @cut.lengths.beard and @has_chosen_beard == old @has_chosen_beard
 
   @cut = with_beard(cut, @cut.lengths.beard)
@@ -110,7 +113,7 @@ pub fn Order.set_service(edit self, service: Service, is_wanted: Bool) {
       == if other == service { is_wanted } else { (old @cut.services).has(other) }
   }
 
-  claim @cut == Cut { ..old @cut, services: @cut.services } and @today == old @today
+  claim @cut == Cut { ..old @cut, services: @cut.services } and has_same_hair(self, old self)
   claim @has_chosen_beard == old @has_chosen_beard
 
   @cut.services.set(service, is_wanted)
@@ -118,7 +121,7 @@ pub fn Order.set_service(edit self, service: Service, is_wanted: Bool) {
 
 // Takes the whole of a cut, as from a code, and so whether its beard was chosen.
 pub fn Order.restore(edit self, request: Request) {
-  claim @has_chosen_beard == request.has_chosen_beard and @today == old @today
+  claim @has_chosen_beard == request.has_chosen_beard and has_same_hair(self, old self)
   claim is_same_but_for_beard_length(@cut, request.cut)
   claim if request.has_chosen_beard { @cut == request.cut }
 
@@ -132,6 +135,10 @@ pub fn Order.plan(self, kit: Kit) -> Plan {
   claim result.last_fade == showing(@last_fade, @today.sides)
 
   Plan(@cut, @today, kit, has_chosen_beard: @has_chosen_beard, last_fade: @last_fade)
+}
+
+spec fn has_same_hair(one: Order, other: Order) -> Bool {
+  one.today == other.today and one.last_fade == other.last_fade
 }
 
 spec fn is_set(before: Lengths, after: Lengths, area: Area, notch: Notch) -> Bool {
@@ -168,4 +175,29 @@ spec fn restored(order: Order, request: Request) -> Order {
   var changed = order
   changed.restore(request)
   changed
+}
+
+// Back with both codes once his wait is over, he needs no growth but perhaps his beard's. That's so
+// whatever the page held till then, and whatever guards the barber has by then.
+pub proof fn back_after_wait_is_long_enough(card: Card, day: Date, next_time: Order, kit: Kit) {
+  require days_between(card.date, day) >= 7 * weeks_for_cut(card.plan)
+  claim read_code(code_for(card.plan.request())) returns request
+    and read_hair_code(hair_code_for(record_of(card))) returns record
+    and has_hair_for_cut(with_scalp(restored(next_time, request), record.grown_to(day)).plan(kit))
+
+  code_restores_cut(card.plan.request())
+  hair_code_restores_record(record_of(card))
+  wait_regrows_enough(card, day)
+}
+
+spec fn with_scalp(order: Order, scalp: Scalp) -> Order {
+  var changed = order
+  changed.set_scalp(scalp)
+  changed
+}
+
+spec fn has_hair_for_cut(plan: Plan) -> Bool {
+  plan.today.at(:top) >= plan.cut.lengths.at(:top)
+    and plan.today.at(:sides) >= plan.cut.lengths.at(:sides)
+    and weeks_for_edge(plan) == 0
 }

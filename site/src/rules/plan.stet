@@ -3,7 +3,7 @@ import ./blend { blades_between, has_none_to_spare, is_best_step, is_smooth, is_
 import ./cut { Cut, Request }
 import ./kit { Blade, Kit, shortest_scissor_cut }
 import ./last_fade { LastFade, showing }
-import ./length { Area, Length, Lengths, length_of }
+import ./length { Area, Length, Lengths, is_on_scale, length_of }
 
 pub type Tool = blade(Blade) | scissors | untouched
 
@@ -82,6 +82,7 @@ pub type Plan {
   claim is_possible(@top, @kit, @today.at(:top))
   claim is_possible(@sides, @kit, @today.at(:sides))
   claim is_possible(@beard, @kit, @today.at(:beard))
+  claim is_on_scale(@top.length) and is_on_scale(@sides.length)
   // No area is cut shorter than was asked.
   claim @top.length >= min(@cut.lengths.at(:top), @today.at(:top))
   claim @sides.length >= min(@cut.lengths.at(:sides), @today.at(:sides))
