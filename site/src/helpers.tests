@@ -41,6 +41,12 @@ pub fn todays_hair(tab: BrowserTab) -> Text {
   parts.join(", ")
 }
 
+// Gives today's beard.
+pub fn give_beard(tab: BrowserTab, millimetres: F64, shape: Str) {
+  slide(tab, "Beard", millimetres)
+  tab.click(shape)
+}
+
 pub fn go_to(tab: BrowserTab, step: Str) { tab.click(role(:tab, step)) }
 
 // Picks a cut in the gallery, whatever wait it's labelled with.

@@ -3,7 +3,7 @@ import json { Json }
 import time { Date, days_between }
 import ./card { Card }
 import ./code { code_for, code_restores_cut, read_code }
-import ./cut { Cut, Fade, Request, Service, with_beard }
+import ./cut { BeardShape, Cut, Fade, Request, Service, with_beard }
 import ./growth { weeks_for_area, weeks_for_cut, weeks_for_edge }
 import ./hair_code { hair_code_for, hair_code_restores_record, read_hair_code }
 import ./kit { Kit }
@@ -16,6 +16,8 @@ import ./regrowth { Scalp, record_of, wait_regrows_enough }
 pub type Order {
   pub readonly today: Lengths,
   pub readonly last_fade: LastFade? = none,
+  // The shape that his beard has today. It's kept while he has no beard.
+  pub readonly shape_today: BeardShape = :full,
   pub readonly cut: Cut,
   has_chosen_beard: Bool,
 }
@@ -28,14 +30,14 @@ pub Order is Json
 // Starts from `cut`, with today's beard in place of its own.
 pub fn Order.new(today: Lengths, cut: Cut) -> Order {
   claim result.today == today and is_same_but_for_beard_length(result.cut, cut)
-  claim not result.has_chosen_beard and result.last_fade is none
+  claim not result.has_chosen_beard and result.last_fade is none and result.shape_today == :full
 
   Order { today, cut: with_beard(cut, today.beard), has_chosen_beard: false }
 }
 
 pub fn Order.set_today(edit self, area: Area, notch: Notch) {
   claim is_set(old @today, @today, area, notch)
-  claim @has_chosen_beard == old @has_chosen_beard
+  claim @has_chosen_beard == old @has_chosen_beard and @shape_today == old @shape_today
   claim is_same_but_for_beard_length(@cut, old @cut)
   claim if @has_chosen_beard { @cut == old @cut }
 
@@ -69,10 +71,16 @@ pub fn Order.set_edge(edit self, notch: Notch) {
   if edit @last_fade is some(last) { last.edge = min(notch, @today.sides) }
 }
 
+pub fn Order.set_shape_today(edit self, shape: BeardShape) {
+  claim self == Order { ..old self, shape_today: shape }
+
+  @shape_today = shape
+}
+
 // Takes all of today's hair but the beard, as from a hair code.
 pub fn Order.set_scalp(edit self, scalp: Scalp) {
   claim @today == Lengths { top: scalp.top, sides: scalp.sides, beard: old @today.beard }
-  claim @last_fade == scalp.fade
+  claim @last_fade == scalp.fade and @shape_today == old @shape_today
   claim @cut == old @cut and @has_chosen_beard == old @has_chosen_beard
 
   @today.top = scalp.top
@@ -138,7 +146,9 @@ pub fn Order.plan(self, kit: Kit) -> Plan {
 }
 
 spec fn has_same_hair(one: Order, other: Order) -> Bool {
-  one.today == other.today and one.last_fade == other.last_fade
+  one.today == other.today
+    and one.last_fade == other.last_fade
+    and one.shape_today == other.shape_today
 }
 
 spec fn is_set(before: Lengths, after: Lengths, area: Area, notch: Notch) -> Bool {

@@ -7,7 +7,7 @@ import time { Date }
 import ../head/appearance { Appearance }
 import ../head/portrait { Sitting }
 import ../rules/card { Card }
-import ../rules/cut { Cut, Fade, Request, Service }
+import ../rules/cut { BeardShape, Cut, Fade, Request, Service }
 import ../rules/length { Area, Lengths, Notch, notch_at }
 import ../rules/look { When }
 import ../rules/order { Order }
@@ -75,6 +75,7 @@ pub live when: When = if @is_today_given { @shown } else { :before_cut }
 pub live estimated_from = @saved.value.estimated_from
 pub live today = @saved.value.order.today
 pub live last_fade = @saved.value.order.last_fade
+pub live shape_today = @saved.value.order.shape_today
 pub live wanted = @saved.value.order.cut
 pub live looks = @saved.value.appearance
 pub live has_failed = @saved.has_failed
@@ -132,6 +133,11 @@ pub fn set_last_fade(height: Fade) {
 pub fn set_edge(notch: Notch) {
   @saved.change(it => it.order.set_edge(notch))
   give_today()
+  show(:before_cut)
+}
+
+pub fn set_shape_today(shape: BeardShape) {
+  @saved.change(it => it.order.set_shape_today(shape))
   show(:before_cut)
 }
 

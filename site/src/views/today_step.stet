@@ -1,12 +1,12 @@
 // The first step, where the customer describes the hair that he has walked in with.
 import ../head/appearance { Appearance, HairColor, SkinTone, Texture }
-import ../rules/cut { Fade }
+import ../rules/cut { BeardShape, Fade }
 import ../rules/length { Area, length_of }
 import ../state/language { either, spoken }
 import ../state/visit
 import ../words/names
 import ./controls { Choices, LengthSlider, Swatch }
-import ./sketches { FadeSketch }
+import ./sketches { BeardSketch, FadeSketch }
 
 pub view TodayStep() {
   <hgroup>
@@ -22,6 +22,7 @@ pub view TodayStep() {
   <TodaySlider area={:sides}/>
   <LastFadeChoices/>
   <TodaySlider area={:beard}/>
+  if visit.today.beard > 0 { <BeardShapeChoices/> }
   <Likeness looks={visit.looks}/>
 }
 
@@ -70,6 +71,21 @@ view LastFadeChoices() {
       }
     </LengthSlider>
   }
+}
+
+view BeardShapeChoices() {
+  <Choices
+    name="shape-today"
+    legend={either("Your beard today", "Bugünkü sakalınız")}
+    items={BeardShape.all}
+    chosen={visit.shape_today}
+    on.choose={visit.set_shape_today(value)}
+  >
+    view face(shape) {
+      <BeardSketch shape={shape}/>
+      {spoken(names.beard_shape_name(shape))}
+    }
+  </Choices>
 }
 
 view Likeness(looks: Appearance) {

@@ -1,0 +1,135 @@
+// The shape that his beard has today, from end to end. picture.tests has what's drawn of it.
+import test_tabs { BrowserTab, css, open_blank_tab, open_tab, role }
+import ./helpers { NoGraphics, enter, give_beard, go_to, slide, todays_hair, verdict }
+import ./state/easel { Graphics }
+
+with test_tabs, Graphics = NoGraphics {}
+
+const long_enough = "Your hair is long enough for this cut"
+const leave_box = "Don't shorten my beard"
+
+// The shape that's picked in a step.
+fn shape_in(tab: BrowserTab, step: Str) -> Text {
+  go_to(tab, step)
+  ["Full", "Lined up", "Goatee", "Moustache"].filter(shape => tab.is_checked(shape)).join(", ")
+}
+
+fn caption(tab: BrowserTab) -> Text { tab.texts(css(".readout h2")).join("") }
+
+// The card's lines from the beard's on.
+fn card_of(tab: BrowserTab) -> List<Text> {
+  go_to(tab, "Card")
+  lines = tab.texts(css(".card-text li"))
+  first = lines.find_where(line => line.starts_with("Beard:")) else panic("a card has a beard line")
+  lines[first..]
+}
+
+test "today's shape starts as Full, and picking one doesn't give his hair" {
+  tab = open_tab("/")
+  expect shape_in(tab, "Today") == "Full"
+  for shape in ["Moustache", "Goatee", "Lined up", "Full"] {
+    tab.click(shape)
+    expect shape_in(tab, "Today") == shape and verdict(tab) == ""
+    for step in ["Style", "Hair", "Beard", "Finish", "Card"] {
+      expect tab.is_disabled(role(:tab, step))
+    }
+  }
+
+  tab.click("Türkçe")
+  expect tab.texts(css("legend"))[1] == "Bugünkü sakalınız"
+  expect tab.texts(css("fieldset:nth-of-type(2) label"))
+    == ["Tam sakal", "Hatlı", "Top sakal", "Bıyık"]
+}
+
+test "the shape is hidden while he has no beard, and is kept until there's a new customer" {
+  tab = open_tab("/")
+  tab.click("Goatee")
+  slide(tab, "Beard", 0.0)
+  expect not tab.is_visible("Your beard today") and not tab.is_visible("Goatee")
+  slide(tab, "Beard", 13.0)
+  expect tab.is_visible("Your beard today") and shape_in(tab, "Today") == "Goatee"
+  tab.reload()
+  expect shape_in(tab, "Today") == "Goatee"
+  tab.click("New customer")
+  tab.click("Start again")
+  expect shape_in(tab, "Today") == "Full" and todays_hair(tab) == "60, 25, None, 10"
+}
+
+// As the version before this one saved it. He has a 13 mm beard, and asks for a 10 mm goatee.
+const visit_with_no_shape = `{"stet_version":2,"order":{"today":{"top":14,"sides":6,"beard":7},`
+  + `"last_fade":{"height":"mid","edge":3},`
+  + `"cut":{"lengths":{"top":13,"sides":5,"beard":6},"styling":"forward","fade":"mid",`
+  + `"fade_start":0,"neckline":"natural","beard_shape":"goatee","services":{"bits":0}},`
+  + `"has_chosen_beard":true},"today_given_at":"2027-03-01T08:00:00Z",`
+  + `"appearance":{"skin":"olive","hair":"dark_brown","texture":"curly"},"has_seen_cut":true}`
+
+test "a visit that was saved before Today had a shape has Full, and the rest as it was" {
+  set_time_limit(120s)
+  tab = open_blank_tab()
+  tab.store(:tab, "visit", visit_with_no_shape)
+  tab.visit("/")
+  expect shape_in(tab, "Today") == "Full" and tab.is_checked("Curly")
+  expect todays_hair(tab) == "40, 10, Mid, 3, 13" and verdict(tab) == long_enough
+  expect shape_in(tab, "Beard") == "Goatee" and card_of(tab).has("Code: F78-M42-22Z")
+}
+
+test "a man with a moustache keeps it, or has it trimmed" {
+  set_time_limit(120s)
+  tab = open_tab("/")
+  give_beard(tab, 13.0, "Moustache")
+  expect shape_in(tab, "Beard") == "Full"
+  tab.click("Moustache")
+  expect tab.is_checked(leave_box) and verdict(tab) == long_enough
+  expect card_of(tab) == [
+    "Beard: Don't shorten, moustache only, shave the rest",
+    "Date: 1 March 2027",
+    "Next visit: 15 March 2027",
+    "Code: F7Z-M52-22G",
+    "Hair code: F752-2TVG-4US",
+  ]
+
+  go_to(tab, "Beard")
+  slide(tab, "Beard", 6.0)
+  card = card_of(tab)
+  expect card[0] == "Beard: Clipper #2 (6 mm), moustache only, shave the rest"
+  expect card.has("Code: F77-M52-223") and verdict(tab) == long_enough
+}
+
+test "picking a shape in either step leaves the other's as it was" {
+  set_time_limit(120s)
+  tab = open_tab("/")
+  give_beard(tab, 16.0, "Lined up")
+  go_to(tab, "Beard")
+  tab.click("Goatee")
+  slide(tab, "Beard", 10.0)
+  card = card_of(tab)
+  expect card[0] == "Beard: Clipper #3 (10 mm), goatee only, shave the rest"
+  expect card.has("Code: F78-M42-22Z") and verdict(tab) == long_enough
+  expect shape_in(tab, "Today") == "Lined up"
+  tab.type("Weeks of growth", "0")
+  expect caption(tab) == "Today, after the cut"
+  tab.click("Full")
+  expect caption(tab) == "Today, before the cut"
+  expect shape_in(tab, "Beard") == "Goatee" and card_of(tab) == card
+}
+
+test "a goatee can be shaved off" {
+  set_time_limit(120s)
+  tab = open_tab("/")
+  give_beard(tab, 13.0, "Goatee")
+  go_to(tab, "Beard")
+  slide(tab, "Beard", 0.0)
+  expect verdict(tab) == long_enough
+  expect card_of(tab)[..2] == ["Beard: Clean shave", "Date: 1 March 2027"]
+}
+
+test "entering both codes keeps today's beard and its shape" {
+  set_time_limit(120s)
+  tab = open_tab("/")
+  give_beard(tab, 13.0, "Moustache")
+  enter(tab, "F77-M52-223", hair: "F752-2TVG-4US")
+  expect todays_hair(tab) == "35, 6, Mid, 0, 13" and verdict(tab) == ""
+  expect shape_in(tab, "Today") == "Moustache"
+  tab.click("Next")
+  expect verdict(tab) == long_enough and card_of(tab).has("Code: F77-M52-223")
+}
