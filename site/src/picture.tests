@@ -1,6 +1,6 @@
 // These read the mirror's own pixels, so they have WebGL.
 import test_tabs { BrowserTab, css, open_tab, wait }
-import ./helpers { give, go_to, pick, remove_guards, slide }
+import ./helpers { give, give_beard, go_to, pick, remove_guards, slide }
 
 with test_tabs
 
@@ -156,4 +156,74 @@ test "the gallery's buzz cut keeps the skin that a last fade left bare" {
   buzz = css(".gallery button:nth-of-type(1) canvas")
   box = tab.bounding_box(buzz)
   expect (tab.color_at(buzz, box.width * 0.43, box.height * 0.46).r > 170) == is_bare
+}
+
+// Places on the face from the front, in hundredths of the picture.
+const beard_places: List<(Text, F64, F64)> = [
+  ("lip", 46.4, 60.3), ("chin", 48.6, 71.8), ("jaw", 37.0, 65.0), ("cheek", 38.7, 61.0),
+]
+
+// Where the mirror shows a beard.
+fn bearded(tab: BrowserTab) -> List<Text> {
+  tab.click("Front")
+  wait(3s)
+  beard_places.filter(((_, across, down)) => seen_at(tab, across, down) == :hair).map(it => it.0)
+}
+
+test "the mirror greets him with the shape that his beard has today" {
+  set_time_limit(180s)
+  tab = open_with_head()
+  expect bearded(tab) == ["lip", "chin", "jaw", "cheek"]
+  tab.click("Moustache")
+  expect bearded(tab) == ["lip"]
+  tab.click("Goatee")
+  expect bearded(tab) == ["lip", "chin"]
+  slide(tab, "Beard", 0.0)
+  expect bearded(tab).is_empty()
+  slide(tab, "Beard", 13.0)
+  expect bearded(tab) == ["lip", "chin"]
+  tab.reload()
+  expect bearded(tab) == ["lip", "chin"]
+  tab.click("Full")
+  expect bearded(tab) == ["lip", "chin", "jaw", "cheek"]
+}
+
+test "a lined-up beard is cut down to a goatee" {
+  set_time_limit(180s)
+  tab = open_with_head()
+  give_beard(tab, 16.0, "Lined up")
+  expect bearded(tab) == ["lip", "chin", "jaw"]
+  go_to(tab, "Beard")
+  tab.click("Goatee")
+  slide(tab, "Beard", 10.0)
+  expect bearded(tab) == ["lip", "chin"]
+}
+
+test "a goatee that's to be shaved off is there before the cut, and gone after it" {
+  set_time_limit(180s)
+  tab = open_with_head()
+  give_beard(tab, 13.0, "Goatee")
+  go_to(tab, "Beard")
+  slide(tab, "Beard", 0.0)
+  expect bearded(tab).is_empty()
+  tab.type("Weeks of growth", "-1")
+  expect bearded(tab) == ["lip", "chin"]
+}
+
+test "a haircut gives a man with a moustache no beard, in the gallery, the mirror or the card" {
+  set_time_limit(180s)
+  (shape, is_bare) = each(("Moustache", true), ("Full", false))
+  tab = open_with_head()
+  tab.click(shape)
+  tab.click("Next")
+  wait(2s)
+  buzz = css(".gallery button:nth-of-type(1) canvas")
+  box = tab.bounding_box(buzz)
+  expect (tab.color_at(buzz, box.width * 0.52, box.height * 0.62).r > 125) == is_bare
+  go_to(tab, "Card")
+  expect (bearded(tab) == ["lip"]) == is_bare
+  scale = tab.bounding_box(css("#card")).width / 1080.0
+  expect (tab.color_at(css("#card"), 119.0 * scale, 437.0 * scale).r > 125) == is_bare
+  tab.type("Weeks of growth", "5")
+  expect bearded(tab) == ["lip", "chin", "jaw", "cheek"]
 }

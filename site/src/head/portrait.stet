@@ -35,13 +35,22 @@ pub fn portrait(mannequin: Mannequin, sitting: Sitting, thinning: Int = 1) -> Fi
 // The path of the hair that grows from a root. It's empty where the skin is bare.
 pub fn hair_at(root: Root, sitting: Sitting) -> List<Knot> {
   is_cut = sitting.when != :before_cut
-  length = if is_cut { trimmed(root.site, sitting) } else { millimetres_at(root.site, sitting) }
+  length = millimetres_drawn(root.site, sitting)
   if length == 0.0 { return [] }
 
   // Real hair is uneven, so some of it is drawn short. None is drawn long.
   uneven = length * mix(0.82, 1.0, root.luck.z)
   styling = if is_cut { sitting.plan.cut.styling } else { Styling.forward }
   strand.grow(root, uneven, styling, sitting.appearance.texture)
+}
+
+fn millimetres_drawn(site: Site, sitting: Sitting) -> F64 {
+  is_bare = site.margin_today(sitting.plan.shape_today) < 0.0
+  if is_bare or sitting.when == :before_cut {
+    return millimetres_at(site, sitting, is_bare: is_bare)
+  }
+
+  trimmed(site, sitting)
 }
 
 // Hair that would hang over the neckline is trimmed to it, and then grows on like shaved hair.
@@ -53,8 +62,13 @@ fn trimmed(site: Site, sitting: Sitting) -> F64 {
   if site.area == :sides { min(length, margin + 2.0 + regrown) } else { length }
 }
 
-fn millimetres_at(site: Site, sitting: Sitting, is_shaved: Bool = false) -> F64 {
-  F64(length_at(sitting.plan, site.spot(is_shaved), sitting.when)) / 10.0
+fn millimetres_at(
+  site: Site,
+  sitting: Sitting,
+  is_shaved: Bool = false,
+  is_bare: Bool = false,
+) -> F64 {
+  F64(length_at(sitting.plan, site.spot(is_shaved, is_bare: is_bare), sitting.when)) / 10.0
 }
 
 fn add_skin(edit figure: Figure, mannequin: Mannequin, sitting: Sitting) {
@@ -82,8 +96,10 @@ fn add_features(edit figure: Figure, mannequin: Mannequin, appearance: Appearanc
 // that are near it get some of each side.
 fn coverage(site: Site, sitting: Sitting) -> F64 {
   if site.density == 0.0 { return 0.0 }
-  kept = ease(-1.8, 1.8, site.margin(sitting.plan.cut))
-  shaved = hidden_by(millimetres_at(site, sitting, is_shaved: true))
+  var margin = site.margin_today(sitting.plan.shape_today)
+  if sitting.when != :before_cut { margin = min(margin, site.margin(sitting.plan.cut)) }
+  kept = ease(-1.8, 1.8, margin)
+  shaved = hidden_by(millimetres_at(site, sitting, is_shaved: true, is_bare: true))
   unshaved = hidden_by(millimetres_at(site, sitting))
   mix(shaved, unshaved, kept) * site.density * if site.area == :beard { 0.92 } else { 1.0 }
 }

@@ -44,6 +44,11 @@ fn root_near(target: Point) -> Root {
 
 fn has_hair(at: Point, cut: Cut) -> Bool { measure(root_near(at), fresh(cut)) > 0.0 }
 
+// How far a place is inside the outline that the Beard step gives a shape.
+fn inside(site: Site, beard_shape: BeardShape) -> F64 {
+  site.margin(Cut { lengths: shaggy, beard_shape })
+}
+
 // The millimetres of hair that he says he has at a place.
 fn there_today(site: Site, today: Lengths, last_fade: LastFade?) -> F64 {
   full = F64(today.at(site.area)) / 10.0
@@ -176,5 +181,71 @@ test "hair grows on the scalp and the jaw, and not on the forehead, the nose or 
   expect site_at(point(0.0, -100.0, 88.0), up).area == :beard
   for bare in [point(0.0, 45.0, 88.0), point(0.0, -33.0, 112.0), point(0.0, -70.0, 94.0)] {
     expect site_at(bare, up).density == 0.0
+  }
+}
+
+fn with_shape(shape_today: BeardShape, cut: Cut, when: When, today: Lengths = shaggy) -> Sitting {
+  Sitting {
+    plan: Plan(cut, today, Kit {}, shape_today: shape_today),
+    when,
+    appearance: Appearance {},
+  }
+}
+
+test "today's shape has the outline that it has in the Beard step, and a cut to it changes nothing" {
+  (dummy, shape) = (Mannequin(), each(BeardShape.full, :lined, :goatee, :moustache))
+  cut = Cut { lengths: shaggy, beard_shape: shape }
+  for sitting in [
+    with_shape(shape, Cut { lengths: shaggy }, :before_cut),
+    with_shape(shape, cut, :after_cut(0)),
+    with_shape(shape, Cut { lengths: shaggy }, :after_cut(0)),
+  ] {
+    for root in dummy.roots {
+      if root.site.area == :beard { expect hair_at(root, sitting) == hair_at(root, fresh(cut)) }
+    }
+
+    for site in dummy.sites {
+      if site.area == :beard { expect coverage(site, sitting) == coverage(site, fresh(cut)) }
+    }
+  }
+}
+
+// A line is shaded over 1.8 mm on either side.
+test "outside today's beard, no hair or shade is drawn but what has had time to grow" (
+  cut: Cut,
+  today: Lengths,
+  shape: BeardShape,
+  when: When,
+  places: [(i8, u8, u8); 8],
+) {
+  sitting = with_shape(shape, cut, when, today: today)
+  grown = F64(when.weeks() * 2)
+  for (x, down, forward) in places {
+    root = root_near(point(F64(x), -20.0 - F64(down) / 2.0, F64(forward) / 2.0))
+    if root.site.area != :beard or inside(root.site, shape) >= 0.0 { continue }
+    expect measure(root, sitting) <= grown + 1e-6
+    expect inside(root.site, shape) > -1.8 or coverage(root.site, sitting) <= hidden_by(grown)
+  }
+}
+
+test "bare cheeks grow from nothing, beside a moustache that grows from its length" {
+  (jaw, lip) = (root_near(point(55.0, -72.0, 25.0)), root_near(point(12.0, -56.0, 90.0)))
+  sitting = with_shape(:moustache, Cut { lengths: millimetres(40.0, 6.0, 3.0) }, :after_cut(2))
+  expect measure(jaw, sitting).is_near(4.0, 1e-6) and measure(lip, sitting).is_near(7.0, 1e-6)
+}
+
+test "today's shape makes no difference to the scalp, or to a face with no beard" (
+  cut: Cut,
+  shape: BeardShape,
+  when: When,
+  places: [(i8, i8, i8); 8],
+) {
+  for (x, y, z) in places {
+    root = root_near(point(F64(x), F64(y), F64(z)))
+    today = if root.site.area == :beard { Lengths { ..shaggy, beard: 0 } } else { shaggy }
+    shaped = with_shape(shape, cut, when, today: today)
+    full = with_shape(:full, cut, when, today: today)
+    expect hair_at(root, shaped) == hair_at(root, full)
+    expect coverage(root.site, shaped) == coverage(root.site, full)
   }
 }

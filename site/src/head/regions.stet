@@ -82,7 +82,9 @@ fn depth_in(outline: [(F64, F64)], angle: F64, height: F64) -> F64 {
   if is_inside { nearest } else { -nearest }
 }
 
-pub fn Site.spot(self, is_shaved: Bool) -> Spot { Spot { area: @area, height: @height, is_shaved } }
+pub fn Site.spot(self, is_shaved: Bool, is_bare: Bool = false) -> Spot {
+  Spot { area: @area, height: @height, is_shaved, is_bare }
+}
 
 // How far the site is inside the lines that the razor leaves. It's negative if it's shaved.
 pub fn Site.margin(self, cut: Cut) -> F64 {
@@ -91,6 +93,11 @@ pub fn Site.margin(self, cut: Cut) -> F64 {
     :sides => neckline_margin(@at, cut.neckline)
     :beard => beard_margin(@at, cut.beard_shape)
   }
+}
+
+// The same for the outline of the beard that he has today. It's negative where his face is bare.
+pub fn Site.margin_today(self, shape: BeardShape) -> F64 {
+  if @area == :beard { beard_margin(@at, shape) } else { far_inside }
 }
 
 // Hair is trimmed to its margin, so where there's no line, any number would put a limit on it.

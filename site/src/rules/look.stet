@@ -20,8 +20,14 @@ pub fn When.weeks(self) -> Week {
 }
 
 // On the sides, `height` runs from the nape to where the top begins. On the top, it runs across the
-// rim that's blended into the sides. `is_shaved` is for a spot outside the neckline or the beard.
-pub data Spot { area: Area, height: Height = full_height, is_shaved: Bool = false }
+// rim that's blended into the sides. `is_shaved` is for a spot outside the neckline or the beard
+// that he asks for, and `is_bare` for one outside the beard that he has today.
+pub data Spot {
+  area: Area,
+  height: Height = full_height,
+  is_shaved: Bool = false,
+  is_bare: Bool = false,
+}
 
 spec fn shortest_in(plan: Plan, area: Area) -> Int {
   match area {
@@ -42,6 +48,7 @@ spec fn closest_asked(cut: Cut, area: Area) -> Int {
 
 // The hair that he has at a spot today. A last fade rises evenly from its edge to the sides.
 spec fn hair_today(plan: Plan, spot: Spot) -> Int {
+  if spot.area == :beard and spot.is_bare { return 0 }
   full = plan.today.at(spot.area)
   last = plan.last_fade else return full
   (edge, foot, head) = (length_of(last.edge), last.height.foot, last.height.head)
@@ -59,9 +66,10 @@ pub fn length_at(plan: Plan, spot: Spot, when: When) -> Length {
   // Not even a blend takes hair closer than he asked.
   claim spot.is_shaved or result >= min(closest_asked(plan.cut, spot.area), hair_today(plan, spot))
 
-  // Away from the blends and the edges, it's the length that the plan gives.
+  // Away from the blends and the edges, it's the length that the plan gives, unless it's bare.
   claim if when is :after_cut(week) and spot.height == full_height and not spot.is_shaved {
-    result == plan.pass(spot.area).length + week * weekly_growth(spot.area)
+    result - week * weekly_growth(spot.area)
+      == if spot.area == :beard and spot.is_bare { 0 } else { plan.pass(spot.area).length }
   }
 
   // A blend is never drawn closer than its shortest pass, unless the hair there is already, or
@@ -90,6 +98,7 @@ pub fn length_at(plan: Plan, spot: Spot, when: When) -> Length {
 }
 
 fn uncut_length(plan: Plan, spot: Spot) -> Length {
+  if spot.area == :beard and spot.is_bare { return 0 }
   if spot.area != :sides { return plan.today.at(spot.area) }
   sides = plan.today.at(:sides)
   last = plan.last_fade else return sides

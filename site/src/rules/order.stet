@@ -141,8 +141,16 @@ pub fn Order.plan(self, kit: Kit) -> Plan {
   claim result.cut == @cut and result.has_chosen_beard == @has_chosen_beard
   claim result.today == @today and result.kit == kit
   claim result.last_fade == showing(@last_fade, @today.sides)
+  claim @today.beard == 0 or result.shape_today == @shape_today
 
-  Plan(@cut, @today, kit, has_chosen_beard: @has_chosen_beard, last_fade: @last_fade)
+  Plan(
+    @cut,
+    @today,
+    kit,
+    has_chosen_beard: @has_chosen_beard,
+    last_fade: @last_fade,
+    shape_today: @shape_today,
+  )
 }
 
 spec fn has_same_hair(one: Order, other: Order) -> Bool {

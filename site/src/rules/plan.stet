@@ -1,6 +1,6 @@
 // What the barber will do today, given the cut that's wanted, the hair that's there and his kit.
 import ./blend { blades_between, has_none_to_spare, is_best_step, is_smooth, is_whole_blend }
-import ./cut { Cut, Request }
+import ./cut { BeardShape, Cut, Request }
 import ./kit { Blade, Kit, shortest_scissor_cut }
 import ./last_fade { LastFade, showing }
 import ./length { Area, Length, Lengths, is_on_scale, length_of }
@@ -66,6 +66,8 @@ pub type Plan {
   // If he has a last fade, today's sides are the hair above it.
   pub readonly today: Lengths,
   pub readonly last_fade: LastFade?,
+  // Today's beard is the hair inside this shape. With no beard it's Full, which leaves nothing out.
+  pub readonly shape_today: BeardShape,
   pub readonly kit: Kit,
   pub readonly top: Pass,
   pub readonly sides: Pass,
@@ -79,6 +81,7 @@ pub type Plan {
 }
   claim @has_chosen_beard or (@beard.tool == :untouched and @cut.lengths.beard == @today.beard)
   claim if @last_fade is some(last) { last.edge < @today.sides }
+  claim @today.beard > 0 or @shape_today == :full
   claim is_possible(@top, @kit, @today.at(:top))
   claim is_possible(@sides, @kit, @today.at(:sides))
   claim is_possible(@beard, @kit, @today.at(:beard))
@@ -117,10 +120,12 @@ pub fn Plan.new(
   kit: Kit,
   has_chosen_beard: Bool = true,
   last_fade: LastFade? = none,
+  shape_today: BeardShape = :full,
 ) -> Plan {
   claim result.cut == Request { cut, has_chosen_beard }.on(today)
   claim result.has_chosen_beard == has_chosen_beard and result.today == today and result.kit == kit
   claim result.last_fade == showing(last_fade, today.sides)
+  claim today.beard == 0 or result.shape_today == shape_today
 
   // A missing guard costs no more than it must.
   claim every area: Area {
@@ -164,6 +169,7 @@ pub fn Plan.new(
     has_chosen_beard,
     today,
     last_fade: showing(last_fade, today.sides),
+    shape_today: if today.beard == 0 { :full } else { shape_today },
     kit,
     top,
     sides,
