@@ -107,6 +107,19 @@ test("a card with every service and the longest fade is all legible, with no hea
     ]);
   }));
 
+test("the picture has the caution for a beard that's larger than today's", () =>
+  inChromium(async browser => {
+    // This asks for a full beard of 10 mm.
+    const code = "F78-M22-22P";
+    const tab = await browser.open(`/?code=${code}`, noteLettering, withoutWebGL);
+    await tab.click("Moustache", "Next", "Card");
+    const card = await readCard(tab, code);
+    assert.deepEqual([...card.large, ...card.middling].filter(row => /^(Sakal şekli|Beard shape)/.test(row)), [
+      "Sakal şekli: Tam sakal (10 mm) için 5 hafta uzaması gerek. Bugün bir kısmı tıraşlı.",
+      "Beard shape: Full (10 mm) needs 5 weeks of growth. Part of it is bare today.",
+    ]);
+  }));
+
 test("an open card drops a guard that the barber unticks in another tab", () =>
   inChromium(async browser => {
     const tab = await browser.open(`/?code=${sample}`, noteLettering, withoutWebGL);

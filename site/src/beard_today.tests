@@ -6,6 +6,7 @@ import ./state/easel { Graphics }
 with test_tabs, Graphics = NoGraphics {}
 
 const long_enough = "Your hair is long enough for this cut"
+const wait_hint = "Part of this shape is bare today. Choose a length to see the wait."
 const leave_box = "Don't shorten my beard"
 
 // The shape that's picked in a step.
@@ -132,4 +133,55 @@ test "entering both codes keeps today's beard and its shape" {
   expect shape_in(tab, "Today") == "Moustache"
   tab.click("Next")
   expect verdict(tab) == long_enough and card_of(tab).has("Code: F77-M52-223")
+}
+
+test "a man with a moustache who picks only a haircut doesn't wait for a beard" {
+  set_time_limit(120s)
+  tab = open_tab("/")
+  give_beard(tab, 13.0, "Moustache")
+  tab.click("Next")
+  expect tab.texts(css(".gallery button"))[0] == "Buzz cut" and verdict(tab) == long_enough
+  expect card_of(tab)[..2] == ["Beard: Leave as it is", "Date: 1 March 2027"]
+  go_to(tab, "Beard")
+  tab.click("Goatee")
+  expect verdict(tab) == long_enough and tab.is_visible(wait_hint)
+  tab.click("Moustache")
+  expect not tab.is_visible(wait_hint)
+}
+
+test "a larger shape than he has grows from nothing, once he has chosen its length" {
+  set_time_limit(120s)
+  caution = "Beard shape: Full (10 mm) needs 5 weeks of growth. Part of it is bare today."
+  tab = open_tab("/")
+  give_beard(tab, 13.0, "Moustache")
+  go_to(tab, "Beard")
+  slide(tab, "Beard", 10.0)
+  expect verdict(tab) == "This cut needs 5 weeks of growth"
+  expect tab.texts(css(".caution")) == [caution] and not tab.is_visible(wait_hint)
+  expect card_of(tab) == [
+    "Beard: Clipper #3 (10 mm), with natural edges",
+    caution,
+    "Date: 1 March 2027",
+    "Next visit: 15 March 2027",
+    "Long enough on: 5 April 2027",
+    "Code: F78-M22-22P",
+    "Hair code: F752-2TVG-4US",
+  ]
+
+  go_to(tab, "Style")
+  expect tab.texts(css(".gallery button"))[0] == "Buzz cut +5 weeks"
+  go_to(tab, "Beard")
+  tab.click("Moustache")
+  expect verdict(tab) == long_enough and tab.count(css(".caution")) == 0
+}
+
+test "a shape that's hidden, as he has no beard, makes no difference to the card" {
+  set_time_limit(120s)
+  tab = open_tab("/?code=F78-M22-22P")
+  slide(tab, "Beard", 0.0)
+  card = card_of(tab)
+  go_to(tab, "Today")
+  give_beard(tab, 13.0, "Moustache")
+  slide(tab, "Beard", 0.0)
+  expect card_of(tab) == card
 }

@@ -1,7 +1,9 @@
 import ../rules/cut { BeardShape, Cut, Fade, Neckline }
+import ../rules/growth { weeks_for_cut }
 import ../rules/kit { Kit }
 import ../rules/last_fade { LastFade }
 import ../rules/length { Area, Lengths, last_notch, length_of }
+import ../rules/look { Week }
 import ../rules/samples { millimetres }
 import ./appearance { Texture }
 import ./geometry { bearing }
@@ -247,5 +249,25 @@ test "today's shape makes no difference to the scalp, or to a face with no beard
     full = with_shape(:full, cut, when, today: today)
     expect hair_at(root, shaped) == hair_at(root, full)
     expect coverage(root.site, shaped) == coverage(root.site, full)
+  }
+}
+
+// The wait knows the shapes only by their order, and the picture only by their outlines.
+test "the beard that he has chosen is all there when his wait ends, and not a week before" {
+  places = [
+    point(53.0, -50.0, 56.0), point(55.0, -72.0, 25.0), point(0.0, -100.0, 88.0),
+    point(12.0, -56.0, 90.0),
+  ]
+
+  for shape in BeardShape.all {
+    for beard_shape in BeardShape.all {
+      cut = Cut { lengths: millimetres(40.0, 6.0, 6.0), beard_shape }
+      wanted = places.map(root_near).filter(root => inside(root.site, beard_shape) >= 0.0)
+      wait = weeks_for_cut(with_shape(shape, cut, :before_cut).plan)
+      for week in 0..=wait {
+        sitting = with_shape(shape, cut, :after_cut(Week(week)))
+        expect wanted.all(root => measure(root, sitting) > 5.999) == (week == wait)
+      }
+    }
   }
 }

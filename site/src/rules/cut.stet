@@ -30,6 +30,9 @@ pub type Styling = forward | parted | lifted | swept_back
 pub type Neckline = natural | square | round
 pub type BeardShape = full | lined | goatee | moustache
 
+// The shapes are listed from the largest down, and each holds those after it.
+pub fn BeardShape.is_larger_than(self, other: BeardShape) -> Bool { Int(self) < Int(other) }
+
 pub type Service = wash | hot_towel | ear_flame | eyebrows | nose_wax | mask | massage | cologne
 
 // A set of services, with a bit for each, so that it has only one spelling in a code.

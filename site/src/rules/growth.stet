@@ -1,5 +1,5 @@
 // How fast hair grows, and how long someone has to wait for it.
-import ./cut { Cut }
+import ./cut { BeardShape, Cut }
 import ./last_fade { LastFade }
 import ./length { Area, Length, Lengths, length_of }
 import ./plan { Plan }
@@ -49,8 +49,42 @@ pub fn weeks_for_edge(plan: Plan) -> Int {
   weeks_to_grow(length_of(last.edge), needed_at_edge(last, plan.cut), :sides)
 }
 
+type FacePart = cheeks | jaw | chin | lip
+
+spec fn covers(shape: BeardShape, part: FacePart) -> Bool {
+  match part {
+    :cheeks => shape == :full
+    :jaw => shape is :full | :lined
+    :chin => shape != :moustache
+    :lip => true
+  }
+}
+
+// Whether each part of the face that's bare today, and that he wants a beard on, will have grown it
+// after some weeks. A beard whose length he hasn't chosen has nothing to reach.
+pub spec fn is_shape_ready(plan: Plan, weeks: Int) -> Bool {
+  not plan.has_chosen_beard or every part: FacePart {
+    if covers(plan.cut.beard_shape, part) and not covers(plan.shape_today, part) {
+      weeks * weekly_growth(:beard) >= plan.cut.lengths.at(:beard)
+    }
+  }
+}
+
+pub fn wants_larger_shape(plan: Plan) -> Bool {
+  plan.cut.beard_shape.is_larger_than(plan.shape_today)
+}
+
+pub fn weeks_for_shape(plan: Plan) -> Int {
+  claim result >= 0 and is_shape_ready(plan, result)
+  claim result == 0 or not is_shape_ready(plan, result - 1)
+
+  if not plan.has_chosen_beard or not wants_larger_shape(plan) { return 0 }
+  weeks_to_grow(0, plan.cut.lengths.at(:beard), :beard)
+}
+
 spec fn is_all_ready(plan: Plan, weeks: Int) -> Bool {
   is_edge_ready(plan, weeks)
+    and is_shape_ready(plan, weeks)
     and every area: Area { is_ready(plan.today, plan.cut.lengths, area, weeks) }
 }
 
@@ -63,10 +97,12 @@ pub fn weeks_for_cut(plan: Plan) -> Int {
   // Nobody is promised a cut that he hasn't the hair for, or turned away from one that he has.
   claim (result == 0)
     == (is_edge_ready(plan, 0)
+      and is_shape_ready(plan, 0)
       and every area: Area { plan.cut.lengths.at(area) <= plan.today.at(area) })
 
   (today, wanted) = (plan.today, plan.cut.lengths)
   on_sides = max(weeks_for_area(today, wanted, :sides), weeks_for_edge(plan))
   on_head = max(weeks_for_area(today, wanted, :top), on_sides)
-  max(on_head, weeks_for_area(today, wanted, :beard))
+  on_face = max(weeks_for_area(today, wanted, :beard), weeks_for_shape(plan))
+  max(on_head, on_face)
 }

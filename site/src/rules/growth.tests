@@ -42,3 +42,21 @@ test wait_with_edge {
   0.0, 25.0, :mid, 0.0  => 3
   16.0, 25.0, :off, 0.0 => 3
 }
+
+// His beard is 13 mm today.
+fn wait_with_shape(shape_today: BeardShape, beard_shape: BeardShape, beard: F64) -> Int {
+  cut = Cut { lengths: millimetres(40.0, 6.0, beard), beard_shape }
+  weeks_for_cut(Plan(cut, millimetres(40.0, 6.0, 13.0), Kit {}, shape_today: shape_today))
+}
+
+test wait_with_shape {
+  :moustache, :moustache, 13.0 => 0
+  :moustache, :moustache, 16.0 => 2
+  :goatee, :moustache, 13.0    => 0
+  :lined, :goatee, 13.0        => 0
+  :moustache, :goatee, 13.0    => 7
+  :goatee, :lined, 0.5         => 1
+  :lined, :full, 10.0          => 5
+  :moustache, :full, 150.0     => 75
+  :moustache, :full, 0.0       => 0
+}

@@ -1,7 +1,9 @@
 import ../rules/cut { BeardShape, Cut }
+import ../rules/growth { wants_larger_shape }
 import ../state/chair
 import ../state/language { either, spoken }
 import ../state/visit
+import ../words/advice
 import ../words/names
 import ./area_slider { AreaSlider }
 import ./controls { Choices }
@@ -42,5 +44,15 @@ pub view BeardStep() {
         {spoken(names.beard_shape_name(shape))}
       }
     </Choices>
+  }
+  if advice.shape_shortfall(visit.todays_plan) is some(reason) {
+    <p class="caution">{spoken(reason)}</p>
+  } else if not visit.has_chosen_beard and wants_larger_shape(visit.todays_plan) {
+    <small class="muted">
+      {either(
+        "Part of this shape is bare today. Choose a length to see the wait.",
+        "Bu şeklin bir kısmı bugün tıraşlı. Bekleme süresini görmek için bir boy seçin.",
+      )}
+    </small>
   }
 }

@@ -1,11 +1,12 @@
 // What the customer is told when he can't have just what he asked for.
 import ../rules/blend { is_smooth, leaves_line }
 import ../rules/growth {
-  is_edge_ready, needed_at_edge, weeks_for_area, weeks_for_cut, weeks_for_edge,
+  is_edge_ready, is_shape_ready, needed_at_edge, weeks_for_area, weeks_for_cut, weeks_for_edge,
+  weeks_for_shape,
 }
 import ../rules/length { Area, length_of }
 import ../rules/plan { Pass, Plan }
-import ./names { millimetres }
+import ./names { beard_shape_name, millimetres }
 import ./phrase { Phrase, phrase }
 
 pub fn weeks(count: Int) -> Phrase { phrase(count.with_noun("week", "weeks"), "{count} hafta") }
@@ -69,6 +70,20 @@ pub fn edge_shortfall(plan: Plan) -> Phrase? {
   phrase(
     "Last fade: {needed.en} needs {wait.en} of growth. Its shortest part is {edge.en} today.",
     "Önceki geçiş: {needed.tr} için {wait.tr} uzaması gerek. En kısa yeri bugün {edge.tr}.",
+  )
+}
+
+// Says that the beard he has chosen has to grow where he has none today, if it does.
+pub fn shape_shortfall(plan: Plan) -> Phrase? {
+  claim (result is none) == is_shape_ready(plan, 0)
+
+  count = weeks_for_shape(plan)
+  if count == 0 { return none }
+  (shape, wait) = (beard_shape_name(plan.cut.beard_shape), weeks(count))
+  asked = millimetres(plan.cut.lengths.at(:beard))
+  phrase(
+    "Beard shape: {shape.en} ({asked.en}) needs {wait.en} of growth. Part of it is bare today.",
+    "Sakal şekli: {shape.tr} ({asked.tr}) için {wait.tr} uzaması gerek. Bugün bir kısmı tıraşlı.",
   )
 }
 

@@ -1,7 +1,7 @@
 // What the card tells the barber. A length is always what's left, and never what comes off.
 import ../rules/card { Card }
 import ../rules/cut { BeardShape, Styling }
-import ../rules/growth { is_edge_ready }
+import ../rules/growth { is_edge_ready, is_shape_ready }
 import ../rules/length { Area, length_of }
 import ../rules/plan { Pass, Plan, has_tool }
 import ./advice
@@ -57,15 +57,17 @@ pub fn cautions_for(plan: Plan) -> List<Phrase> {
     area => advice.shortfall(plan, area).map(reason => joined([area_name(area), reason], ": "))
   )
 
+  if advice.shape_shortfall(plan) is some(caution) { shortfalls.push(caution) }
   if advice.edge_shortfall(plan) is some(caution) { shortfalls.push(caution) }
   shortfalls + advice.blend_notes(plan)
 }
 
-// Each area and the fade's start are as he asked, with no line or step, and no short edge left
-// from his last fade.
+// Each area and the fade's start are as he asked, with no line or step, no short edge left from his
+// last fade, and no bare part in a beard that he has chosen.
 spec fn is_just_as_asked(plan: Plan) -> Bool {
   (every area: Area { advice.is_as_asked(plan, area) })
     and is_edge_ready(plan, 0)
+    and is_shape_ready(plan, 0)
     and (plan.cut.fade == :off or plan.fade.first()?.length == length_of(plan.cut.fade_start))
     and advice.count_lines(plan.fade_passes()) == 0
     and advice.count_lines(plan.crown_passes()) == 0

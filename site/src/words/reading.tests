@@ -135,14 +135,28 @@ fn weeks_for_edge(order: Order) -> Int {
   weeks
 }
 
-test "the card gives each area's wait and the edge's, and the verdict gives the longest" (
+// And for the bare part of a larger shape than he has.
+fn weeks_for_shape(order: Order) -> Int {
+  if order.today.beard == 0 or not order.plan(Kit {}).has_chosen_beard { return 0 }
+  is_larger = match order.shape_today {
+    :full => false
+    :lined => order.cut.beard_shape == :full
+    :goatee => order.cut.beard_shape is :full | :lined
+    :moustache => order.cut.beard_shape != :moustache
+  }
+
+  if not is_larger { return 0 }
+  weeks_to_grow(:beard, Lengths { ..order.today, beard: 0 }, order.cut.lengths)
+}
+
+test "the card gives each area's wait, the edge's and the shape's, and the verdict gives the longest" (
   order: Order,
   kit: Kit,
 ) {
   plan = order.plan(kit)
   var waits = Area.all.map(area => weeks_to_grow(area, order.today, order.cut.lengths))
-  waits.push(weeks_for_edge(order))
-  for i, title in ["Üst", "Yanlar ve arka", "Sakal", "Önceki geçiş"] {
+  waits.extend([weeks_for_edge(order), weeks_for_shape(order)])
+  for i, title in ["Üst", "Yanlar ve arka", "Sakal", "Önceki geçiş", "Sakal şekli"] {
     cautions = cautions_for(plan).filter(caution => caution.tr.starts_with("{title}: "))
     expect cautions.flat_map(caution => figures_before(["hafta"], caution.tr)) == as_read(waits[i])
   }
