@@ -106,3 +106,9 @@ pub fn weeks_for_cut(plan: Plan) -> Int {
   on_face = max(weeks_for_area(today, wanted, :beard), weeks_for_shape(plan))
   max(on_head, on_face)
 }
+
+// A man whose beard is Full today never waits for a shape, and so gets no caution about one.
+pub proof fn full_beard_has_every_shape(plan: Plan) {
+  require plan.shape_today == :full
+  claim weeks_for_shape(plan) == 0 and is_shape_ready(plan, 0)
+}

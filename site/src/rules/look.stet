@@ -1,7 +1,7 @@
 // How long the hair is at each spot on the head. Every picture takes its lengths from here.
 import ./blend { leaves_line }
 import ./cut { Cut, Height, full_height }
-import ./growth { weekly_growth }
+import ./growth { wants_larger_shape, weekly_growth, weeks_for_cut }
 import ./kit { Blade }
 import ./length { Area, Length, length_of }
 import ./plan { Plan }
@@ -143,4 +143,12 @@ fn along_blend(low: Length, blades: [Blade], high: Length, progress: Height) -> 
   above = if band == blades.size { high } else { blades[band].length }
   if leaves_line(below, above) { return below }
   (below * (full_height - within) + above * within) / full_height
+}
+
+// He's never told that his wait is over while some of the beard that he has chosen is still short.
+pub proof fn chosen_beard_is_there_after_wait(plan: Plan, spot: Spot, week: Week) {
+  require plan.has_chosen_beard and week >= weeks_for_cut(plan)
+  require spot.area == :beard and not spot.is_shaved
+  require not spot.is_bare or wants_larger_shape(plan)
+  claim length_at(plan, spot, :after_cut(week)) >= plan.cut.lengths.at(:beard)
 }

@@ -195,6 +195,21 @@ spec fn restored(order: Order, request: Request) -> Order {
   changed
 }
 
+// Saying what shape his beard has changes neither the cut that he has asked for nor either code.
+pub proof fn shape_today_changes_no_code(order: Order, shape: BeardShape, kit: Kit, date: Date) {
+  spec before = Card { plan: order.plan(kit), date }
+  spec after = Card { plan: with_shape_today(order, shape).plan(kit), date }
+  claim after.plan.request() == before.plan.request()
+  claim code_for(after.plan.request()) == code_for(before.plan.request())
+  claim hair_code_for(record_of(after)) == hair_code_for(record_of(before))
+}
+
+spec fn with_shape_today(order: Order, shape: BeardShape) -> Order {
+  var changed = order
+  changed.set_shape_today(shape)
+  changed
+}
+
 // Back with both codes once his wait is over, he needs no growth but perhaps his beard's. That's so
 // whatever the page held till then, and whatever guards the barber has by then.
 pub proof fn back_after_wait_is_long_enough(card: Card, day: Date, next_time: Order, kit: Kit) {

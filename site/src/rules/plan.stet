@@ -268,3 +268,25 @@ pub proof fn last_fade_changes_no_tool(
     last_fade: none,
   } == Plan(cut, today, kit, has_chosen_beard: has_chosen_beard)
 }
+
+// Nor does the shape of today's beard.
+pub proof fn shape_today_changes_no_tool(
+  cut: Cut,
+  today: Lengths,
+  kit: Kit,
+  has_chosen_beard: Bool,
+  last_fade: LastFade?,
+  shape: BeardShape,
+) {
+  claim Plan {
+    ..Plan(
+      cut,
+      today,
+      kit,
+      has_chosen_beard: has_chosen_beard,
+      last_fade: last_fade,
+      shape_today: shape,
+    ),
+    shape_today: :full,
+  } == Plan(cut, today, kit, has_chosen_beard: has_chosen_beard, last_fade: last_fade)
+}
