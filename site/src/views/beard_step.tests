@@ -124,7 +124,7 @@ fn buzz_cut_with(todays_beard: F64) -> BrowserTab {
   tab
 }
 
-// He gives his beard's shortest part, which for a man with only a moustache is 0.
+// He gives his beard's shortest part, which for a patchy one may be 0.
 test "a man who picks only a haircut has his beard left as it is, whatever its length" {
   set_time_limit(120s)
   beard = each(0, 10, 25, 150)
