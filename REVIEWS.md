@@ -52,3 +52,65 @@ across the screen. The mirror does show the change, but the card is for a barber
 4. **Should the page say when it's assuming every guard?** If the saved guards are cut short, a
    reload assumes them all, with no notice. A phone that has never opened the shop link does the
    same. README.md gives both limits, but the card may then name a guard that the barber hasn't got.
+
+## 9 January 2027, a second look, at fac8e5d
+
+One more bug was found, and four more cases are left for the owner. No code has changed since the
+review above, so its bug and its cases are still open.
+
+### What was tried
+
+All of it was on the built page, in Chromium. Touch was emulated, and no real phone was tried.
+
+- Tapping a dialog's buttons twice, at ten screen sizes, which found the bug.
+- Twelve visits in a row for each of two cuts, each with the last card's link on its *Next visit*.
+- 3,300 random key presses and clicks. After each, the lengths and choices on screen agreed with the
+  saved visit, and in 90 looks at the card, its Turkish and English had the same figures.
+- Leaving the page and coming back, the 12 hours ending under each dialog, a drag that ends off the
+  mirror, and swapping the page's text nodes as a browser's translator does. None went wrong.
+- 150 mm of curly hair and beard, on a processor slowed four times: no single pause reached 2 s.
+  Thirty customers in one tab added under 1 MB to its heap.
+- Screens of 640 × 300 and 320 × 520, dark mode and forced colours. With forced colours, the length
+  sliders lose their tracks, though their thumbs and figures show.
+
+### Bug: a double tap on a dialog's button changes his hair or his cut
+
+The first tap closes the dialog, and the second sets whichever slider was behind the button. Each
+case starts on a fresh page, on a touch screen, and taps the middle of the button twice, 150 ms
+apart. (The taps were sent by DevTools' `Input.dispatchTouchEvent`, with no on-screen keyboard.)
+
+| Input | The right answer, which one tap gives | What the page did |
+|-|-|-|
+| At 390 × 844 on 15 March 2027, enter M7Z-NA2-22K and G753-2TVG-4WX, which are a Quiff that he's growing from 40 mm. Double-tap *Restore the cut*. | Today's top is 45 mm, and isn't given yet. After Next it needs 5 weeks, and the card has "Top: Don't shorten (45 mm)" and a caution. | It set the top to 75 mm, counted that as given, dropped the "Estimated from your card" line, and said "Your hair is long enough for this cut". The card has "Top: Scissors, leaving 60 mm", no caution and no *Long enough on*. |
+| At 360 × 740 or 412 × 780, give a 50 mm beard, and open Beard. Press *Enter code*, and double-tap *Cancel*. | Nothing changes. The card has "Beard: Leave as it is" and F7Z-M22-22Z. | It chose a length. The card has "Beard: Clipper #5 (16 mm), with natural edges" and F7A-M22-22V. |
+| At 768 × 1024 or 820 × 1180, press *New customer*, and double-tap *Start again*. | The top is 60 mm, and the new customer's hair isn't given. | It set the top to 70 mm, and counted his hair as given. |
+
+He only pressed a dialog's button, and README.md says that no verdict or card rests on hair that he
+hasn't given, and that a beard is left as it is until he chooses a length. In the first case he's
+told that he has the hair for a cut that's five weeks off. The slider and the mirror do show the
+change, but just after a code or *Start again* he expects them to move.
+
+It depends on what's behind the button. *Restore the cut* also changed the top at 360 × 740 and
+412 × 780, and the last fade's edge at 1024 × 768, but nothing at 360 × 640 or 393 × 660.
+
+### For the owner to decide
+
+1. **Should a man who keeps every *Next visit* ever reach the end of his wait?** On 1 March 2027,
+   press Next and pick Undercut, whose top is 90 mm. The card has "Long enough on: 10 May 2027" and a
+   visit in two weeks. Come back on each *Next visit* with the newest card's link, and press Next.
+   The top is never shortened, but its estimate goes 65, 70, 75, 80, and then stays at 80. On 10 May,
+   when it would be 90 mm, he's told "This cut needs 4 weeks of growth". He's told the same on
+   2 August, when it would be 126 mm, and the card still has "Don't shorten (80 mm)". Each return
+   rounds down as the owner's rule says, and 86 mm rounds to 80, so it ends only if he corrects the
+   slider. Slick back's date slips too, from 19 July to 16 August. README.md gives the rounding, but
+   not that it adds up.
+2. **Should he be able to leave his top as it is?** Only the beard has *Don't shorten*, and the
+   scale ends at 150 mm. A man with 300 mm on top, who wants only his sides done, can at best put
+   both Top sliders at their end. The card has "Top: Scissors, leaving 150 mm", and no caution.
+3. **Should the pictures trim a back that the card says not to shorten?** Give 100 mm on the top and
+   the sides, and ask for 150 mm of both, with no fade and a Natural neckline. The card has "Sides and
+   back: Don't shorten (100 mm)". At Before his hair covers his collar, but at Cut, and in the card's
+   pictures, it's cut off above it. README.md says that it's drawn so, but the barber may copy it.
+4. **Should a code be read in a visitor's own digits?** F٧Z-M٢٢-٢٢Z, with Arabic digits, is refused
+   with "A code has nine letters and digits", though it has nine. So is F7Z-M22-22Z with full-width
+   characters, a Cyrillic М, no-break hyphens or an unseen left-to-right mark. None was misread.
