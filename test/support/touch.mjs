@@ -2,8 +2,8 @@
 import assert from "node:assert/strict";
 import { eventually, withoutWebGL } from "./chromium.mjs";
 
-export async function openPhone(browser, width, height, ...spies) {
-  const tab = await browser.open("/", withoutWebGL, ...spies);
+export async function openPhone(browser, width, height, address = "/") {
+  const tab = await browser.open(address, withoutWebGL);
   const screen = { width, height, deviceScaleFactor: 1, mobile: true };
   await tab.send("Emulation.setDeviceMetricsOverride", screen);
   await tab.send("Emulation.setTouchEmulationEnabled", { enabled: true });
@@ -84,6 +84,15 @@ export function lengths(tab) {
 
 export function isHairGiven(tab) {
   return tab.run(() => !document.querySelector("[role=tab]:last-of-type").matches(":disabled, [aria-disabled=true]"));
+}
+
+// All that the page has saved, all that it says, and where its controls stand.
+export function stateOf(tab) {
+  return tab.run(() => ({
+    saved: { ...localStorage, ...sessionStorage },
+    words: document.querySelector("main").innerText,
+    fields: [...document.querySelectorAll("input")].map(it => `${it.value} ${it.checked}`),
+  }));
 }
 
 export async function assertCardHas(tab, ...lines) {
