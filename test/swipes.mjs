@@ -87,20 +87,18 @@ const swipes = [
   [0.8, [-30, 0], [0, -100]],
 ];
 
-for (const [width, height] of [[360, 640], [1280, 1400]]) {
-  test(`no swipe up or down from any slider changes anything, at ${width} × ${height}`, () =>
-    inChromium(async browser => {
-      const tab = await openPhone(browser, width, height, cardLink);
-      await forEachSlider(tab, async label => {
-        const before = await stateOf(tab);
-        for (const [along, ...legs] of swipes) {
-          const { left, width, y } = await placeOf(tab, label);
-          await swipe(tab, { x: left + width * along, y }, ...legs);
-          assert.deepEqual(await stateOf(tab), before, `${label} was changed by ${legs.join(" ")}`);
-        }
-      });
-    }));
-}
+test("no swipe up or down from any slider changes anything, with or without room to scroll", () =>
+  Promise.all([[360, 640], [1280, 1400]].map(screen => inChromium(async browser => {
+    const tab = await openPhone(browser, ...screen, cardLink);
+    await forEachSlider(tab, async label => {
+      const before = await stateOf(tab);
+      for (const [along, ...legs] of swipes) {
+        const { left, width, y } = await placeOf(tab, label);
+        await swipe(tab, { x: left + width * along, y }, ...legs);
+        assert.deepEqual(await stateOf(tab), before, `${label} was changed by ${legs.join(" ")}`);
+      }
+    });
+  }))));
 
 test("a swipe that sets off sideways and then goes up still scrolls", () =>
   inChromium(async browser => {

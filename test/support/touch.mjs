@@ -51,7 +51,7 @@ export async function tap(tab, { x, y }, time = Date.now()) {
 export async function drag(tab, { x, y }, ...legs) {
   const sent = [touch(tab, "touchStart", [{ x, y }], Date.now())];
   for (const [across, down] of legs) {
-    const steps = Math.ceil(Math.hypot(across, down) / 12);
+    const steps = Math.ceil(Math.hypot(across, down) / 20);
     for (let step = 0; step < steps; step++) {
       [x, y] = [x + across / steps, y + down / steps];
       sent.push(touch(tab, "touchMove", [{ x, y }], Date.now()));

@@ -184,3 +184,13 @@ pub fn show(time: When) {
 }
 
 pub fn start_over() { @saved.set(Visit {}) }
+
+// All that a slider can change, so that a drag which turns into a scroll can be taken back.
+pub type Snapshot { visit: Visit, shown: When }
+
+pub fn snapshot() -> Snapshot { Snapshot { visit: @saved.value, shown: @shown } }
+
+pub fn put_back(before: Snapshot) {
+  if @saved.value != before.visit { @saved.set(before.visit) }
+  @shown = before.shown
+}

@@ -3,6 +3,7 @@ import ../rules/length { Notch, last_notch, length_of }
 import ../state/easel
 import ../state/language { spoken }
 import ../words/names
+import ./slider { Slider }
 
 // The track is hatched beyond `available`, where there isn't the hair yet.
 pub view LengthSlider(
@@ -16,8 +17,7 @@ pub view LengthSlider(
 
   <div class="length">
     <div class="heading" aria-hidden="true"><span>{label}</span><strong>{@figure}</strong></div>
-    <input
-      type="range"
+    <Slider
       min="0"
       max={last_notch}
       aria-label={label}
@@ -25,10 +25,10 @@ pub view LengthSlider(
       style.--filled={F64(min(notch, available)) / F64(last_notch)}
       style.--available={F64(available) / F64(last_notch)}
       class.has-limit={available < last_notch}
-      value={notch}
-      on.input={
+      place={notch}
+      on.slide={
         easel.hurry()
-        on.slide(value)
+        on.slide(Notch(value))
       }
     />
     <p class="hint">children()</p>

@@ -14,7 +14,7 @@ dt { color: #a9c9c9; font-size: 0.78rem }
 dd { margin: 0; font-weight: 600; white-space: nowrap }
 
 /* Each tick has a tenth of the width, and the thumb stops over the middle of one. */
-input[type="range"] {
+.weeks {
   justify-self: center;
   width: calc(90% + 18px);
   height: 28px;
@@ -35,6 +35,6 @@ input[type="range"] {
   h2 { min-height: 2.3em; font-size: 1.05rem; line-height: 1.15 }
   dl { flex-direction: column; gap: 6px }
   dl div { text-align: start }
-  input[type="range"], .ticks { grid-column: 1 / -1 }
+  .weeks, .ticks { grid-column: 1 / -1 }
   .ticks { width: 100%; font-size: 0.7rem }
 }

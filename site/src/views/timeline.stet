@@ -6,6 +6,7 @@ import ../state/language { either, spoken }
 import ../state/visit
 import ../words/advice
 import ../words/names
+import ./slider { Slider }
 
 // The slider's first place is before the cut, and the others are weeks.
 const before_place = -1
@@ -50,15 +51,15 @@ pub view Timeline() {
         }
       </dl>
     </div>
-    <input
-      type="range"
+    <Slider
+      class="weeks"
       min={before_place}
       max={last_week}
       aria-label={either("Weeks of growth", "Uzama haftası")}
       aria-valuetext={caption(visit.when)}
-      value={place_of(visit.when)}
+      place={place_of(visit.when)}
       disabled={not visit.is_today_given}
-      on.input={
+      on.slide={
         easel.hurry()
         visit.show(when_at(value))
       }

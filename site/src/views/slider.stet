@@ -1,0 +1,102 @@
+// A slider that a finger can scroll from. The browser's own moves as soon as it's touched, so this
+// holds that back until the touch has turned out to be a tap or a sideways drag.
+import browser
+import ../state/visit { Snapshot }
+
+// A tap may wander by this many pixels.
+const slack = 8.0
+
+type Gesture = tap | drag | scroll
+
+// Its places are on the screen, which stays still while the page scrolls or zooms.
+data Finger {
+  start: (F64, F64),
+  last_y: F64,
+  // The furthest that it has been from its start, each way.
+  across: F64 = 0.0,
+  upright: F64 = 0.0,
+  gesture: Gesture,
+  // Where the browser would have put the slider.
+  held_back: Int? = none,
+  // The visit as it was before this finger first moved the slider, if it has.
+  before: Snapshot? = none,
+}
+
+// A drag may yet turn into a scroll, but a scroll stays one.
+fn Finger.move_to(edit self, touch: Touch) {
+  @last_y = touch.screen_y
+  @across = max(@across, (touch.screen_x - @start.0).abs())
+  @upright = max(@upright, (touch.screen_y - @start.1).abs())
+  if @gesture == :scroll or max(@across, @upright) <= slack { return }
+  @gesture = if @across > @upright { :drag } else { :scroll }
+}
+
+var is_scrolling = false
+
+task watch_scrolling {
+  window.on_scroll(_ => @is_scrolling = true, capture: true)
+  window.on_scrollend(_ => @is_scrolling = false, capture: true)
+  await until false
+}
+
+pub view Slider(place: Int, on.slide: Int, ...input) {
+  var finger: Finger? = none
+
+  fn land(event: TouchEvent) {
+    touch = event.changed_touches.first() else return
+
+    // A browser won't let the page cancel a touch that stops it gliding.
+    stops_glide = @is_scrolling and not event.cancelable
+    @finger = Finger {
+      start: (touch.screen_x, touch.screen_y),
+      last_y: touch.screen_y,
+      gesture: if stops_glide or event.target_touches.size > 1 { :scroll } else { :tap },
+    }
+  }
+
+  fn follow(event: TouchEvent, slider: HTMLElement) {
+    touch = event.changed_touches.first() else return
+    if edit @finger is some(down) {
+      rise = down.last_y - touch.screen_y
+      down.move_to(touch)
+      if down.gesture != :tap { down.held_back = none }
+
+      // Once the browser has taken a touch for a drag, it won't scroll.
+      if down.gesture == :scroll and down.before is some(before) {
+        visit.put_back(before)
+        if slider.closest(".scroller") is some(step) { step.scroll_by(0, rise) }
+      }
+    }
+  }
+
+  fn lift(event: TouchEvent, slider: HTMLElement) {
+    if not event.target_touches.is_empty() { return }
+    held_back = @finger?.held_back
+    follow(event, slider)
+    lifted = @finger.take() else return
+    if lifted.gesture != :scroll and held_back is some(wanted) { on.slide(wanted) }
+  }
+
+  fn slide(wanted: Int) {
+    if edit @finger is some(down) {
+      if down.gesture != :drag {
+        down.held_back = wanted
+        return
+      }
+
+      if down.before is none { down.before = visit.snapshot() }
+    }
+
+    on.slide(wanted)
+  }
+
+  // These are touch events, since a pointer's stop when the browser starts to scroll.
+  fn listen(slider: HTMLElement) {
+    slider.on_touchstart(event => land(event), passive: false)
+    slider.on_touchmove(event => follow(event, slider), passive: true)
+    slider.on_touchend(event => lift(event, slider), passive: true)
+    slider.on_touchcancel(_ => @finger = none, passive: true)
+  }
+
+  <input ... type="range" value={place} on.mount={listen(element)} on.input={slide(value)}/>
+}
