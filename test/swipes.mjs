@@ -4,7 +4,8 @@ import assert from "node:assert/strict";
 import { test } from "node:test";
 import { eventually, inChromium } from "./support/chromium.mjs";
 import {
-  assertCardHas, drag, isHairGiven, lengths, lift, openPhone, placeOf, settle, stateOf, swipe, tap,
+  assertCardHas, drag, isHairGiven, lengths, lift, mouseClick, openPhone, placeOf, settle, stateOf,
+  swipe, tap,
 } from "./support/touch.mjs";
 
 function scrolled(tab) {
@@ -156,11 +157,7 @@ test("every slider follows a tap, a sideways drag, the mouse and the keyboard, e
       assert.ok(dragged > 0 && await place() === dragged, `${label}, by a drag`);
 
       await swipe(tab, await along(0.5), [0, -40]);
-      const click = { ...await along(0.01), button: "left", clickCount: 1 };
-      for (const type of ["mousePressed", "mouseReleased"]) {
-        await tab.send("Input.dispatchMouseEvent", { type, ...click });
-      }
-
+      await mouseClick(tab, await along(0.01));
       assert.equal(await place(), 0, `${label}, by the mouse`);
       await swipe(tab, await along(0.5), [0, -40]);
       await tab.send("Input.dispatchKeyEvent", { type: "keyDown", key: "ArrowRight", windowsVirtualKeyCode: 39 });

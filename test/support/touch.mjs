@@ -47,6 +47,18 @@ export async function tap(tab, { x, y }, time = Date.now()) {
   await settle(tab);
 }
 
+export async function mouseClick(tab, { x, y }, time = Date.now()) {
+  const click = { x, y, button: "left", clickCount: 1, timestamp: time / 1000 };
+  await tab.send("Input.dispatchMouseEvent", { type: "mousePressed", ...click });
+  await tab.send("Input.dispatchMouseEvent", { type: "mouseReleased", ...click });
+  await settle(tab);
+}
+
+export async function pressEnter(tab) {
+  await tab.send("Input.dispatchKeyEvent", { type: "keyDown", key: "Enter", text: "\r", windowsVirtualKeyCode: 13 });
+  await settle(tab);
+}
+
 // Puts a finger down, and moves it by each `[across, down]` in turn. It's left on the screen.
 export async function drag(tab, { x, y }, ...legs) {
   const sent = [touch(tab, "touchStart", [{ x, y }], Date.now())];
