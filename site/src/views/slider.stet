@@ -2,6 +2,7 @@
 // holds that back until the touch has turned out to be a tap or a sideways drag.
 import browser
 import ../state/visit { Snapshot }
+import ./double_tap
 
 // A tap may wander by this many pixels.
 const slack = 8.0
@@ -47,10 +48,11 @@ pub view Slider(place: Int, on.slide: Int, ...input) {
 
     // A browser won't let the page cancel a touch that stops it gliding.
     stops_glide = @is_scrolling and not event.cancelable
+    is_stray = stops_glide or event.target_touches.size > 1 or double_tap.is_repeat()
     @finger = Finger {
       start: (touch.screen_x, touch.screen_y),
       last_y: touch.screen_y,
-      gesture: if stops_glide or event.target_touches.size > 1 { :scroll } else { :tap },
+      gesture: if is_stray { :scroll } else { :tap },
     }
   }
 
