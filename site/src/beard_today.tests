@@ -143,10 +143,42 @@ test "a man with a moustache who picks only a haircut doesn't wait for a beard" 
   expect tab.texts(css(".gallery button"))[0] == "Buzz cut" and verdict(tab) == long_enough
   expect card_of(tab)[..2] == ["Beard: Leave as it is", "Date: 1 March 2027"]
   go_to(tab, "Beard")
-  tab.click("Goatee")
-  expect verdict(tab) == long_enough and tab.is_visible(wait_hint)
+  expect tab.count(css(".caution")) == 0 and tab.is_visible(wait_hint)
   tab.click("Moustache")
+  expect verdict(tab) == long_enough and tab.count(css(".caution")) == 0
   expect not tab.is_visible(wait_hint)
+}
+
+test "a goatee waits for a bare chin to reach today's length, though he has chosen none" {
+  set_time_limit(120s)
+  caution = "Beard shape: Goatee (13 mm) needs 7 weeks of growth. Part of it is bare today."
+  tab = open_tab("/")
+  give_beard(tab, 13.0, "Moustache")
+  go_to(tab, "Beard")
+  tab.click("Goatee")
+  expect tab.is_checked(leave_box) and verdict(tab) == "This cut needs 7 weeks of growth"
+  expect tab.texts(css(".caution")) == [caution] and not tab.is_visible(wait_hint)
+  expect card_of(tab) == [
+    "Beard: Don't shorten, goatee only, shave the rest",
+    caution,
+    "Date: 1 March 2027",
+    "Next visit: 15 March 2027",
+    "Long enough on: 19 April 2027",
+    "Code: F7Z-M42-22B",
+    "Hair code: F752-2TVG-4US",
+  ]
+
+  go_to(tab, "Beard")
+  tab.click("Lined up")
+  expect tab.is_checked(leave_box) and verdict(tab) == "This cut needs 7 weeks of growth"
+  tab.click("Goatee")
+  slide(tab, "Beard", 6.0)
+  expect verdict(tab) == "This cut needs 3 weeks of growth"
+  tab.click(leave_box)
+  go_to(tab, "Today")
+  slide(tab, "Beard", 0.0)
+  expect verdict(tab) == long_enough
+  expect card_of(tab)[..2] == ["Beard: Leave as it is", "Date: 1 March 2027"]
 }
 
 test "a larger shape than he has grows from nothing, once he has chosen its length" {
