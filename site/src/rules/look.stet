@@ -145,9 +145,11 @@ fn along_blend(low: Length, blades: [Blade], high: Length, progress: Height) -> 
   (below * (full_height - within) + above * within) / full_height
 }
 
-// He's never told that his wait is over while some of the beard that he has chosen is still short.
-pub proof fn chosen_beard_is_there_after_wait(plan: Plan, spot: Spot, week: Week) {
-  require plan.has_chosen_beard and week >= weeks_for_cut(plan)
+// He's never told that his wait is over while some of the beard that his card orders is still
+// short. Only a Full beard with no chosen length orders nothing.
+pub proof fn ordered_beard_is_there_after_wait(plan: Plan, spot: Spot, week: Week) {
+  require plan.has_chosen_beard or plan.cut.beard_shape != :full
+  require week >= weeks_for_cut(plan)
   require spot.area == :beard and not spot.is_shaved
   require not spot.is_bare or wants_larger_shape(plan)
   claim length_at(plan, spot, :after_cut(week)) >= plan.cut.lengths.at(:beard)

@@ -135,9 +135,10 @@ fn weeks_for_edge(order: Order) -> Int {
   weeks
 }
 
-// And for the bare part of a larger shape than he has.
+// And for the bare part of a larger shape than he has, unless the card leaves his beard as it is.
 fn weeks_for_shape(order: Order) -> Int {
-  if order.today.beard == 0 or not order.plan(Kit {}).has_chosen_beard { return 0 }
+  is_left = turkish_under("Sakal", order.plan(Kit {})) == "Olduğu gibi kalacak"
+  if order.today.beard == 0 or is_left { return 0 }
   is_larger = match order.shape_today {
     :full => false
     :lined => order.cut.beard_shape == :full
