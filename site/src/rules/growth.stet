@@ -61,9 +61,10 @@ spec fn covers(shape: BeardShape, part: FacePart) -> Bool {
 }
 
 // Whether each part of the face that's bare today, and that he wants a beard on, will have grown it
-// after some weeks. A beard whose length he hasn't chosen has nothing to reach.
+// after some weeks. With no chosen length it has to reach today's, but a Full beard is then left as
+// it is, and has nothing to reach.
 pub spec fn is_shape_ready(plan: Plan, weeks: Int) -> Bool {
-  not plan.has_chosen_beard or every part: FacePart {
+  (not plan.has_chosen_beard and plan.cut.beard_shape == :full) or every part: FacePart {
     if covers(plan.cut.beard_shape, part) and not covers(plan.shape_today, part) {
       weeks * weekly_growth(:beard) >= plan.cut.lengths.at(:beard)
     }
@@ -78,7 +79,8 @@ pub fn weeks_for_shape(plan: Plan) -> Int {
   claim result >= 0 and is_shape_ready(plan, result)
   claim result == 0 or not is_shape_ready(plan, result - 1)
 
-  if not plan.has_chosen_beard or not wants_larger_shape(plan) { return 0 }
+  is_left_as_it_is = not plan.has_chosen_beard and plan.cut.beard_shape == :full
+  if is_left_as_it_is or not wants_larger_shape(plan) { return 0 }
   weeks_to_grow(0, plan.cut.lengths.at(:beard), :beard)
 }
 

@@ -4,7 +4,7 @@ import time { Date, days_between }
 import ./card { Card }
 import ./code { code_for, code_restores_cut, read_code }
 import ./cut { BeardShape, Cut, Fade, Request, Service, with_beard }
-import ./growth { weeks_for_area, weeks_for_cut, weeks_for_edge }
+import ./growth { wants_larger_shape, weeks_for_area, weeks_for_cut, weeks_for_edge }
 import ./hair_code { hair_code_for, hair_code_restores_record, read_hair_code }
 import ./kit { Kit }
 import ./last_fade { LastFade, showing }
@@ -169,15 +169,24 @@ spec fn is_same_but_for_beard_length(one: Cut, other: Cut) -> Bool {
   one == Cut { ..other, lengths: Lengths { ..other.lengths, beard: one.lengths.beard } }
 }
 
-// Whatever guards the barber has, no tool shortens it, and it adds nothing to the wait.
+// Whatever guards the barber has, no tool shortens it. It adds nothing to the wait, unless he has
+// picked a Goatee or Lined up that's larger than he has.
 pub proof fn unchosen_beard_does_no_harm(order: Order, kit: Kit) {
   require not order.has_chosen_beard
   claim order.plan(kit).beard.tool == :untouched
   claim order.plan(kit).beard.length >= order.today.at(:beard)
-  claim weeks_for_cut(order.plan(kit)) == max(
+
+  spec plan = order.plan(kit)
+  spec for_head = max(
     weeks_for_area(order.today, order.cut.lengths, :top),
-    max(weeks_for_area(order.today, order.cut.lengths, :sides), weeks_for_edge(order.plan(kit))),
+    max(weeks_for_area(order.today, order.cut.lengths, :sides), weeks_for_edge(plan)),
   )
+
+  claim weeks_for_cut(plan) == if order.cut.beard_shape != :full and wants_larger_shape(plan) {
+    max(for_head, (order.today.at(:beard) + 19) / 20)
+  } else {
+    for_head
+  }
 }
 
 // Nor does its code touch the beard that he has next time, whatever the page held till then.

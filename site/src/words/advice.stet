@@ -73,7 +73,7 @@ pub fn edge_shortfall(plan: Plan) -> Phrase? {
   )
 }
 
-// Says that the beard he has chosen has to grow where he has none today, if it does.
+// Says that the beard that he asks for has to grow where he has none today, if it does.
 pub fn shape_shortfall(plan: Plan) -> Phrase? {
   claim (result is none) == is_shape_ready(plan, 0)
 

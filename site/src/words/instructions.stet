@@ -63,7 +63,7 @@ pub fn cautions_for(plan: Plan) -> List<Phrase> {
 }
 
 // Each area and the fade's start are as he asked, with no line or step, no short edge left from his
-// last fade, and no bare part in a beard that he has chosen.
+// last fade, and no bare part in the beard that he asks for.
 spec fn is_just_as_asked(plan: Plan) -> Bool {
   (every area: Area { advice.is_as_asked(plan, area) })
     and is_edge_ready(plan, 0)
