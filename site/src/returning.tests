@@ -125,6 +125,26 @@ test "a man who's back for his next visit only has to check his hair" {
   expect todays_hair(tab) == "45, 10, Mid, 6, 10" and verdict(tab) == long_enough
 }
 
+test "a link says that it assumes the card's cut, on the card's own day and later" {
+  set_time_limit(120s)
+  (days, hair) = each((0, "35, 6, Mid, 0, 10"), (14, "40, 10, Mid, 6, 10"))
+  link = link_from(open_at("Card"))
+  tab = open_blank_tab(browser: "phone")
+  wait(days * 24h)
+  tab.visit(link)
+  expect todays_hair(tab) == hair and verdict(tab) == ""
+  expect tab.texts(css(".desk footer p")) == [
+    "Estimated from your card of 1 March 2027, assuming you've had that cut. "
+      + "If you haven't, change the lengths. Check them, and give your beard.",
+  ]
+
+  tab.click("Türkçe")
+  expect tab.texts(css(".desk footer p")) == [
+    "1 Mart 2027 tarihli karta göre, o kesimi yaptırdığınız varsayılarak tahmin edildi. "
+      + "Yaptırmadıysanız ölçüleri değiştirin. Ölçüleri kontrol edip sakalınızı girin.",
+  ]
+}
+
 test "a link's hair has grown by the whole weeks since its card" {
   (date, hair) = each(
     ("2027-03-07", "35, 6, Mid, 0, 10"),
