@@ -37,3 +37,6 @@ body { background: var(--paper) }
 
 /* Toasts stay above the verdict and Next. */
 .toasts { --toasts-inset: auto 1rem 5rem auto }
+
+/* The line about an estimate is taller, and above that they'd cover a phone's sliders. */
+.shows-estimate .toasts { --toasts-inset: 3.5rem 1rem auto auto }

@@ -3,6 +3,7 @@ import widgets/toasts
 import ./state/easel { BrowserGraphics, Graphics }
 import ./state/language { either }
 import ./state/steps
+import ./state/visit
 import ./views/desk { Desk }
 import ./views/masthead { Masthead }
 import ./views/mirror { Mirror }
@@ -12,7 +13,11 @@ import ./views/timeline { Timeline }
 with Graphics = BrowserGraphics {}
 
 view Page() {
-  <main lang={language.current.name} class.shows-card={steps.current == :card}>
+  <main
+    lang={language.current.name}
+    class.shows-card={steps.current == :card}
+    class.shows-estimate={visit.estimated_from is not none}
+  >
     <Masthead/>
     <section class="stage" aria-label={either("Mirror", "Ayna")}>
       <div class="wall"><Mirror/></div>

@@ -56,6 +56,35 @@ test "a link's notice doesn't cover Next, or the line that asks for today's hair
   expect not notice.overlaps(tab.bounding_box(css(".desk footer")))
 }
 
+test "on a small phone, all of an estimate's line shows, and the sliders and Next can be reached" {
+  set_time_limit(120s)
+  (switches, sliders, next) = each(
+    (0, ["Top", "Sides and back", "Its shortest part", "Beard"], "Next"),
+    (1, ["Üst", "Yanlar ve arka", "En kısa yeri", "Sakal"], "İleri"),
+  )
+
+  tab = open_tab("/?code=F7Z-M22-22Z&h=F752-2TVG-4US")
+  tab.resize(360, 640)
+  for _ in 0..switches { tab.click("Türkçe") }
+  wait(1s)
+  (line, step) = (tab.bounding_box(css(".desk footer p")), tab.bounding_box(css("#step")))
+  expect line.y >= step.y + step.height and line.y + line.height <= 640.0
+  expect not tab.overflows_horizontally(css("html, .desk footer"))
+  expect not tab.bounding_box(css("[data-kind=success]")).overlaps(tab.bounding_box(css(".desk")))
+  for label in sliders {
+    slider = css("input[aria-label='{label}']")
+    tab.hover(slider)
+    box = tab.bounding_box(slider)
+
+    // A step scrolls by whole pixels.
+    expect (box.y - step.y).round() >= 0.0
+      and (step.y + step.height - box.y - box.height).round() >= 0.0
+  }
+
+  tab.click(next)
+  expect tab.count(css(".verdict")) == 1
+}
+
 test "clicking and typing at random never breaks the page" {
   set_time_limit(120s)
   open_tab("/").run_random_steps(80)

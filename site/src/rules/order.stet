@@ -182,11 +182,12 @@ pub proof fn unchosen_beard_does_no_harm(order: Order, kit: Kit) {
     max(weeks_for_area(order.today, order.cut.lengths, :sides), weeks_for_edge(plan)),
   )
 
-  claim weeks_for_cut(plan) == if order.cut.beard_shape != :full and wants_larger_shape(plan) {
-    max(for_head, (order.today.at(:beard) + 19) / 20)
-  } else {
-    for_head
-  }
+  claim weeks_for_cut(plan)
+    == if order.cut.beard_shape != :full and wants_larger_shape(plan) {
+      max(for_head, (order.today.at(:beard) + 19) / 20)
+    } else {
+      for_head
+    }
 }
 
 // Nor does its code touch the beard that he has next time, whatever the page held till then.

@@ -81,7 +81,9 @@ test "a code is restored if its hyphens have become en dashes or no-break spaces
 // A French crop on 1 March 2027, which is the day that a test starts on. It left 35, 6, Mid and 0.
 const crop_hair = "F752-2TVG-4US"
 const buzz_cut = "76Z-223-22J"
-const estimate = "Estimated from your card of 1 March 2027. Check the lengths, and give your beard."
+
+const estimate = "Estimated from your card of 1 March 2027, assuming you've had that cut. "
+  + "If you haven't, change the lengths. Check them, and give your beard."
 
 fn open_shaggy() -> BrowserTab {
   tab = open_tab("/")

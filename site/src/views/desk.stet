@@ -30,8 +30,10 @@ fn request_for_hair() -> Text {
 
   date = names.date_name(card_date)
   either(
-    "Estimated from your card of {date.en}. Check the lengths, and give your beard.",
-    "{date.tr} tarihli karta göre tahmindir. Ölçüleri kontrol edip sakalınızı girin.",
+    "Estimated from your card of {date.en}, assuming you've had that cut. "
+      + "If you haven't, change the lengths. Check them, and give your beard.",
+    "{date.tr} tarihli karta göre, o kesimi yaptırdığınız varsayılarak tahmin edildi. "
+      + "Yaptırmadıysanız ölçüleri değiştirin. Ölçüleri kontrol edip sakalınızı girin.",
   )
 }
 
