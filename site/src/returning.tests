@@ -33,7 +33,7 @@ fn moment(text: Str) -> Moment { time.parse(text) else panic("a test's time is a
 // Opens an address in a new browser. It's early, so that less than a whole day has to count as one.
 fn return_on(date: Str, address: Str) -> BrowserTab {
   // The tab comes first, since a page's clock counts a wait twice if no tab had been opened yet.
-  tab = open_blank_tab(browser: "return")
+  tab = open_blank_tab(browser: "return on {date}")
   wait(moment("{date}T00:30:00Z") - Clock.now())
   tab.visit(address)
   tab
@@ -217,4 +217,104 @@ test "a tab that has been open for a fortnight grows the hair to the day that th
   wait(14 * 24h)
   enter(tab, "F7Z-M22-22Z", hair: "F752-2TVG-4US")
   expect todays_hair(tab) == "40, 10, Mid, 6, 10"
+}
+
+fn top_line_of(tab: BrowserTab) -> Text {
+  go_to(tab, "Card")
+  tab.texts(css(".card-text li"))[0]
+}
+
+type Habit = follows_link | types_codes | reloads
+
+// Comes back with the card that `last` has, in a new browser.
+fn come_back(last: BrowserTab, date: Str, habit: Habit = :follows_link) -> BrowserTab {
+  if habit == :reloads { last.reload() }
+  link = link_from(last)
+  if habit != :types_codes { return return_on(date, link) }
+  (cut_code, hair_code) = link.replace("/?code=", "").cut_text("&h=")
+  tab = return_on(date, "/")
+  enter(tab, cut_code, hair: hair_code else "")
+  tab
+}
+
+// Picks an Undercut on 1 March, and keeps each Next visit up to 26 April.
+fn grow_undercut(habit: Habit = :follows_link) -> BrowserTab {
+  var tab = open_at("Style")
+  pick(tab, :undercut)
+  card = card_of(tab)
+  expect card[card.size - 3..]
+    == ["Long enough on: 10 May 2027", "Code: S5Z-UE2-222", "Hair code: M563-2TVG-4Z2"]
+  visits = [("03-15", 65, 9), ("03-29", 70, 7), ("04-12", 75, 5), ("04-26", 80, 4)]
+  for (day, top, weeks) in visits {
+    tab = come_back(tab, "2027-{day}", habit: habit)
+    expect todays_hair(tab) == "{top}, 6, None, 10"
+    tab.click("Next")
+    expect verdict(tab) == "This cut needs {weeks} weeks of growth"
+    expect top_line_of(tab) == "Top: Don't shorten ({top} mm), swept back"
+  }
+
+  tab
+}
+
+test "a man who keeps every Next visit is long enough on the day that his first card said" {
+  set_time_limit(240s)
+  habit = each(Habit.all)
+  tab = come_back(grow_undercut(habit: habit), "2027-05-10", habit: habit)
+  expect todays_hair(tab) == "90, 6, None, 10"
+  tab.click("Next")
+  expect verdict(tab) == long_enough
+  expect top_line_of(tab) == "Top: Scissors, leaving 90 mm, swept back"
+}
+
+test "moving Today's top or cutting it ends its estimate, and moving the sides doesn't" {
+  set_time_limit(240s)
+  tab = grow_undercut()
+  (step, slider, lengths, top_line, top) = each(
+    ("Today", "Top", [75.0, 80.0], "Don't shorten (80 mm)", 80),
+    ("Hair", "Top", [80.0, 80.0], "Scissors, leaving 80 mm", 80),
+    ("Today", "Sides and back", [10.0, 10.0], "Don't shorten (80 mm)", 90),
+  )
+
+  go_to(tab, step)
+  for length in lengths { slide(tab, slider, length) }
+  expect top_line_of(tab) == "Top: {top_line}, swept back"
+  expect todays_hair(come_back(tab, "2027-05-10")) == "{top}, 6, None, 10"
+}
+
+test "a Slick back is long enough on its day too, with a visit every five weeks" {
+  set_time_limit(120s)
+  var tab = open_at("Style")
+  pick(tab, :slick_back)
+  for (day, top) in [("04-05", 75), ("05-10", 90), ("06-14", 100), ("07-19", 120)] {
+    tab = come_back(tab, "2027-{day}")
+    expect todays_hair(tab).starts_with("{top}, ")
+    tab.click("Next")
+    expect (verdict(tab) == long_enough) == (day == "07-19")
+  }
+}
+
+test "sides that aren't shortened keep their estimate, while a top that's cut doesn't" {
+  set_time_limit(120s)
+  var tab = open_tab("/")
+  slide(tab, "Top", 100.0)
+  slide(tab, "Sides and back", 80.0)
+  go_to(tab, "Hair")
+  slide(tab, "Top", 100.0)
+  slide(tab, "Sides and back", 100.0)
+  expect card_of(tab).has("Code: TTZ-M22-22K")
+  for (day, hair) in [("03-15", "100, 80, Mid, 6, 10"), ("03-29", "100, 90, Mid, 6, 10")] {
+    tab = come_back(tab, "2027-{day}")
+    expect todays_hair(tab) == hair
+    tab.click("Next")
+  }
+}
+
+test "a new customer's card has nothing of the last one's estimate" {
+  set_time_limit(120s)
+  tab = return_on("2027-03-15", "/?code=S5Z-UE2-222&h=M563-2TVG-4Z2")
+  tab.click("New customer")
+  tab.click("Start again")
+  tab.click("Next")
+  pick(tab, :undercut)
+  expect card_of(tab).last() == "Hair code: M563-2TVG-JF4"
 }
