@@ -10,7 +10,7 @@ import ./kit { Kit }
 import ./last_fade { LastFade, showing }
 import ./length { Area, Lengths, Notch }
 import ./plan { Plan }
-import ./regrowth { Scalp, record_of, wait_regrows_enough }
+import ./regrowth { HairRecord, Scalp, record_of, wait_regrows_enough }
 
 // Only this file can change an Order, so the claims hold whatever the page does.
 pub type Order {
@@ -237,6 +237,28 @@ spec fn with_scalp(order: Order, scalp: Scalp) -> Order {
   var changed = order
   changed.set_scalp(scalp)
   changed
+}
+
+// The card that he makes on the day that he's back with a hair code, if he moves no slider in
+// Today.
+spec fn card_on_return(record: HairRecord, visit: Date, order: Order, kit: Kit) -> Card {
+  Card { plan: with_scalp(order, record.grown_to(visit)).plan(kit), date: visit }
+}
+
+// A visit that leaves his top alone costs it nothing, if it comes after a whole number of weeks.
+pub proof fn rounding_never_adds_up(
+  record: HairRecord,
+  visit: Date,
+  day: Date,
+  order: Order,
+  kit: Kit,
+) {
+  require days_between(record.date, visit) >= 0 and days_between(visit, day) >= 0
+  require days_between(record.date, visit) % 7 == 0
+  require card_on_return(record, visit, order, kit).plan.top.tool == :untouched
+
+  spec later = record_of(card_on_return(record, visit, order, kit)).grown_to(day)
+  claim later.top == record.grown_to(day).top
 }
 
 spec fn has_hair_for_cut(plan: Plan) -> Bool {
