@@ -40,6 +40,12 @@ pub fn read_code(typed: Str) -> Request {
 
 // Reads either kind of code in either case, and takes no notice of dashes and spaces.
 pub fn read_digits(typed: Str, size: Int) -> List<Digit> {
+  spec read = symbols_in(typed)
+  claim succeeds == (read.size == size and every symbol in read { digit_of(symbol) is not none })
+  claim if succeeds {
+    result.size == size and every i in 0..size { digit_of(read[i]) == result[i] }
+  }
+
   symbols = symbols_in(typed)
   if symbols.size != size { fail CodeProblem.wrong_size }
   var digits = List<Digit>()

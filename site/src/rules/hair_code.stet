@@ -1,101 +1,154 @@
-// The card's second code, which holds its date and what its cut leaves, in eleven characters.
-// That's two more than a cut's code has, so one slip can't turn either kind into the other.
+// The card's second code, which holds its date and what its cut leaves, in eleven characters, or
+// thirteen if it has remainders to keep. Each size is two more than the last, from the cut's code
+// up, so one slip can't turn one kind into another.
 //
 // Cards are kept for years, so the order of the digits and the way that each is worked out must
 // never change.
 import time { Date, DayNumber }
 import ./code {
   CodeProblem, Digit, alphabet, base, digit_of, is_symbol, read_digits, symbol_reads_back,
+  symbols_in,
 }
 import ./cut { Fade }
 import ./last_fade { LastFade }
-import ./length { Notch }
+import ./length { Notch, Remainder, Remainders }
 import ./regrowth { HairRecord, Scalp }
 
-const code_size = 11
+const short_size = 11
+const long_size = 13
+
+// A short code's third digit is a fade's height, which is less than this. A long code adds this to
+// its third, fourth and fifth, so it can't pass for a short one whichever two characters it loses.
+const long_mark = 5
 
 // Days are counted from the first of the year 0, so that any date has a code.
 const first_day = -719_528
 
 // Writes a code such as "F752-2TVG-4US".
 pub fn hair_code_for(record: HairRecord) -> Text {
-  claim result.size == 13 and result[4] == '-' and result[9] == '-'
-  claim every i in 0..code_size { result[i + i / 4] == alphabet[digits_of(record)[i]] }
+  claim result.size == if record.left.remainders == Remainders {} { 13 } else { 15 }
+  claim spells(result, digits_of(record))
 
   digits = digits_of(record)
   var code = ""
-  for i in 0..code_size {
-    invariant code.size == i + max(0, i - 1) / 4
+  for i, digit in digits {
+    invariant code.size == i + min(max(0, i - 1) / 4, 2)
 
     if i == 4 or i == 8 { code.push('-') }
-    code.push(alphabet[digits[i]])
+    code.push(alphabet[digit])
   }
 
   code
 }
 
 pub fn read_hair_code(typed: Str) -> HairRecord {
-  record_in(read_digits(typed, code_size)) else fail CodeProblem.mistyped
+  size = if symbols_in(typed).size == long_size { long_size } else { short_size }
+  record_in(read_digits(typed, size)) else fail CodeProblem.mistyped
 }
 
-fn digits_of(record: HairRecord) -> [Digit; code_size] {
+fn digits_of(record: HairRecord) -> List<Digit> {
   (left, days) = (record.left, record.date.day_number() - first_day)
-  var digits: [Digit; code_size] = [
-    left.top,
-    left.sides,
-    Int(left.fade?.height else :off),
+  (height, kept) = (Int(left.fade?.height else :off), left.remainders)
+  middle: List<Digit> = if kept == Remainders {} {
+    [height]
+  } else {
+    [long_mark + height, long_mark + kept.top, long_mark + kept.sides]
+  }
+
+  var digits: List<Digit> = [left.top, left.sides]
+  digits.extend(middle)
+  digits.extend([
     left.fade?.edge else 0,
     days / (base * base * base * base),
     days / (base * base * base) % base,
     days / (base * base) % base,
     days / base % base,
     days % base,
-    0,
-    0,
-  ]
+  ])
 
-  (digits[9], digits[10]) = check_digits(digits)
-  digits
+  (plain, weighted) = check_digits(digits)
+  digits + [plain, weighted]
 }
 
 fn record_in(digits: [Digit]) -> HairRecord? {
-  require digits.size == code_size
+  require digits.size == short_size or digits.size == long_size
 
-  if (digits[9], digits[10]) != check_digits(digits) { return none }
+  end = digits.size - 2
+  if (digits[end], digits[end + 1]) != check_digits(digits[..end]) { return none }
   (top, sides) = (try Notch.of(digits[0]), try Notch.of(digits[1]))
-  (height, edge) = (try Fade.all.get(digits[2]), try Notch.of(digits[3]))
+  (height, remainders) = try read_middle(digits[2..end - 6])
+  edge = try Notch.of(digits[end - 6])
   is_possible = if height == :off { edge == 0 } else { edge < sides }
-  if not is_possible { return none }
+  if not is_possible or not remainders.suit(top, sides) { return none }
   fade = if height == :off { none } else { some(LastFade { height, edge }) }
-  days = (((digits[4] * base + digits[5]) * base + digits[6]) * base + digits[7]) * base + digits[8]
+  d = digits[end - 5..end]
+  days = (((d[0] * base + d[1]) * base + d[2]) * base + d[3]) * base + d[4]
   date = Date.from_day_number(try DayNumber.of(days + first_day))
-  HairRecord { date, left: Scalp { top, sides, fade } }
+  HairRecord { date, left: Scalp { top, sides, fade, remainders } }
+}
+
+// Reads the one digit or the three that come between the sides and the edge.
+fn read_middle(digits: [Digit]) -> (Fade, Remainders)? {
+  [height, top, sides] = digits else return (try Fade.all.get(digits[0]), Remainders {})
+  kept = Remainders {
+    top: try Remainder.of(top - long_mark),
+    sides: try Remainder.of(sides - long_mark),
+  }
+
+  if kept == Remainders {} { return none }
+  (try Fade.all.get(height - long_mark), kept)
 }
 
 // The base is prime, so no change to one or two characters, such as a swap, leaves both of these
 // right.
-fn check_digits(d: [Digit]) -> (Digit, Digit) {
-  require d.size == code_size
+fn check_digits(digits: [Digit]) -> (Digit, Digit) {
+  var plain: Digit = 0, weighted: Digit = 0
+  for i, digit in digits {
+    plain = (plain + digit) % base
+    weighted = (weighted + (i + 1) * digit) % base
+  }
 
-  plain = d[0] + d[1] + d[2] + d[3] + d[4] + d[5] + d[6] + d[7] + d[8]
-  weighted =
-    d[0] + 2 * d[1] + 3 * d[2] + 4 * d[3] + 5 * d[4] + 6 * d[5] + 7 * d[6] + 8 * d[7] + 9 * d[8]
-  (plain % base, weighted % base)
+  (plain, weighted)
 }
 
 proof fn digits_restore_record(record: HairRecord) { claim record_in(digits_of(record)) == record }
 
-pub proof fn hair_code_restores_record(record: HairRecord) {
-  claim read_hair_code(hair_code_for(record)) returns restored and restored == record
+// Whether a code has a symbol for each of these digits, and a hyphen after the fourth and the
+// eighth.
+spec fn spells(code: Str, digits: [Digit]) -> Bool {
+  code.size == digits.size + 2
+    and code[4] == '-'
+    and code[9] == '-'
+    and every i, digit in digits { code[i + min(i / 4, 2)] == alphabet[digit] }
+}
 
-  digits_restore_record(record)
-  digits = digits_of(record)
+proof fn spelling_reads_back(code: Str, digits: [Digit]) {
+  require digits.size == short_size or digits.size == long_size
+  require spells(code, digits)
+  claim symbols_in(code).size == digits.size
+  claim read_digits(code, digits.size) returns found and found == digits
+
   prove every digit in digits {
     is_symbol(alphabet[digit]) and digit_of(alphabet[digit]) == digit
   } by {
     symbol_reads_back(digit)
   }
 
-  prove hair_code_for(record).bytes.filter(is_symbol) == digits.map(digit => alphabet[digit])
-  prove read_digits(hair_code_for(record), code_size) returns found and found == digits
+  spec symbols = digits.map(digit => alphabet[digit])
+  spec groups = (symbols[..4], symbols[4..8], symbols[8..])
+  prove code.bytes == groups.0 + ['-'] + groups.1 + ['-'] + groups.2
+  prove groups.0.filter(is_symbol) == groups.0
+  prove groups.1.filter(is_symbol) == groups.1
+  prove groups.2.filter(is_symbol) == groups.2
+  prove code.bytes.filter(is_symbol) == groups.0 + groups.1 + groups.2
+  prove code.bytes.filter(is_symbol) == symbols
+  prove code.bytes.all(byte => byte < 128)
+  prove symbols_in(code) == symbols
+}
+
+pub proof fn hair_code_restores_record(record: HairRecord) {
+  claim read_hair_code(hair_code_for(record)) returns restored and restored == record
+
+  digits_restore_record(record)
+  spelling_reads_back(hair_code_for(record), digits_of(record))
 }

@@ -15,6 +15,21 @@ test "a hair code that's on a card today will always mean the same hair" {
   expect read_hair_code("F752-2TVG-4US") == french_crop_on("2027-03-01")
 }
 
+// This too. It keeps 84 and 9 mm, so the digits are 22 5, 5+4 5+8 5+6, 1, 0 24 26 14 2. Their sums
+// are 127 and 760, which leave 3 and 16.
+test "a long hair code will always mean the same hair too" {
+  left = Scalp {
+    top: notch_at(80.0),
+    sides: notch_at(6.0),
+    fade: LastFade { height: :high, edge: notch_at(0.5) },
+    remainders: Remainders { top: 8, sides: 6 },
+  }
+
+  record = HairRecord { date: day("2027-03-01"), left }
+  expect hair_code_for(record) == "R7BF-D32T-VG45J"
+  expect read_hair_code("R7BF-D32T-VG45J") == record
+}
+
 test "the first and the last date have a hair code" {
   record = french_crop_on(each("0000-01-01", "9999-12-31"))
   expect read_hair_code(hair_code_for(record)) == record
@@ -28,7 +43,7 @@ test "a hair code is read as leniently as a cut's" (record: HairRecord) {
 
 test "one wrong or missing character is always noticed" (record: HairRecord) {
   symbols = hair_code_for(record).replace("-", "").into_bytes()
-  for i in 0..code_size {
+  for i in 0..symbols.size {
     expect read_hair_code(concat([symbols[..i], symbols[i + 1..]]).utf8_lossy()) fails :wrong_size
     for symbol in "{alphabet}0O1IL".bytes {
       if symbol == symbols[i] { continue }
@@ -41,7 +56,7 @@ test "one wrong or missing character is always noticed" (record: HairRecord) {
 
 test "two characters that have changed places are always noticed" (record: HairRecord) {
   symbols = hair_code_for(record).replace("-", "").into_bytes()
-  for i in 0..code_size {
+  for i in 0..symbols.size {
     for j in 0..i {
       if symbols[i] == symbols[j] { continue }
       var typed = copy symbols
@@ -56,10 +71,34 @@ test "neither code is taken for the other" (record: HairRecord, request: Request
   expect read_hair_code(code_for(request)) fails :wrong_size
 }
 
-test "digits with the right checks are read only if some card could have them" (
-  drawn: [Digit; code_size],
+test "a long code that has lost any two characters isn't taken for a short one" (
+  record: HairRecord,
 ) {
-  var digits = drawn
-  (digits[9], digits[10]) = check_digits(digits)
-  if record_in(digits) is some(record) { expect digits_of(record) == digits }
+  symbols = hair_code_for(record).replace("-", "").into_bytes()
+  for i in 0..symbols.size {
+    for j in 0..i {
+      typed = concat([symbols[..j], symbols[j + 1..i], symbols[i + 1..]]).utf8_lossy()
+      expect read_hair_code(typed) fails CodeProblem
+
+      // That doesn't rest on the check digits, which would let one in a thousand through.
+      expect symbols.size == short_size or read_middle(read_digits(typed, short_size)[2..3]) is none
+    }
+  }
+}
+
+test "digits with the right checks are read only if some card could have them" (
+  record: HairRecord,
+  changes: List<(u8, Digit)>,
+  drawn: [Digit; 9],
+) {
+  // Digits that are drawn at random seldom come near a long code.
+  var changed = digits_of(record)
+  changed.truncate(changed.size - 2)
+  for (place, digit) in changes { changed[Int(place) % changed.size] = digit }
+
+  for unchecked in [changed[..], drawn[..]] {
+    (plain, weighted) = check_digits(unchecked)
+    digits = unchecked + [plain, weighted]
+    if record_in(digits) is some(read) { expect digits_of(read) == digits }
+  }
 }

@@ -4,12 +4,13 @@ import ./card { Card }
 import ./cut { Cut }
 import ./growth { needed_at_edge, weekly_growth, weeks_for_cut }
 import ./last_fade { LastFade, showing }
-import ./length { Area, Notch, length_of, notch_within }
+import ./length { Area, Notch, Remainders, length_of, notch_within }
 import ./look { Spot, length_at }
 import ./plan { Plan }
 
 // Today's hair without the beard, which men shave at home.
-pub data Scalp { top: Notch, sides: Notch, fade: LastFade? } where showing(fade, sides) == fade
+pub data Scalp { top: Notch, sides: Notch, fade: LastFade?, remainders: Remainders = Remainders {} }
+  where showing(fade, sides) == fade and remainders.suit(top, sides)
 
 // What a hair code holds.
 pub data HairRecord { date: Date, left: Scalp }

@@ -67,7 +67,7 @@ table cut_explanation(problem: CodeProblem) -> Text {
 }
 
 table hair_explanation(problem: CodeProblem) -> Text {
-  :wrong_size => either("A hair code has eleven letters and digits.", "Saç kodu on bir harf ve rakamdan oluşur.")
+  :wrong_size => either("A hair code has eleven or thirteen letters and digits.", "Saç kodu on bir ya da on üç harf ve rakamdan oluşur.")
   :mistyped   => either("That isn't a hair code. Check each character.", "Saç kodu hatalı. Karakterleri kontrol edin.")
 }
 

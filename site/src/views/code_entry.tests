@@ -110,7 +110,8 @@ test "the dialog says which code is wrong, and changes nothing" {
   (cut, hair, faults) = each(
     (buzz_cut, "F852-2TVG-4US", "That isn't a hair code. Check each character."),
     (buzz_cut, "F572-2TVG-4US", "That isn't a hair code. Check each character."),
-    (buzz_cut, "F752-2TV-4US", "A hair code has eleven letters and digits."),
+    (buzz_cut, "F752-2TV-4US", "A hair code has eleven or thirteen letters and digits."),
+    (buzz_cut, "R7BF-D32T-VG4", "That isn't a hair code. Check each character."),
     ("76Z-223-22K", crop_hair, "That isn't a code. Check each character."),
     ("", crop_hair, "A code has nine letters and digits."),
     (
