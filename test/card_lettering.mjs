@@ -120,6 +120,15 @@ test("the picture has the caution for a beard that's larger than today's", () =>
     ]);
   }));
 
+test("a long hair code is legible", () =>
+  inChromium(async browser => {
+    // This is 84 mm on top and 9 mm on the sides, for a Slick back that shortens neither.
+    const [code, hairCode] = ["VFZ-2E2-22J", "R7BF-D32T-VG45J"];
+    const tab = await browser.open(`/?code=${code}&h=${hairCode}`, noteLettering, withoutWebGL);
+    await tab.click("Next", "Card");
+    assert.deepEqual((await readCard(tab, code)).large.slice(-3), [code, "Saç kodu", hairCode]);
+  }));
+
 test("an open card drops a guard that the barber unticks in another tab", () =>
   inChromium(async browser => {
     const tab = await browser.open(`/?code=${sample}`, noteLettering, withoutWebGL);

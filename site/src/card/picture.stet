@@ -172,14 +172,9 @@ fn paint_codes(pen: CanvasRenderingContext2D, card: Card, top: F64) -> F64 {
   fill_band(pen, wall, top, bottom)
   for_next_time = phrase("Your code for next time", "Gelecek sefer için kod")
   paint_code(pen, for_next_time, code_for(card.plan.request()), code_type, top)
-  hair_type = Lettering { ..code_type, size: 64.0 }
-  paint_code(
-    pen,
-    phrase("Hair code", "Saç kodu"),
-    hair_code_for(record_of(card)),
-    hair_type,
-    top + 110.0,
-  )
+  hair_code = hair_code_for(record_of(card))
+  hair_type = Lettering { ..code_type, size: if hair_code.size > 13 { 58.0 } else { 64.0 } }
+  paint_code(pen, phrase("Hair code", "Saç kodu"), hair_code, hair_type, top + 110.0)
   bottom
 }
 

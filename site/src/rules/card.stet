@@ -1,9 +1,12 @@
 // A card is a plan and a date, and says when to come back.
 import time { Date, days_between }
 import ./growth { weeks_for_cut }
+import ./length { Remainders }
 import ./plan { Plan }
 
-pub data Card { plan: Plan, date: Date }
+// The remainders are for its hair code alone. All else goes by the plan's lengths.
+pub data Card { plan: Plan, date: Date, remainders: Remainders = Remainders {} }
+  where remainders.suit(plan.today.top, plan.today.sides)
 
 // The closer a fade starts, the sooner it grows out.
 pub fn Card.next_visit(self) -> Date {

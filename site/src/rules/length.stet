@@ -16,7 +16,7 @@ pub const last_notch = 29
 pub type Notch = Int where 0 <= it <= last_notch
 
 pub fn length_of(notch: Notch) -> Length {
-  claim result <= 1500
+  claim result <= 1500 and result % 5 == 0
 
   scale[notch]
 }
@@ -53,7 +53,17 @@ fn can_remain(notch: Notch, remainder: Remainder) -> Bool {
   remainder == 0 or (notch < last_notch and unrounded(notch, remainder) < length_of(notch + 1))
 }
 
+// Nothing is kept of hair that's past the end of the scale, since any card would have that cut.
+pub fn remainder_of(length: Int) -> Remainder {
+  require length >= 0 and length % 5 == 0
+  claim can_remain(notch_within(length), result)
+  claim unrounded(notch_within(length), result) == min(length, 1500)
+
+  (min(length, length_of(last_notch)) - length_of(notch_within(length))) / 5
+}
+
 pub data Remainders { top: Remainder = 0, sides: Remainder = 0 }
+pub Remainders is Json
 
 // Whether rounding could have left these over from a top and sides at those notches.
 pub fn Remainders.suit(self, top: Notch, sides: Notch) -> Bool {

@@ -8,7 +8,7 @@ import ./growth { wants_larger_shape, weeks_for_area, weeks_for_cut, weeks_for_e
 import ./hair_code { hair_code_for, hair_code_restores_record, read_hair_code }
 import ./kit { Kit }
 import ./last_fade { LastFade, showing }
-import ./length { Area, Lengths, Notch }
+import ./length { Area, Lengths, Notch, Remainders }
 import ./plan { Plan }
 import ./regrowth { HairRecord, Scalp, record_of, wait_regrows_enough }
 
@@ -18,12 +18,15 @@ pub type Order {
   pub readonly last_fade: LastFade? = none,
   // The shape that his beard has today. It's kept while he has no beard.
   pub readonly shape_today: BeardShape = :full,
+  // What rounding took off a hair code's top and sides, each until he moves its slider in Today.
+  remainders: Remainders = Remainders {},
   pub readonly cut: Cut,
   has_chosen_beard: Bool,
 }
   // Until he chooses a length, the beard's follows today's.
   claim @has_chosen_beard or @cut.lengths.beard == @today.beard
   claim if @last_fade is some(last) { last.edge <= @today.sides }
+  claim @remainders.suit(@today.top, @today.sides)
 
 pub Order is Json
 
@@ -31,6 +34,7 @@ pub Order is Json
 pub fn Order.new(today: Lengths, cut: Cut) -> Order {
   claim result.today == today and is_same_but_for_beard_length(result.cut, cut)
   claim not result.has_chosen_beard and result.last_fade is none and result.shape_today == :full
+  claim result.remainders == Remainders {}
 
   Order { today, cut: with_beard(cut, today.beard), has_chosen_beard: false }
 }
@@ -41,11 +45,17 @@ pub fn Order.set_today(edit self, area: Area, notch: Notch) {
   claim is_same_but_for_beard_length(@cut, old @cut)
   claim if @has_chosen_beard { @cut == old @cut }
 
+  // The length that he sets takes the place of that area's estimate, and of no other.
+  claim @remainders.top == if area == :top { 0 } else { old @remainders.top }
+  claim @remainders.sides == if area == :sides { 0 } else { old @remainders.sides }
+
   // The sides push the edge down, and never pull it up.
   claim @last_fade?.height == (old @last_fade)?.height
   claim if old @last_fade is some(last) { @last_fade?.edge == min(last.edge, @today.sides) }
 
   @today.set(area, notch)
+  if area == :top { @remainders.top = 0 }
+  if area == :sides { @remainders.sides = 0 }
   if not @has_chosen_beard { @cut.lengths.beard = @today.beard }
   if edit @last_fade is some(last) { last.edge = min(last.edge, @today.sides) }
 }
@@ -80,12 +90,14 @@ pub fn Order.set_shape_today(edit self, shape: BeardShape) {
 // Takes all of today's hair but the beard, as from a hair code.
 pub fn Order.set_scalp(edit self, scalp: Scalp) {
   claim @today == Lengths { top: scalp.top, sides: scalp.sides, beard: old @today.beard }
-  claim @last_fade == scalp.fade and @shape_today == old @shape_today
+  claim @last_fade == scalp.fade and @remainders == scalp.remainders
+  claim @shape_today == old @shape_today
   claim @cut == old @cut and @has_chosen_beard == old @has_chosen_beard
 
   @today.top = scalp.top
   @today.sides = scalp.sides
   @last_fade = scalp.fade
+  @remainders = scalp.remainders
 }
 
 // Giving the beard a length chooses it, even if that's today's.
@@ -153,10 +165,15 @@ pub fn Order.plan(self, kit: Kit) -> Plan {
   )
 }
 
+pub fn Order.card(self, kit: Kit, date: Date) -> Card {
+  Card { plan: @plan(kit), date, remainders: @remainders }
+}
+
 spec fn has_same_hair(one: Order, other: Order) -> Bool {
   one.today == other.today
     and one.last_fade == other.last_fade
     and one.shape_today == other.shape_today
+    and one.remainders == other.remainders
 }
 
 spec fn is_set(before: Lengths, after: Lengths, area: Area, notch: Notch) -> Bool {
@@ -207,8 +224,8 @@ spec fn restored(order: Order, request: Request) -> Order {
 
 // Saying what shape his beard has changes neither the cut that he has asked for nor either code.
 pub proof fn shape_today_changes_no_code(order: Order, shape: BeardShape, kit: Kit, date: Date) {
-  spec before = Card { plan: order.plan(kit), date }
-  spec after = Card { plan: with_shape_today(order, shape).plan(kit), date }
+  spec before = order.card(kit, date)
+  spec after = with_shape_today(order, shape).card(kit, date)
   claim after.plan.request() == before.plan.request()
   claim code_for(after.plan.request()) == code_for(before.plan.request())
   claim hair_code_for(record_of(after)) == hair_code_for(record_of(before))
@@ -242,7 +259,7 @@ spec fn with_scalp(order: Order, scalp: Scalp) -> Order {
 // The card that he makes on the day that he's back with a hair code, if he moves no slider in
 // Today.
 spec fn card_on_return(record: HairRecord, visit: Date, order: Order, kit: Kit) -> Card {
-  Card { plan: with_scalp(order, record.grown_to(visit)).plan(kit), date: visit }
+  with_scalp(order, record.grown_to(visit)).card(kit, visit)
 }
 
 // A visit that leaves his top alone costs it nothing, if it comes after a whole number of weeks.
@@ -259,6 +276,37 @@ pub proof fn rounding_never_adds_up(
 
   spec later = record_of(card_on_return(record, visit, order, kit)).grown_to(day)
   claim later.top == record.grown_to(day).top
+
+  // So that holds however many such visits he makes.
+  claim later.top_length() == record.grown_to(day).top_length()
+}
+
+// Nor does a visit ever add length, whenever it comes and whatever is cut.
+pub proof fn visit_adds_no_length(
+  record: HairRecord,
+  visit: Date,
+  day: Date,
+  order: Order,
+  kit: Kit,
+) {
+  require days_between(record.date, visit) >= 0 and days_between(visit, day) >= 0
+
+  spec later = record_of(card_on_return(record, visit, order, kit)).grown_to(day)
+  spec growth = 30 * (days_between(record.date, day) / 7)
+  claim later.top_length() <= record.left.top_length() + growth
+  claim later.sides_length() <= record.left.sides_length() + growth
+  claim later.shortest() <= record.left.shortest() + growth
+
+  spec (back, card) = (record.grown_to(visit), card_on_return(record, visit, order, kit))
+  spec (first, rest) = (days_between(record.date, visit) / 7, days_between(visit, day) / 7)
+  spec left = record_of(card).left
+  prove 30 * first + 30 * rest <= growth
+  prove back.sides_length() <= record.left.sides_length() + 30 * first
+  prove back.shortest() <= record.left.shortest() + 30 * first
+  prove left.sides_length() <= back.sides_length()
+  prove left.shortest() <= back.shortest()
+  prove later.sides_length() <= left.sides_length() + 30 * rest
+  prove later.shortest() <= left.shortest() + 30 * rest
 }
 
 spec fn has_hair_for_cut(plan: Plan) -> Bool {

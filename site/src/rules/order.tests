@@ -34,13 +34,15 @@ test "over any run of visits, the top loses nothing to rounding, and no estimate
 ) {
   var order = first, date = day("2027-03-01")
   var head = Head {
-    top: order.today.at(:top),
-    sides: order.today.at(:sides),
+    top: order.today.at(:top) + 5 * order.remainders.top,
+    sides: order.today.at(:sides) + 5 * order.remainders.sides,
     shortest: shortest_on_sides(order),
   }
 
+  if order.plan(kit).last_fade is none { head.shortest = head.sides }
+
   for next in returns {
-    card = Card { plan: order.plan(kit), date }
+    card = order.card(kit, date)
     head.cut(card.plan)
     head.grow(next.days / 7)
     date = date.plus_days(next.days) else panic("it's still 2028 at the latest")

@@ -4,7 +4,7 @@ import ./card { Card }
 import ./cut { Cut }
 import ./growth { needed_at_edge, weekly_growth, weeks_for_cut }
 import ./last_fade { LastFade, showing }
-import ./length { Area, Notch, Remainders, length_of, notch_within }
+import ./length { Area, Notch, Remainders, length_of, notch_within, remainder_of, unrounded }
 import ./look { Spot, length_at }
 import ./plan { Plan }
 
@@ -12,15 +12,33 @@ import ./plan { Plan }
 pub data Scalp { top: Notch, sides: Notch, fade: LastFade?, remainders: Remainders = Remainders {} }
   where showing(fade, sides) == fade and remainders.suit(top, sides)
 
+// These are the estimates from before rounding.
+pub fn Scalp.top_length(self) -> Int { unrounded(@top, @remainders.top) }
+pub fn Scalp.sides_length(self) -> Int { unrounded(@sides, @remainders.sides) }
+
+// The shortest hair anywhere on the sides.
+pub fn Scalp.shortest(self) -> Int {
+  if @fade is some(last) { length_of(last.edge) } else { @sides_length() }
+}
+
 // What a hair code holds.
 pub data HairRecord { date: Date, left: Scalp }
 
 pub fn record_of(card: Card) -> HairRecord {
-  HairRecord { date: card.date, left: left_by(card.plan) }
+  HairRecord { date: card.date, left: left_by(card.plan, card.remainders) }
 }
 
-fn left_by(plan: Plan) -> Scalp {
+fn left_by(plan: Plan, estimated: Remainders) -> Scalp {
+  require estimated.suit(plan.today.top, plan.today.sides)
   claim length_of(result.top) == plan.top.length
+
+  // Only an area that isn't shortened keeps its estimate, and sides under a lower fade don't.
+  spec is_under_lower_fade = plan.last_fade is some(last)
+    and not plan.fade.is_empty()
+    and plan.cut.fade.head < last.height.head
+  claim result.remainders.top == if plan.top.tool == :untouched { estimated.top } else { 0 }
+  claim result.remainders.sides
+    == if plan.sides.tool == :untouched and not is_under_lower_fade { estimated.sides } else { 0 }
 
   // With no last fade, it's just what the barber is told to cut.
   claim if plan.last_fade is none {
@@ -43,14 +61,20 @@ fn left_by(plan: Plan) -> Scalp {
     fade = LastFade { height: plan.cut.fade, edge }
   }
 
-  Scalp { top, sides, fade: showing(fade, sides) }
+  are_sides_left = plan.sides.tool == :untouched and sides == plan.today.sides
+  remainders = Remainders {
+    top: if plan.top.tool == :untouched { estimated.top } else { 0 },
+    sides: if are_sides_left { estimated.sides } else { 0 },
+  }
+
+  Scalp { top, sides, fade: showing(fade, sides), remainders }
 }
 
 // His hair on a later day, if it hasn't been cut since. Only whole weeks count.
 pub fn HairRecord.grown_to(self, day: Date) -> Scalp {
   spec growth = 30 * (max(0, days_between(@date, day)) / 7)
-  claim is_rounded_down(result.top, length_of(@left.top) + growth)
-  claim is_rounded_down(result.sides, length_of(@left.sides) + growth)
+  claim is_rounded_down(result.top, @left.top_length() + growth)
+  claim is_rounded_down(result.sides, @left.sides_length() + growth)
   claim result.fade is none or result.fade?.height == @left.fade?.height
 
   // An edge that has caught up with the sides leaves no fade.
@@ -58,33 +82,58 @@ pub fn HairRecord.grown_to(self, day: Date) -> Scalp {
     is_rounded_down(result.fade?.edge else result.sides, length_of(last.edge) + growth)
   }
 
+  // Nothing is lost to rounding, up to the end of the scale.
+  claim result.top_length() == min(@left.top_length() + growth, 1500)
+  claim if result.fade is none {
+    result.sides_length() == min(@left.shortest() + growth, 1500)
+  }
+
+  claim if result.fade is not none {
+    result.sides_length() == min(@left.sides_length() + growth, 1500)
+  }
+
   weeks = max(0, days_between(@date, day)) / 7
-  sides = grown(@left.sides, :sides, weeks)
-  fade = @left.fade.map(last => LastFade { ..last, edge: grown(last.edge, :sides, weeks) })
-  Scalp { top: grown(@left.top, :top, weeks), sides, fade: showing(fade, sides) }
+  top = grown(@left.top_length(), :top, weeks)
+  sides = grown(@left.sides_length(), :sides, weeks)
+  edge = grown(@left.shortest(), :sides, weeks)
+  regrown = @left.fade.map(last => LastFade { ..last, edge: notch_within(edge) })
+  fade = showing(regrown, notch_within(sides))
+
+  // Sides with no fade are given by their shortest part, which is still where the edge was.
+  remainders = Remainders {
+    top: remainder_of(top),
+    sides: remainder_of(if fade is none { edge } else { sides }),
+  }
+
+  Scalp { top: notch_within(top), sides: notch_within(sides), fade, remainders }
 }
 
 spec fn is_rounded_down(notch: Notch, length: Int) -> Bool {
   every other: Notch { (other <= notch) == (length_of(other) <= length) }
 }
 
-fn grown(notch: Notch, area: Area, weeks: Int) -> Notch {
-  notch_within(length_of(notch) + weeks * weekly_growth(area))
-}
+fn grown(length: Int, area: Area, weeks: Int) -> Int { length + weeks * weekly_growth(area) }
 
 // No length is longer than the cut left at any spot that it stands for, plus the growth since. The
 // top stands for the top inside its rim, the sides for all above the fade, and the edge for the
-// rest.
+// rest. An area that isn't shortened has the card's remainder beyond what's drawn.
 pub proof fn record_never_overstates(card: Card, day: Date, spot: Spot) {
   require not spot.is_shaved
 
   spec scalp = record_of(card).grown_to(day)
   spec growth = 30 * (max(0, days_between(card.date, day)) / 7)
   spec most = length_at(card.plan, spot, :after_cut(0)) + growth
-  claim if spot == Spot { area: :top } { length_of(scalp.top) <= most }
+  spec more_on_top = if card.plan.top.tool == :untouched { 5 * card.remainders.top } else { 0 }
+  spec more_on_sides = if card.plan.sides.tool == :untouched {
+    5 * card.remainders.sides
+  } else {
+    0
+  }
+
+  claim if spot == Spot { area: :top } { scalp.top_length() <= most + more_on_top }
   claim if spot.area == :sides and scalp.fade is some(last) { length_of(last.edge) <= most }
   claim if spot.area == :sides and spot.height >= (scalp.fade?.height.head else 0) {
-    length_of(scalp.sides) <= most
+    scalp.sides_length() <= most + more_on_sides
   }
 }
 
@@ -95,8 +144,8 @@ pub spec fn is_enough(scalp: Scalp, cut: Cut, growth: Int) -> Bool {
 }
 
 // Today's cut never adds to his wait.
-proof fn cut_leaves_enough(plan: Plan) {
-  claim is_enough(left_by(plan), plan.cut, 30 * weeks_for_cut(plan))
+proof fn cut_leaves_enough(card: Card) {
+  claim is_enough(record_of(card).left, card.plan.cut, 30 * weeks_for_cut(card.plan))
 }
 
 // Rounding down costs him nothing, since each length that he can ask for is on the scale.
@@ -104,5 +153,7 @@ pub proof fn wait_regrows_enough(card: Card, day: Date) {
   require days_between(card.date, day) >= 7 * weeks_for_cut(card.plan)
   claim is_enough(record_of(card).grown_to(day), card.plan.cut, 0)
 
-  cut_leaves_enough(card.plan)
+  cut_leaves_enough(card)
+  prove 30 * weeks_for_cut(card.plan) <= 30 * (days_between(card.date, day) / 7)
+  prove is_enough(record_of(card).left, card.plan.cut, 30 * (days_between(card.date, day) / 7))
 }

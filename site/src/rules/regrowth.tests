@@ -1,17 +1,24 @@
 import ./cut { Cut, Fade }
 import ./kit { Kit }
-import ./length { Lengths, notch_at }
+import ./length { Lengths, Remainder, notch_at }
 import ./samples { day }
 import ./styles { Haircut }
 
+fn halves_over(millimetres: F64) -> Remainder {
+  Remainder(((millimetres * 10.0).to_int_clamped() - length_of(notch_at(millimetres))) / 5)
+}
+
+// The top and the sides may be between two notches.
 fn scalp(top: F64, sides: F64, height: Fade = :off, edge: F64 = 0.0) -> Scalp {
   fade = if height == :off { none } else { some(LastFade { height, edge: notch_at(edge) }) }
-  Scalp { top: notch_at(top), sides: notch_at(sides), fade }
+  remainders = Remainders { top: halves_over(top), sides: halves_over(sides) }
+  Scalp { top: notch_at(top), sides: notch_at(sides), fade, remainders }
 }
 
 fn left_after(style: Haircut, today: Scalp, kit: Kit = Kit {}) -> Scalp {
   lengths = Lengths { top: today.top, sides: today.sides, beard: 0 }
-  left_by(Plan(style.applied_to(Cut { lengths }), lengths, kit, last_fade: today.fade))
+  plan = Plan(style.applied_to(Cut { lengths }), lengths, kit, last_fade: today.fade)
+  left_by(plan, today.remainders)
 }
 
 test "a cut leaves what's really cut, whatever was asked" {
@@ -44,15 +51,37 @@ test "with no new fade, the old one remains unless the sides are cut down to its
   expect left_after(:buzz, scalp(40.0, 10.0, height: :mid, edge: 6.0)) == scalp(6.0, 4.5)
 }
 
-test "hair gains 3 mm for each whole week, and is rounded down to the scale" {
+test "hair gains 3 mm for each whole week, and is rounded down to the scale with a remainder" {
   record = HairRecord { date: day("2027-03-01"), left: scalp(35.0, 6.0, height: :mid) }
   for not_a_week in ["0000-01-01", "2027-02-15", "2027-02-28", "2027-03-01", "2027-03-07"] {
     expect record.grown_to(day(not_a_week)) == record.left
   }
 
-  expect record.grown_to(day("2027-03-08")) == scalp(35.0, 6.0, height: :mid, edge: 3.0)
-  expect record.grown_to(day("2027-03-14")) == scalp(35.0, 6.0, height: :mid, edge: 3.0)
-  expect record.grown_to(day("2027-03-15")) == scalp(40.0, 10.0, height: :mid, edge: 6.0)
+  expect record.grown_to(day("2027-03-08")) == scalp(38.0, 9.0, height: :mid, edge: 3.0)
+  expect record.grown_to(day("2027-03-14")) == scalp(38.0, 9.0, height: :mid, edge: 3.0)
+  expect record.grown_to(day("2027-03-15")) == scalp(41.0, 12.0, height: :mid, edge: 6.0)
   expect record.grown_to(day("2028-03-01")) == scalp(150.0, 150.0)
   expect record.grown_to(day("9999-12-31")) == scalp(150.0, 150.0)
+}
+
+test "only an area that isn't shortened keeps its estimate" {
+  expect left_after(:slick_back, scalp(84.0, 29.5)) == scalp(84.0, 29.5)
+  expect left_after(:slick_back, scalp(84.0, 39.0)) == scalp(84.0, 35.0)
+  expect left_after(:slick_back, scalp(129.5, 29.5)) == scalp(120.0, 29.5)
+  expect left_after(:crop, scalp(38.0, 9.0), kit: Kit { missing: [:two] })
+    == scalp(35.0, 9.0, height: :mid)
+}
+
+test "sides that aren't shortened keep their estimate above a fade, unless it's a lower one" {
+  expect left_after(:crew, scalp(25.0, 9.0, height: :low, edge: 3.0))
+    == scalp(25.0, 9.0, height: :low, edge: 1.5)
+  expect left_after(:crew, scalp(25.0, 9.0, height: :mid, edge: 3.0))
+    == scalp(25.0, 3.0, height: :low, edge: 1.5)
+}
+
+// The sides have 86 mm and the edge 81, which are both 80 on the scale.
+test "once the edge has caught up on the scale, the sides' estimate is the edge's" {
+  left = scalp(60.0, 80.0, height: :mid, edge: 75.0)
+  expect HairRecord { date: day("2027-03-01"), left }.grown_to(day("2027-03-15"))
+    == scalp(66.0, 81.0)
 }

@@ -86,7 +86,7 @@ pub live sitting = Sitting { plan: @todays_plan, when: @when, appearance: @looks
 
 // The card is dated the day that he last gave his hair.
 pub live todays_card: Card? =
-  @saved.value.today_given_at.map(moment => Card { plan: @todays_plan, date: day_of(moment) })
+  @saved.value.today_given_at.map(moment => @saved.value.order.card(shop.guards, day_of(moment)))
 
 fn day_of(moment: Moment) -> Date {
   locale.local_date(moment) else panic("a device knows its own time zone")

@@ -196,6 +196,15 @@ test "a saved visit whose unchosen beard isn't today's is dropped" {
   expect tab.texts(css(".length strong")) == ["10 mm"]
 }
 
+test "a saved visit whose estimate doesn't round down to its top is dropped" {
+  tab = open_tab("/?code=VFZ-2E2-22J&h=R7BF-D32T-VG45J")
+  text = tab.stored(:tab, "visit") else panic("the visit was saved")
+  expect todays_hair(tab) == "80, 6, High, 0.5, 10"
+  tab.store(:tab, "visit", text.replace(`"today":{"top":22`, `"today":{"top":2`))
+  tab.reload()
+  expect todays_hair(tab) == "60, 25, None, 10"
+}
+
 test "a saved visit whose edge is longer than its sides is dropped" {
   tab = open_tab("/")
   give(tab, 40.0, 10.0, "Mid", 3.0)
