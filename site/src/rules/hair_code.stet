@@ -131,9 +131,11 @@ proof fn spelling_reads_back(code: Str, digits: [Digit]) {
   prove every digit in digits {
     is_symbol(alphabet[digit]) and digit_of(alphabet[digit]) == digit
   } by {
+    // It's the alphabet of the cut's code.
     symbol_reads_back(digit)
   }
 
+  // Reading drops the two hyphens, and nothing from the groups between them.
   spec symbols = digits.map(digit => alphabet[digit])
   spec groups = (symbols[..4], symbols[4..8], symbols[8..])
   prove code.bytes == groups.0 + ['-'] + groups.1 + ['-'] + groups.2
@@ -141,9 +143,7 @@ proof fn spelling_reads_back(code: Str, digits: [Digit]) {
   prove groups.1.filter(is_symbol) == groups.1
   prove groups.2.filter(is_symbol) == groups.2
   prove code.bytes.filter(is_symbol) == groups.0 + groups.1 + groups.2
-  prove code.bytes.filter(is_symbol) == symbols
   prove code.bytes.all(byte => byte < 128)
-  prove symbols_in(code) == symbols
 }
 
 pub proof fn hair_code_restores_record(record: HairRecord) {

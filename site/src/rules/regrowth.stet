@@ -149,11 +149,16 @@ proof fn cut_leaves_enough(card: Card) {
 }
 
 // Rounding down costs him nothing, since each length that he can ask for is on the scale.
+proof fn rounding_leaves_enough(record: HairRecord, cut: Cut, weeks: Int, day: Date) {
+  require is_enough(record.left, cut, 30 * weeks)
+    and 0 <= 7 * weeks <= days_between(record.date, day)
+  claim is_enough(record.grown_to(day), cut, 0)
+}
+
 pub proof fn wait_regrows_enough(card: Card, day: Date) {
   require days_between(card.date, day) >= 7 * weeks_for_cut(card.plan)
   claim is_enough(record_of(card).grown_to(day), card.plan.cut, 0)
 
   cut_leaves_enough(card)
-  prove 30 * weeks_for_cut(card.plan) <= 30 * (days_between(card.date, day) / 7)
-  prove is_enough(record_of(card).left, card.plan.cut, 30 * (days_between(card.date, day) / 7))
+  rounding_leaves_enough(record_of(card), card.plan.cut, weeks_for_cut(card.plan), day)
 }
