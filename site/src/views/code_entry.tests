@@ -160,3 +160,12 @@ test "a new customer isn't told of the last one's card" {
   tab.click("Start again")
   expect todays_hair(tab) == "60, 25, None, 10" and not tab.is_visible(estimate)
 }
+
+test "a long hair code fits its field on a small phone" {
+  set_time_limit(120s)
+  tab = open_tab("/")
+  tab.resize(each(320, 360), 640)
+  tab.click("Enter code")
+  tab.type("Hair code (optional)", "R7BF-D32T-VG45J")
+  expect not tab.overflows_horizontally(css("dialog, dialog input"))
+}
