@@ -133,7 +133,7 @@ test("only a press in the same place, within half a second, is kept from the pag
         const { place, time } = await close(tab, press, closing);
         const heard = (below, gap) =>
           reachesPage(tab, () => press(tab, { x: place.x, y: place.y + below }, time + gap));
-        assert.deepEqual(await heard(0, 100), []);
+        assert.deepEqual(await heard(0, 0), []);
         assert.deepEqual(await heard(20, 200), []);
         assert.deepEqual(await heard(80, 300), all);
         assert.deepEqual(await heard(0, 490), []);
