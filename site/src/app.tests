@@ -1,5 +1,5 @@
 import test_tabs { css, open_tab, wait }
-import ./helpers { NoGraphics, go_to, remove_guards, slide }
+import ./helpers { NoGraphics, go_to, remove_guards, slide, start_new_customer }
 
 with test_tabs, Graphics = NoGraphics {}
 
@@ -23,8 +23,7 @@ test "a new customer starts afresh once that's confirmed, with the barber's guar
   tab.click("New customer")
   tab.click("Cancel")
   expect tab.texts(css(".readout dd")) == ["80 mm", "10 mm", "3 mm"]
-  tab.click("New customer")
-  tab.click("Start again")
+  start_new_customer(tab)
   expect tab.texts(css(".readout dd")) == ["60 mm", "25 mm", "10 mm"]
   tab.click("Next")
   expect tab.texts(css(".readout dd")) == ["35 mm", "10 mm", "10 mm"]

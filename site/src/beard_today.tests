@@ -1,13 +1,14 @@
 // The shape that his beard has today, from end to end. picture.tests has what's drawn of it.
 import test_tabs { BrowserTab, css, open_blank_tab, open_tab, role }
-import ./helpers { NoGraphics, enter, give_beard, go_to, slide, todays_hair, verdict }
+import ./helpers {
+  NoGraphics, enter, give_beard, go_to, leave_box, long_enough, read_card, slide,
+  start_new_customer, todays_hair, verdict,
+}
 import ./state/easel { Graphics }
 
 with test_tabs, Graphics = NoGraphics {}
 
-const long_enough = "Your hair is long enough for this cut"
 const wait_hint = "Part of this shape is bare today. Choose a length to see the wait."
-const leave_box = "Don't shorten my beard"
 
 // The shape that's picked in a step.
 fn shape_in(tab: BrowserTab, step: Str) -> Text {
@@ -16,14 +17,6 @@ fn shape_in(tab: BrowserTab, step: Str) -> Text {
 }
 
 fn caption(tab: BrowserTab) -> Text { tab.texts(css(".readout h2")).join("") }
-
-// The card's lines from the beard's on.
-fn card_of(tab: BrowserTab) -> List<Text> {
-  go_to(tab, "Card")
-  lines = tab.texts(css(".card-text li"))
-  first = lines.find_where(line => line.starts_with("Beard:")) else panic("a card has a beard line")
-  lines[first..]
-}
 
 test "today's shape starts as Full, and picking one doesn't give his hair" {
   tab = open_tab("/")
@@ -51,8 +44,7 @@ test "the shape is hidden while he has no beard, and is kept until there's a new
   expect tab.is_visible("Your beard today") and shape_in(tab, "Today") == "Goatee"
   tab.reload()
   expect shape_in(tab, "Today") == "Goatee"
-  tab.click("New customer")
-  tab.click("Start again")
+  start_new_customer(tab)
   expect shape_in(tab, "Today") == "Full" and todays_hair(tab) == "60, 25, None, 10"
 }
 
@@ -71,7 +63,7 @@ test "a visit that was saved before Today had a shape has Full, and the rest as 
   tab.visit("/")
   expect shape_in(tab, "Today") == "Full" and tab.is_checked("Curly")
   expect todays_hair(tab) == "40, 10, Mid, 3, 13" and verdict(tab) == long_enough
-  expect shape_in(tab, "Beard") == "Goatee" and card_of(tab).has("Code: F78-M42-22Z")
+  expect shape_in(tab, "Beard") == "Goatee" and read_card(tab).has("Code: F78-M42-22Z")
 }
 
 test "a man with a moustache keeps it, or has it trimmed" {
@@ -81,7 +73,7 @@ test "a man with a moustache keeps it, or has it trimmed" {
   expect shape_in(tab, "Beard") == "Full"
   tab.click("Moustache")
   expect tab.is_checked(leave_box) and verdict(tab) == long_enough
-  expect card_of(tab) == [
+  expect read_card(tab, from: "Beard:") == [
     "Beard: Don't shorten, moustache only, shave the rest",
     "Date: 1 March 2027",
     "Next visit: 15 March 2027",
@@ -91,7 +83,7 @@ test "a man with a moustache keeps it, or has it trimmed" {
 
   go_to(tab, "Beard")
   slide(tab, "Beard", 6.0)
-  card = card_of(tab)
+  card = read_card(tab, from: "Beard:")
   expect card[0] == "Beard: Clipper #2 (6 mm), moustache only, shave the rest"
   expect card.has("Code: F77-M52-223") and verdict(tab) == long_enough
 }
@@ -103,7 +95,7 @@ test "picking a shape in either step leaves the other's as it was" {
   go_to(tab, "Beard")
   tab.click("Goatee")
   slide(tab, "Beard", 10.0)
-  card = card_of(tab)
+  card = read_card(tab, from: "Beard:")
   expect card[0] == "Beard: Clipper #3 (10 mm), goatee only, shave the rest"
   expect card.has("Code: F78-M42-22Z") and verdict(tab) == long_enough
   expect shape_in(tab, "Today") == "Lined up"
@@ -111,7 +103,7 @@ test "picking a shape in either step leaves the other's as it was" {
   expect caption(tab) == "Today, after the cut"
   tab.click("Full")
   expect caption(tab) == "Today, before the cut"
-  expect shape_in(tab, "Beard") == "Goatee" and card_of(tab) == card
+  expect shape_in(tab, "Beard") == "Goatee" and read_card(tab, from: "Beard:") == card
 }
 
 test "a goatee can be shaved off" {
@@ -121,7 +113,7 @@ test "a goatee can be shaved off" {
   go_to(tab, "Beard")
   slide(tab, "Beard", 0.0)
   expect verdict(tab) == long_enough
-  expect card_of(tab)[..2] == ["Beard: Clean shave", "Date: 1 March 2027"]
+  expect read_card(tab, from: "Beard:")[..2] == ["Beard: Clean shave", "Date: 1 March 2027"]
 }
 
 test "entering both codes keeps today's beard and its shape" {
@@ -132,7 +124,7 @@ test "entering both codes keeps today's beard and its shape" {
   expect todays_hair(tab) == "35, 6, Mid, 0, 13" and verdict(tab) == ""
   expect shape_in(tab, "Today") == "Moustache"
   tab.click("Next")
-  expect verdict(tab) == long_enough and card_of(tab).has("Code: F77-M52-223")
+  expect verdict(tab) == long_enough and read_card(tab).has("Code: F77-M52-223")
 }
 
 test "a man with a moustache who picks only a haircut doesn't wait for a beard" {
@@ -141,7 +133,7 @@ test "a man with a moustache who picks only a haircut doesn't wait for a beard" 
   give_beard(tab, 13.0, "Moustache")
   tab.click("Next")
   expect tab.texts(css(".gallery button"))[0] == "Buzz cut" and verdict(tab) == long_enough
-  expect card_of(tab)[..2] == ["Beard: Leave as it is", "Date: 1 March 2027"]
+  expect read_card(tab, from: "Beard:")[..2] == ["Beard: Leave as it is", "Date: 1 March 2027"]
   go_to(tab, "Beard")
   expect tab.count(css(".caution")) == 0 and tab.is_visible(wait_hint)
   tab.click("Moustache")
@@ -158,7 +150,7 @@ test "a goatee waits for a bare chin to reach today's length, though he has chos
   tab.click("Goatee")
   expect tab.is_checked(leave_box) and verdict(tab) == "This cut needs 7 weeks of growth"
   expect tab.texts(css(".caution")) == [caution] and not tab.is_visible(wait_hint)
-  expect card_of(tab) == [
+  expect read_card(tab, from: "Beard:") == [
     "Beard: Don't shorten, goatee only, shave the rest",
     caution,
     "Date: 1 March 2027",
@@ -178,7 +170,7 @@ test "a goatee waits for a bare chin to reach today's length, though he has chos
   go_to(tab, "Today")
   slide(tab, "Beard", 0.0)
   expect verdict(tab) == long_enough
-  expect card_of(tab)[..2] == ["Beard: Leave as it is", "Date: 1 March 2027"]
+  expect read_card(tab, from: "Beard:")[..2] == ["Beard: Leave as it is", "Date: 1 March 2027"]
 }
 
 test "a larger shape than he has grows from nothing, once he has chosen its length" {
@@ -190,7 +182,7 @@ test "a larger shape than he has grows from nothing, once he has chosen its leng
   slide(tab, "Beard", 10.0)
   expect verdict(tab) == "This cut needs 5 weeks of growth"
   expect tab.texts(css(".caution")) == [caution] and not tab.is_visible(wait_hint)
-  expect card_of(tab) == [
+  expect read_card(tab, from: "Beard:") == [
     "Beard: Clipper #3 (10 mm), with natural edges",
     caution,
     "Date: 1 March 2027",
@@ -211,9 +203,9 @@ test "a shape that's hidden, as he has no beard, makes no difference to the card
   set_time_limit(120s)
   tab = open_tab("/?code=F78-M22-22P")
   slide(tab, "Beard", 0.0)
-  card = card_of(tab)
+  card = read_card(tab, from: "Beard:")
   go_to(tab, "Today")
   give_beard(tab, 13.0, "Moustache")
   slide(tab, "Beard", 0.0)
-  expect card_of(tab) == card
+  expect read_card(tab, from: "Beard:") == card
 }

@@ -11,11 +11,15 @@ pub NoGraphics is Graphics {
   fn has_webgl(self) -> Bool { false }
 }
 
+pub const long_enough = "Your hair is long enough for this cut"
+pub const leave_box = "Don't shorten my beard"
+
 pub fn slide(tab: BrowserTab, label: Str, millimetres: F64) {
   tab.type(css("input[aria-label='{label}']"), "{notch_at(millimetres)}")
 }
 
-// Opens the page, and gives today's hair as it starts, which is 60, 25 and 10 mm.
+// Opens the page, and gives today's hair as it starts, which is 60, 25 and 10 mm. The cut starts as
+// a mid fade from skin to 6 mm, under 35 mm on top.
 pub fn open_at(step: Str, address: Str = "/", browser: Str = "tab") -> BrowserTab {
   tab = open_tab(address, browser: browser)
   tab.click("Next")
@@ -23,8 +27,7 @@ pub fn open_at(step: Str, address: Str = "/", browser: Str = "tab") -> BrowserTa
   tab
 }
 
-// Gives today's top, sides, last fade and edge.
-pub fn give(tab: BrowserTab, top: F64, sides: F64, fade: Str, edge: F64) {
+pub fn give_faded_hair(tab: BrowserTab, top: F64, sides: F64, fade: Str, edge: F64) {
   slide(tab, "Top", top)
   slide(tab, "Sides and back", sides)
   tab.click(fade)
@@ -56,6 +59,29 @@ pub fn pick(tab: BrowserTab, style: Haircut) {
 }
 
 pub fn verdict(tab: BrowserTab) -> Text { tab.texts(css(".verdict")).join("") }
+
+// The lines of the card that's open.
+pub fn shown_card(tab: BrowserTab) -> List<Text> { tab.texts(css(".card-text li")) }
+
+// Opens the card, and reads its lines, from the first that starts with `from`.
+pub fn read_card(tab: BrowserTab, from: Str = "") -> List<Text> {
+  go_to(tab, "Card")
+  lines = shown_card(tab)
+  first = lines.find_where(line => line.starts_with(from)) else panic("the card has that line")
+  lines[first..]
+}
+
+// Presses a button that copies a link, and returns that as an address for a test to open.
+pub fn copy_link(tab: BrowserTab, button: Str) -> Text {
+  tab.click(button)
+  (_, query) = (tab.copied() else "").cut('?')
+  "/?{query else ""}"
+}
+
+pub fn start_new_customer(tab: BrowserTab) {
+  tab.click("New customer")
+  tab.click("Start again")
+}
 
 pub fn enter(tab: BrowserTab, typed: Str, hair: Str = "") {
   tab.click("Enter code")

@@ -1,6 +1,6 @@
 // These read the mirror's own pixels, so they have WebGL.
 import test_tabs { BrowserTab, css, open_tab, wait }
-import ./helpers { give, give_beard, go_to, pick, remove_guards, slide }
+import ./helpers { give_beard, give_faded_hair, go_to, pick, remove_guards, slide }
 
 with test_tabs
 
@@ -133,7 +133,7 @@ test "a last fade's bare skin shows in the mirror, and after a buzz cut, on the 
   set_time_limit(180s)
   (edge, nape) = each((0.0, Seen.skin), (10.0, Seen.hair))
   tab = open_with_head()
-  give(tab, 40.0, 10.0, "Mid", edge)
+  give_faded_hair(tab, 40.0, 10.0, "Mid", edge)
   expect back_of_head(tab) == [nape, :hair]
   pick(tab, :buzz)
   go_to(tab, "Card")

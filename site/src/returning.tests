@@ -3,29 +3,21 @@ import clock { FakeClock }
 import test_tabs { BrowserTab, css, open_blank_tab, open_tab, wait }
 import time
 import ./helpers {
-  NoGraphics, enter, give, go_to, open_at, pick, remove_guards, slide, todays_hair, verdict,
+  NoGraphics, copy_link, enter, give_faded_hair, go_to, long_enough, open_at, pick, read_card,
+  remove_guards, slide, start_new_customer, todays_hair, verdict,
 }
 import ./state/easel { Graphics }
 
 with test_tabs, Graphics = NoGraphics {}
 
-const long_enough = "Your hair is long enough for this cut"
 const crop_link = "/?code=F7Z-M22-22Z&h=F752-2TVG-4US"
-
-// The card's lines from the sides' on.
-fn card_of(tab: BrowserTab) -> List<Text> {
-  go_to(tab, "Card")
-  tab.texts(css(".card-text li"))
-    .filter(line => not ["Top:", "Into the top:"].any(title => line.starts_with(title)))
-}
 
 // Copies the card's link, and leaves.
 fn link_from(tab: BrowserTab) -> Text {
   go_to(tab, "Card")
-  tab.click("Copy link")
-  (_, query) = (tab.copied() else "").cut('?')
+  link = copy_link(tab, "Copy link")
   tab.close()
-  "/?{query else ""}"
+  link
 }
 
 fn moment(text: Str) -> Moment { time.parse(text) else panic("a test's time is a real one") }
@@ -42,10 +34,10 @@ fn return_on(date: Str, address: Str) -> BrowserTab {
 test "a man with a grown-out French crop has the hair for another" {
   set_time_limit(120s)
   tab = open_tab("/")
-  give(tab, 40.0, 10.0, "Mid", 3.0)
+  give_faded_hair(tab, 40.0, 10.0, "Mid", 3.0)
   pick(tab, :crop)
   expect verdict(tab) == long_enough
-  expect card_of(tab) == [
+  expect read_card(tab, from: "Sides and back:") == [
     "Sides and back: Clipper #2 (6 mm)",
     "Fade: Mid: Razor → #0 → #½ → #1 → #2",
     "Neckline: Natural",
@@ -67,10 +59,10 @@ test "a man with a grown-out French crop has the hair for another" {
 test "a lower fade has to wait for the old one to grow out" {
   set_time_limit(120s)
   tab = open_tab("/")
-  give(tab, 40.0, 10.0, "Mid", 3.0)
+  give_faded_hair(tab, 40.0, 10.0, "Mid", 3.0)
   pick(tab, :crew)
   expect verdict(tab) == "This cut needs 3 weeks of growth"
-  expect card_of(tab) == [
+  expect read_card(tab, from: "Sides and back:") == [
     "Sides and back: Clipper #3 (10 mm)",
     "Fade: Low: #½ → #1 → #2 → #3",
     "Neckline: Natural",
@@ -98,13 +90,13 @@ test "a lower fade has to wait for the old one to grow out" {
 test "a buzz cut leaves what remains of a skin fade" {
   set_time_limit(120s)
   tab = open_tab("/")
-  give(tab, 40.0, 10.0, "Mid", 0.0)
+  give_faded_hair(tab, 40.0, 10.0, "Mid", 0.0)
   pick(tab, :buzz)
   expect verdict(tab) == "This cut needs 2 weeks of growth"
   expect tab.texts(css(".readout dd"))[1] == "4.5 mm"
   tab.type("Weeks of growth", "2")
   expect tab.texts(css(".readout dd"))[1] == "10.5 mm"
-  card = card_of(tab)
+  card = read_card(tab)
   expect card.has("Next visit: 5 April 2027") and card.has("Long enough on: 15 March 2027")
   expect todays_hair(return_on("2027-03-08", link_from(tab))) == "6, 6, Mid, 3, 10"
 }
@@ -117,7 +109,7 @@ test "a man who's back for his next visit only has to check his hair" {
   expect tab.has_text(css(".desk footer"), "your card of 1 March 2027")
   tab.click("Next")
   expect verdict(tab) == long_enough
-  expect card_of(tab)[4..7]
+  expect read_card(tab, from: "Sides and back:")[4..7]
     == ["Date: 15 March 2027", "Next visit: 29 March 2027", "Code: F7Z-M22-22Z"]
   go_to(tab, "Today")
   slide(tab, "Top", 45.0)
@@ -160,7 +152,7 @@ test "a card from the future adds no growth"
   tab = open_tab(crop_link)
   expect todays_hair(tab) == "35, 6, Mid, 0, 10"
   tab.click("Next")
-  expect card_of(tab).has("Date: 28 February 2027")
+  expect read_card(tab).has("Date: 28 February 2027")
 }
 
 test "a man who's growing his hair is long enough on the day that his card says" {
@@ -168,7 +160,7 @@ test "a man who's growing his hair is long enough on the day that his card says"
   tab = open_at("Style")
   pick(tab, :slick_back)
   expect verdict(tab) == "This cut needs 20 weeks of growth"
-  card = card_of(tab)
+  card = read_card(tab)
   expect card[card.size - 4..] == [
     "Next visit: 5 April 2027",
     "Long enough on: 19 July 2027",
@@ -219,11 +211,6 @@ test "a tab that has been open for a fortnight grows the hair to the day that th
   expect todays_hair(tab) == "40, 10, Mid, 6, 10"
 }
 
-fn top_line_of(tab: BrowserTab) -> Text {
-  go_to(tab, "Card")
-  tab.texts(css(".card-text li"))[0]
-}
-
 type Habit = follows_link | types_codes | reloads
 
 // Comes back with the card that `last` has, in a new browser.
@@ -241,7 +228,7 @@ fn come_back(last: BrowserTab, date: Str, habit: Habit = :follows_link) -> Brows
 fn grow_undercut(habit: Habit = :follows_link) -> BrowserTab {
   var tab = open_at("Style")
   pick(tab, :undercut)
-  card = card_of(tab)
+  card = read_card(tab)
   expect card[card.size - 3..]
     == ["Long enough on: 10 May 2027", "Code: S5Z-UE2-222", "Hair code: M563-2TVG-4Z2"]
   visits = [("03-15", 65, 9), ("03-29", 70, 7), ("04-12", 75, 5), ("04-26", 80, 4)]
@@ -250,7 +237,7 @@ fn grow_undercut(habit: Habit = :follows_link) -> BrowserTab {
     expect todays_hair(tab) == "{top}, 6, None, 10"
     tab.click("Next")
     expect verdict(tab) == "This cut needs {weeks} weeks of growth"
-    expect top_line_of(tab) == "Top: Don't shorten ({top} mm), swept back"
+    expect read_card(tab)[0] == "Top: Don't shorten ({top} mm), swept back"
   }
 
   tab
@@ -263,7 +250,7 @@ test "a man who keeps every Next visit is long enough on the day that his first 
   expect todays_hair(tab) == "90, 6, None, 10"
   tab.click("Next")
   expect verdict(tab) == long_enough
-  expect top_line_of(tab) == "Top: Scissors, leaving 90 mm, swept back"
+  expect read_card(tab)[0] == "Top: Scissors, leaving 90 mm, swept back"
 }
 
 test "moving Today's top or cutting it ends its estimate, and moving the sides doesn't" {
@@ -277,7 +264,7 @@ test "moving Today's top or cutting it ends its estimate, and moving the sides d
 
   go_to(tab, step)
   for length in lengths { slide(tab, slider, length) }
-  expect top_line_of(tab) == "Top: {top_line}, swept back"
+  expect read_card(tab)[0] == "Top: {top_line}, swept back"
   expect todays_hair(come_back(tab, "2027-05-10")) == "{top}, 6, None, 10"
 }
 
@@ -301,7 +288,7 @@ test "sides that aren't shortened keep their estimate, while a top that's cut do
   go_to(tab, "Hair")
   slide(tab, "Top", 100.0)
   slide(tab, "Sides and back", 100.0)
-  expect card_of(tab).has("Code: TTZ-M22-22K")
+  expect read_card(tab).has("Code: TTZ-M22-22K")
   for (day, hair) in [("03-15", "100, 80, Mid, 6, 10"), ("03-29", "100, 90, Mid, 6, 10")] {
     tab = come_back(tab, "2027-{day}")
     expect todays_hair(tab) == hair
@@ -312,9 +299,8 @@ test "sides that aren't shortened keep their estimate, while a top that's cut do
 test "a new customer's card has nothing of the last one's estimate" {
   set_time_limit(120s)
   tab = return_on("2027-03-15", "/?code=S5Z-UE2-222&h=M563-2TVG-4Z2")
-  tab.click("New customer")
-  tab.click("Start again")
+  start_new_customer(tab)
   tab.click("Next")
   pick(tab, :undercut)
-  expect card_of(tab).last() == "Hair code: M563-2TVG-JF4"
+  expect read_card(tab).last() == "Hair code: M563-2TVG-JF4"
 }

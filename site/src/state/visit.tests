@@ -1,5 +1,8 @@
 import test_tabs { BrowserTab, css, open_blank_tab, open_tab, role }
-import ../helpers { NoGraphics, enter, give, go_to, open_at, pick, slide, todays_hair, verdict }
+import ../helpers {
+  NoGraphics, enter, give_faded_hair, go_to, leave_box, long_enough, open_at, pick, read_card,
+  slide, start_new_customer, todays_hair, verdict,
+}
 import ../rules/code { code_for }
 import ../rules/cut { BeardShape }
 import ../rules/length { length_of }
@@ -8,8 +11,6 @@ import ../words/names
 import ./easel { Graphics }
 
 with test_tabs, Graphics = NoGraphics {}
-
-const leave_box = "Don't shorten my beard"
 
 type Move =
   | give_todays_beard(Notch)
@@ -83,8 +84,7 @@ fn make_move(tab: BrowserTab, move: Move, edit told: Told) {
     }
     :reload => tab.reload()
     :new_customer => {
-      tab.click("New customer")
-      tab.click("Start again")
+      start_new_customer(tab)
       tab.click("Next")
       told = Told {}
     }
@@ -173,10 +173,8 @@ test "a visit that was saved before there were last fades has none, and its card
   given = `"today_given_at":"2027-02-28T23:00:00Z","has_seen_cut"`
   tab.store(:tab, "visit", second_version.replace(`"has_seen_cut"`, given))
   tab.visit("/")
-  expect todays_hair(tab) == "70, 25, None, 50"
-    and verdict(tab) == "Your hair is long enough for this cut"
-  go_to(tab, "Card")
-  expect tab.texts(css(".card-text li")).has("Date: 28 February 2027")
+  expect todays_hair(tab) == "70, 25, None, 50" and verdict(tab) == long_enough
+  expect read_card(tab).has("Date: 28 February 2027")
 }
 
 // The proofs take every Order's claim as given, and storage is the one way to get round it.
@@ -207,7 +205,7 @@ test "a saved visit whose estimate doesn't round down to its top is dropped" {
 
 test "a saved visit whose edge is longer than its sides is dropped" {
   tab = open_tab("/")
-  give(tab, 40.0, 10.0, "Mid", 3.0)
+  give_faded_hair(tab, 40.0, 10.0, "Mid", 3.0)
   text = tab.stored(:tab, "visit") else panic("the visit was saved")
   tab.store(:tab, "visit", text.replace(`"edge":3`, `"edge":7`))
   tab.reload()

@@ -1,18 +1,17 @@
 import test_tabs { BrowserTab, css, open_tab }
-import ../helpers { NoGraphics, enter, go_to, open_at, remove_guards, slide, verdict }
+import ../helpers {
+  NoGraphics, enter, go_to, leave_box, long_enough, open_at, read_card, remove_guards, slide,
+  start_new_customer, verdict,
+}
 import ../state/easel { Graphics }
 
 with test_tabs, Graphics = NoGraphics {}
 
-const leave_box = "Don't shorten my beard"
-
 // The card's line for the beard, any cautions, and the cut's code.
-fn end_of_card(tab: BrowserTab) -> List<Text> {
-  go_to(tab, "Card")
-  lines = tab.texts(css(".card-text li"))
-  first = lines.find_where(line => line.starts_with("Beard:")) else panic("a card has a beard line")
+fn beard_and_code(tab: BrowserTab) -> List<Text> {
+  lines = read_card(tab, from: "Beard:")
   dates = lines.find_where(line => line.starts_with("Date:")) else panic("a card has a date")
-  lines[first..dates] + lines.filter(line => line.starts_with("Code:"))
+  lines[..dates] + lines.filter(line => line.starts_with("Code:"))
 }
 
 fn is_box_ticked(tab: BrowserTab) -> Bool {
@@ -48,8 +47,8 @@ test "a clean-shaven man who picks a haircut doesn't wait for a beard" {
   expect tab.texts(css(".gallery button")).filter(label => label.has('+'))
     == ["Undercut +10 weeks", "Slick back +20 weeks"]
   tab.click("Buzz cut")
-  expect verdict(tab) == "Your hair is long enough for this cut"
-  expect end_of_card(tab) == ["Beard: Leave as it is", "Code: 76Z-223-22J"]
+  expect verdict(tab) == long_enough
+  expect beard_and_code(tab) == ["Beard: Leave as it is", "Code: 76Z-223-22J"]
 }
 
 test "a bearded man who picks a haircut keeps his beard" {
@@ -61,13 +60,13 @@ test "a bearded man who picks a haircut keeps his beard" {
   expect tab.texts(css(".readout dd")) == ["6 mm", "4.5 mm", "50 mm"]
   go_to(tab, "Beard")
   expect tab.texts(css(".length strong")) == ["50 mm"] and tab.is_checked("Full")
-  expect end_of_card(tab) == ["Beard: Leave as it is", "Code: 76Z-223-22J"]
+  expect beard_and_code(tab) == ["Beard: Leave as it is", "Code: 76Z-223-22J"]
 
   // He has seen it all, and still hasn't chosen a length.
   tab.reload()
   set_todays_beard(tab, 1.5)
-  expect verdict(tab) == "Your hair is long enough for this cut"
-  expect end_of_card(tab) == ["Beard: Leave as it is", "Code: 76Z-223-22J"]
+  expect verdict(tab) == long_enough
+  expect beard_and_code(tab) == ["Beard: Leave as it is", "Code: 76Z-223-22J"]
 }
 
 test "picking a shape doesn't choose a length" {
@@ -75,7 +74,7 @@ test "picking a shape doesn't choose a length" {
   tab = open_at("Beard")
   tab.click("Goatee")
   set_todays_beard(tab, 25.0)
-  expect end_of_card(tab)
+  expect beard_and_code(tab)
     == ["Beard: Don't shorten, goatee only, shave the rest", "Code: F7Z-M42-22B"]
 }
 
@@ -86,16 +85,15 @@ test "a chosen beard outlasts a reload and is waited for, until there's a new cu
   tab.reload()
   set_todays_beard(tab, 0.0)
   expect verdict(tab) == "This cut needs 3 weeks of growth"
-  expect end_of_card(tab) == [
+  expect beard_and_code(tab) == [
     "Beard: Don't shave",
     "Beard: 6 mm needs 3 weeks of growth. Today it stays at 0 mm.",
     "Code: F77-M22-22K",
   ]
 
-  tab.click("New customer")
-  tab.click("Start again")
+  start_new_customer(tab)
   set_todays_beard(tab, 0.0)
-  expect end_of_card(tab) == ["Beard: Leave as it is", "Code: F7Z-M22-22Z"]
+  expect beard_and_code(tab) == ["Beard: Leave as it is", "Code: F7Z-M22-22Z"]
 }
 
 test "a typed code chooses its beard" {
@@ -105,7 +103,7 @@ test "a typed code chooses its beard" {
   set_todays_beard(tab, 50.0)
   go_to(tab, "Beard")
   expect tab.texts(css(".length strong")) == ["3 mm"] and tab.is_checked("Lined up")
-  expect end_of_card(tab)
+  expect beard_and_code(tab)
     == ["Beard: Clipper #1 (3 mm), cheeks and neck lined up", "Code: 765-233-224"]
 }
 
@@ -113,7 +111,8 @@ test "a link chooses its beard, even if that's as long as today's" {
   set_time_limit(120s)
   tab = open_tab("/?code=F78-M22-22P")
   set_todays_beard(tab, 50.0)
-  expect end_of_card(tab) == ["Beard: Clipper #3 (10 mm), with natural edges", "Code: F78-M22-22P"]
+  expect beard_and_code(tab)
+    == ["Beard: Clipper #3 (10 mm), with natural edges", "Code: F78-M22-22P"]
 }
 
 fn buzz_cut_with(todays_beard: F64) -> BrowserTab {
@@ -132,7 +131,7 @@ test "a man who picks only a haircut has his beard left as it is, whatever its l
   expect tab.texts(css(".readout dd")) == ["6 mm", "4.5 mm", "{beard} mm"] and is_box_ticked(tab)
 
   // The code's digits are 5 4 30, 0 0 1, 0 0, and 109 % 31 is 16.
-  expect end_of_card(tab) == ["Beard: Leave as it is", "Code: 76Z-223-22J"]
+  expect beard_and_code(tab) == ["Beard: Leave as it is", "Code: 76Z-223-22J"]
 }
 
 test "a beard that he hasn't chosen needs no guard" {
@@ -140,22 +139,22 @@ test "a beard that he hasn't chosen needs no guard" {
   tab = buzz_cut_with(3.0)
   go_to(tab, "Hair")
   remove_guards(tab, ["#1 (3 mm)"])
-  expect end_of_card(tab) == ["Beard: Leave as it is", "Code: 76Z-223-22J"]
+  expect beard_and_code(tab) == ["Beard: Leave as it is", "Code: 76Z-223-22J"]
 }
 
 test "his code leaves his beard alone next month too" {
   set_time_limit(120s)
-  [.., code_line] = end_of_card(buzz_cut_with(25.0)) else panic("a card ends with its code")
+  [.., code_line] = beard_and_code(buzz_cut_with(25.0)) else panic("a card ends with its code")
   tab = open_tab("/")
   enter(tab, code_line.replace("Code: ", ""))
   slide(tab, "Beard", 50.0)
-  expect end_of_card(tab) == ["Beard: Leave as it is", code_line]
+  expect beard_and_code(tab) == ["Beard: Leave as it is", code_line]
   expect is_box_ticked(tab)
 
   // A code from before there was a box still chooses its beard.
   enter(tab, "76J-223-227")
   expect not is_box_ticked(tab)
-  expect end_of_card(tab)
+  expect beard_and_code(tab)
     == ["Beard: Scissors, leaving 50 mm, with natural edges", "Code: 76J-223-227"]
 }
 
@@ -164,14 +163,14 @@ test "unticking the box chooses the length that's shown, and ticking it takes th
   tab = buzz_cut_with(0.0)
   go_to(tab, "Beard")
   tab.click(leave_box)
-  expect end_of_card(tab) == ["Beard: Clean shave", "Code: 762-223-22N"]
+  expect beard_and_code(tab) == ["Beard: Clean shave", "Code: 762-223-22N"]
   go_to(tab, "Beard")
   slide(tab, "Beard", 6.0)
   expect verdict(tab) == "This cut needs 3 weeks of growth"
   tab.click(leave_box)
-  expect verdict(tab) == "Your hair is long enough for this cut"
+  expect verdict(tab) == long_enough
   expect tab.texts(css(".length strong")) == ["0 mm"]
-  expect end_of_card(tab) == ["Beard: Leave as it is", "Code: 76Z-223-22J"]
+  expect beard_and_code(tab) == ["Beard: Leave as it is", "Code: 76Z-223-22J"]
 }
 
 test "the slider unticks the box, and keeps the shape" {
@@ -183,7 +182,7 @@ test "the slider unticks the box, and keeps the shape" {
   expect tab.is_checked(leave_box)
   slide(tab, "Beard", 10.0)
   expect not tab.is_checked(leave_box)
-  expect end_of_card(tab)
+  expect beard_and_code(tab)
     == ["Beard: Clipper #3 (10 mm), goatee only, shave the rest", "Code: F78-M42-22Z"]
   go_to(tab, "Beard")
   tab.click("Türkçe")

@@ -4,23 +4,20 @@ import ../state/easel { Graphics }
 
 with test_tabs, Graphics = NoGraphics {}
 
-// The cut starts as a mid fade from skin to 6 mm, under 35 mm on top.
-fn open_hair() -> BrowserTab { open_at("Hair") }
-
 fn ladder(tab: BrowserTab, title: Str) -> Text {
   tab.texts(css("ol[aria-label='{title}'] li")).join(", ")
 }
 
 test "the blends list their guards from the hairline up" {
-  tab = open_hair()
+  tab = open_at("Hair")
   expect ladder(tab, "Fade") == "Razor 0 mm, #0 0.5 mm, #½ 1.5 mm, #1 3 mm, #2 6 mm"
   expect ladder(tab, "Into the top") == "#2 6 mm, #3 10 mm, #5 16 mm, Scissors 35 mm"
   expect tab.count(css(".caution")) == 0
 }
 
 test "guards that the barber hasn't got are never used, for this customer or the next" {
-  remove_guards(open_hair(), ["#1 (3 mm)", "#2 (6 mm)", "#5 (16 mm)"])
-  tab = open_hair()
+  remove_guards(open_at("Hair"), ["#1 (3 mm)", "#2 (6 mm)", "#5 (16 mm)"])
+  tab = open_at("Hair")
   expect ladder(tab, "Fade") == "Razor 0 mm, #0 0.5 mm, #½ 1.5 mm, #1½ 4.5 mm, #3 10 mm"
   expect ladder(tab, "Into the top") == "#3 10 mm, #4 13 mm, #6 19 mm, Scissors 35 mm"
   expect tab.texts(css(".caution")) == [
@@ -31,7 +28,7 @@ test "guards that the barber hasn't got are never used, for this customer or the
 }
 
 test "a fade that can't be made says why" {
-  tab = open_hair()
+  tab = open_at("Hair")
   tab.click("4.5 mm")
   slide(tab, "Sides and back", 3.0)
   expect ladder(tab, "Fade") == ""
@@ -39,7 +36,7 @@ test "a fade that can't be made says why" {
 }
 
 test "a fade that has no guard to start from says so" {
-  tab = open_hair()
+  tab = open_at("Hair")
   tab.click("4.5 mm")
   remove_guards(tab, ["#1½ (4.5 mm)"])
   expect ladder(tab, "Fade") == ""
@@ -47,7 +44,7 @@ test "a fade that has no guard to start from says so" {
 }
 
 test "a fade starts longer if its first guard is missing" {
-  tab = open_hair()
+  tab = open_at("Hair")
   tab.click("1.5 mm")
   remove_guards(tab, ["#½ (1.5 mm)"])
   expect ladder(tab, "Fade") == "#1 3 mm, #2 6 mm"
@@ -56,7 +53,7 @@ test "a fade starts longer if its first guard is missing" {
 }
 
 test "a top that's cut below the sides is warned of" {
-  tab = open_hair()
+  tab = open_at("Hair")
   slide(tab, "Top", 6.0)
   expect tab.count(css(".caution")) == 0
   slide(tab, "Top", 4.5)
@@ -66,7 +63,7 @@ test "a top that's cut below the sides is warned of" {
 }
 
 test "two tabs that each take out a guard keep both changes" {
-  (first, second) = (open_hair(), open_hair())
+  (first, second) = (open_at("Hair"), open_at("Hair"))
   first.click("Barber's guards")
   second.click("Barber's guards")
   first.click("#3 (10 mm)")

@@ -1,6 +1,6 @@
 import test_tabs { css, open_blank_tab, wait }
 import time
-import ../helpers { NoGraphics, go_to, open_at, remove_guards, slide }
+import ../helpers { NoGraphics, go_to, open_at, read_card, remove_guards, shown_card, slide }
 import ../state/easel { Graphics }
 
 with test_tabs, Graphics = NoGraphics {}
@@ -20,7 +20,7 @@ test "the card has everything that was chosen" {
 
   // The code's digits are 22 5 3, 26 11 1, 0 4, and 238 % 31 is 21. The hair code has the 60 mm
   // that's left on top, so it starts with 18 5 4 2.
-  expect tab.texts(css(".card-text li")) == [
+  expect shown_card(tab) == [
     "Top: Don't shorten (60 mm), lifted at the front",
     "Into the top: #2 → #4 → #6 → As it is",
     "Sides and back: Clipper #2 (6 mm)",
@@ -68,8 +68,7 @@ test "a blend with no tool in it says to leave the hair as it is, on the card an
   slide(tab, "Sides and back", 3.0)
   remove_guards(tab, ["#1 (3 mm)"])
   ladders = tab.texts(css(".ladder"))
-  go_to(tab, "Card")
-  expect tab.texts(css(".card-text li"))[..8] == [
+  expect read_card(tab)[..8] == [
     "Top: Don't shorten (6 mm)",
     "Into the top: Leave as it is",
     "Sides and back: Don't shorten (3 mm)",
@@ -99,6 +98,5 @@ test "the card is dated the day that he gave his hair, by the device's calendar"
   tab.visit("/")
   tab.click("Next")
   wait(20m)
-  go_to(tab, "Card")
-  expect tab.texts(css(".card-text li"))[6..8] == ["Date: {date}", "Next visit: {next_visit}"]
+  expect read_card(tab)[6..8] == ["Date: {date}", "Next visit: {next_visit}"]
 }

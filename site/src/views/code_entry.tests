@@ -1,5 +1,7 @@
 import test_tabs { BrowserTab, css, open_tab, role }
-import ../helpers { NoGraphics, enter, go_to, slide, todays_hair, verdict }
+import ../helpers {
+  NoGraphics, copy_link, enter, go_to, long_enough, slide, start_new_customer, todays_hair, verdict,
+}
 import ../state/easel { Graphics }
 
 with test_tabs, Graphics = NoGraphics {}
@@ -64,9 +66,7 @@ test "the card's link opens the same cut on another phone" {
   enter(tab, sample)
   tab.click("Next")
   go_to(tab, "Card")
-  tab.click("Copy link")
-  (_, query) = (tab.copied() else "").cut('?')
-  expect top_length(open_tab("/?{query else ""}", browser: "phone")) == "80 mm"
+  expect top_length(open_tab(copy_link(tab, "Copy link"), browser: "phone")) == "80 mm"
 }
 
 test "a code is restored if its hyphens have become en dashes or no-break spaces" {
@@ -128,8 +128,7 @@ test "the dialog says which code is wrong, and changes nothing" {
   expect (tab.attribute("The code on your card", "aria-invalid") == "true") == (cut != buzz_cut)
   expect (tab.attribute("Hair code (optional)", "aria-invalid") == "true") == (hair != crop_hair)
   tab.click("Cancel")
-  expect tab.stored(:tab, "visit") == visit
-    and verdict(tab) == "Your hair is long enough for this cut"
+  expect tab.stored(:tab, "visit") == visit and verdict(tab) == long_enough
 }
 
 test "a hair field that has only spaces in it is left out" {
@@ -156,8 +155,7 @@ test "a link whose cut's code is damaged or lost doesn't set his hair either" {
 test "a new customer isn't told of the last one's card" {
   tab = open_tab("/?code={buzz_cut}&h={crop_hair}")
   expect tab.is_visible(estimate)
-  tab.click("New customer")
-  tab.click("Start again")
+  start_new_customer(tab)
   expect todays_hair(tab) == "60, 25, None, 10" and not tab.is_visible(estimate)
 }
 

@@ -1,6 +1,8 @@
 import test_tabs { BrowserTab, css, open_tab, role, wait }
 import time
-import ../helpers { NoGraphics, enter, go_to, open_at, slide, verdict }
+import ../helpers {
+  NoGraphics, enter, go_to, open_at, read_card, shown_card, slide, start_new_customer, verdict,
+}
 import ../rules/length { Area }
 import ../state/easel { Graphics }
 import ../words/names
@@ -33,14 +35,13 @@ test "a card that's left open goes once his hair is 12 hours old" {
   expect verdict(tab) == "This cut needs 20 weeks of growth"
   go_to(tab, "Card")
   wait(11h)
-  expect tab.texts(css(".card-text li")).has("Code: VF5-2F2-224")
+  expect shown_card(tab).has("Code: VF5-2F2-224")
   wait(2h)
   if each(false, true) { tab.reload() }
   expect open_step(tab) == "Today" and verdict(tab) == "" and tab.count(css("#card")) == 0
   expect tab.texts(css(".length strong")) == ["60 mm", "25 mm", "10 mm"]
   tab.click("Next")
-  go_to(tab, "Card")
-  expect tab.texts(css(".card-text li")).has("Code: VF5-2F2-224")
+  expect read_card(tab).has("Code: VF5-2F2-224")
 }
 
 // Moves the time at which he gave his hair into the past, which is much quicker than waiting.
@@ -148,8 +149,7 @@ fn make_move(tab: BrowserTab, move: Move, edit known: Known) {
     }
     :reload => tab.reload()
     :new_customer => {
-      tab.click("New customer")
-      tab.click("Start again")
+      start_new_customer(tab)
       known = Known {}
     }
     :sleep_for(nap) => {

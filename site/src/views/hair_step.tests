@@ -1,16 +1,13 @@
-import test_tabs { BrowserTab, css, open_tab, role, wait }
-import ../helpers { NoGraphics, give, go_to, open_at, pick, slide, verdict }
+import test_tabs { css, open_tab, wait }
+import ../helpers { NoGraphics, give_faded_hair, go_to, long_enough, open_at, pick, slide, verdict }
 import ../state/easel { Graphics }
 
 with test_tabs, Graphics = NoGraphics {}
 
-// Today's hair starts as 60 mm on top, 25 mm on the sides and 10 mm of beard.
-fn open_hair() -> BrowserTab { open_at("Hair") }
-
 test "a cut that needs growth says how many weeks, for each area and for the whole" {
-  tab = open_hair()
+  tab = open_at("Hair")
   slide(tab, "Top", 60.0)
-  expect verdict(tab) == "Your hair is long enough for this cut"
+  expect verdict(tab) == long_enough
   expect tab.count(css(".verdict.must-wait")) == 0
   slide(tab, "Top", 70.0)
   expect verdict(tab) == "This cut needs 4 weeks of growth"
@@ -37,7 +34,7 @@ test "correcting today's hair changes the verdict, and leaves the cut as it was"
 }
 
 test "a fade's shortest length is only asked for while there's a fade" {
-  tab = open_hair()
+  tab = open_at("Hair")
   tab.click("1.5 mm")
   tab.click("None")
   expect not tab.is_visible("Fade down to")
@@ -46,14 +43,14 @@ test "a fade's shortest length is only asked for while there's a fade" {
 }
 
 test "choosing a neckline turns the head to show it" {
-  tab = open_hair()
+  tab = open_at("Hair")
   tab.click("Square")
   wait(2s)
   expect tab.attribute("Turn the head", "aria-valuenow") == "180"
 }
 
 test "a fade to the skin is said to hide the neckline" {
-  tab = open_hair()
+  tab = open_at("Hair")
   note = "With a fade this close, the neckline will hardly show."
   expect tab.is_visible(note)
   tab.click("3 mm")
@@ -61,7 +58,7 @@ test "a fade to the skin is said to hide the neckline" {
 }
 
 test "each slider is hatched from its own area's length today" {
-  tab = open_hair()
+  tab = open_at("Hair")
   for (label, notch) in [("Top", 18.0), ("Sides and back", 11.0)] {
     expect (tab.attribute(label, "style") else "").replace(" ", "")
       .contains("--available:{notch / 29.0}")
@@ -70,10 +67,10 @@ test "each slider is hatched from its own area's length today" {
 
 test "a fade that starts longer than his last one's edge needs growth, and the step says why" {
   tab = open_tab("/")
-  give(tab, 40.0, 10.0, "Mid", 0.0)
+  give_faded_hair(tab, 40.0, 10.0, "Mid", 0.0)
   pick(tab, :crop)
   go_to(tab, "Hair")
-  expect verdict(tab) == "Your hair is long enough for this cut" and tab.count(css(".caution")) == 0
+  expect verdict(tab) == long_enough and tab.count(css(".caution")) == 0
   tab.click("3 mm")
   expect verdict(tab) == "This cut needs 1 week of growth" and tab.count(css(".must-wait")) == 1
   expect tab.texts(css(".caution"))

@@ -1,5 +1,7 @@
 import test_tabs { BrowserTab, css, open_tab }
-import ../helpers { NoGraphics, go_to, open_at, remove_guards, slide, verdict }
+import ../helpers {
+  NoGraphics, copy_link, go_to, open_at, read_card, remove_guards, slide, verdict,
+}
 import ../state/easel { Graphics }
 
 with test_tabs, Graphics = NoGraphics {}
@@ -14,9 +16,7 @@ fn link_without(lacking: [Str]) -> Text {
   tab = open_at("Hair", browser: "shop")
   tab.click("Barber's guards")
   for guard in lacking { tab.click(guard) }
-  tab.click("Copy shop link")
-  (_, query) = (tab.copied() else "").cut('?')
-  "/?{query else ""}"
+  copy_link(tab, "Copy shop link")
 }
 
 fn unticked(tab: BrowserTab) -> List<Str> {
@@ -35,8 +35,7 @@ test "the shop's link brings its guards to his phone, in place of any that it ha
   expect tab.is_visible("The barber's guards are set.")
   tab.click("Next")
   expect unticked(tab) == ["#½ (1.5 mm)", "#5 (16 mm)"]
-  go_to(tab, "Card")
-  card = tab.texts(css(".card-text li"))
+  card = read_card(tab)
   expect card.has("Into the top: #2 → #3 → #4 → #6 → Scissors")
   expect card.has("Fade: Mid: Razor → #0 → #1 → #2")
   expect card.has("No guard between 0.5 mm and 3 mm, so a line may show.")

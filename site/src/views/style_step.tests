@@ -1,5 +1,5 @@
 import test_tabs { css, open_tab }
-import ../helpers { NoGraphics, give, go_to, open_at, slide, verdict }
+import ../helpers { NoGraphics, give_faded_hair, go_to, open_at, slide, verdict }
 import ../state/easel { Graphics }
 
 with test_tabs, Graphics = NoGraphics {}
@@ -40,7 +40,7 @@ test "a style sets the hair, and stays chosen until that's changed" {
 
 test "a style's wait counts the edge of his last fade" {
   tab = open_tab("/")
-  give(tab, 40.0, 10.0, "Mid", 3.0)
+  give_faded_hair(tab, 40.0, 10.0, "Mid", 3.0)
   go_to(tab, "Style")
   expect tab.texts(css(".gallery button"))[..4]
     == ["Buzz cut +1 week", "High and tight", "Crew cut +3 weeks", "French crop"]

@@ -1,5 +1,5 @@
 import test_tabs { css, open_tab, role }
-import ../helpers { NoGraphics, give, slide, todays_hair }
+import ../helpers { NoGraphics, give_faded_hair, slide, start_new_customer, todays_hair }
 import ../state/easel { Graphics }
 
 with test_tabs, Graphics = NoGraphics {}
@@ -58,7 +58,7 @@ test "a last fade adds a slider that starts at 0, and the sides become the hair 
 
 test "the edge can't pass the sides, which push it down" {
   tab = open_tab("/")
-  give(tab, 40.0, 10.0, "Mid", 3.0)
+  give_faded_hair(tab, 40.0, 10.0, "Mid", 3.0)
   slide(tab, "Sides and back", 1.5)
   expect todays_hair(tab) == "40, 1.5, Mid, 1.5, 10"
   expect tab.texts(css(".length .hint"))[2] == "As long as the sides, so it counts as no fade"
@@ -74,11 +74,10 @@ test "the edge can't pass the sides, which push it down" {
 
 test "the last fade outlasts a reload, and a new customer has none" {
   tab = open_tab("/")
-  give(tab, 40.0, 10.0, "Mid", 3.0)
+  give_faded_hair(tab, 40.0, 10.0, "Mid", 3.0)
   tab.reload()
   expect todays_hair(tab) == "40, 10, Mid, 3, 10"
-  tab.click("New customer")
-  tab.click("Start again")
+  start_new_customer(tab)
   expect todays_hair(tab) == "60, 25, None, 10"
 }
 
