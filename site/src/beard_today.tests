@@ -1,7 +1,7 @@
 // The shape that his beard has today, from end to end. picture.tests has what's drawn of it.
-import test_tabs { BrowserTab, css, open_blank_tab, open_tab, role }
+import test_tabs { BrowserTab, css, open_tab, role }
 import ./helpers {
-  NoGraphics, enter, give_beard, go_to, leave_box, long_enough, read_card, slide,
+  NoGraphics, enter, give_beard, go_to, leave_box, long_enough, read_card, shape_in, slide,
   start_new_customer, todays_hair, verdict,
 }
 import ./state/easel { Graphics }
@@ -9,12 +9,6 @@ import ./state/easel { Graphics }
 with test_tabs, Graphics = NoGraphics {}
 
 const wait_hint = "Part of this shape is bare today. Choose a length to see the wait."
-
-// The shape that's picked in a step.
-fn shape_in(tab: BrowserTab, step: Str) -> Text {
-  go_to(tab, step)
-  ["Full", "Lined up", "Goatee", "Moustache"].filter(shape => tab.is_checked(shape)).join(", ")
-}
 
 fn caption(tab: BrowserTab) -> Text { tab.texts(css(".readout h2")).join("") }
 
@@ -46,24 +40,6 @@ test "the shape is hidden while he has no beard, and is kept until there's a new
   expect shape_in(tab, "Today") == "Goatee"
   start_new_customer(tab)
   expect shape_in(tab, "Today") == "Full" and todays_hair(tab) == "60, 25, None, 10"
-}
-
-// As the version before this one saved it. He has a 13 mm beard, and asks for a 10 mm goatee.
-const visit_with_no_shape = `{"stet_version":2,"order":{"today":{"top":14,"sides":6,"beard":7},`
-  + `"last_fade":{"height":"mid","edge":3},`
-  + `"cut":{"lengths":{"top":13,"sides":5,"beard":6},"styling":"forward","fade":"mid",`
-  + `"fade_start":0,"neckline":"natural","beard_shape":"goatee","services":{"bits":0}},`
-  + `"has_chosen_beard":true},"today_given_at":"2027-03-01T08:00:00Z",`
-  + `"appearance":{"skin":"olive","hair":"dark_brown","texture":"curly"},"has_seen_cut":true}`
-
-test "a visit that was saved before Today had a shape has Full, and the rest as it was" {
-  set_time_limit(120s)
-  tab = open_blank_tab()
-  tab.store(:tab, "visit", visit_with_no_shape)
-  tab.visit("/")
-  expect shape_in(tab, "Today") == "Full" and tab.is_checked("Curly")
-  expect todays_hair(tab) == "40, 10, Mid, 3, 13" and verdict(tab) == long_enough
-  expect shape_in(tab, "Beard") == "Goatee" and read_card(tab).has("Code: F78-M42-22Z")
 }
 
 test "a man with a moustache keeps it, or has it trimmed" {

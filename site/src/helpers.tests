@@ -50,6 +50,12 @@ pub fn give_beard(tab: BrowserTab, millimetres: F64, shape: Str) {
   tab.click(shape)
 }
 
+// The shape of beard that's picked in a step.
+pub fn shape_in(tab: BrowserTab, step: Str) -> Text {
+  go_to(tab, step)
+  ["Full", "Lined up", "Goatee", "Moustache"].filter(shape => tab.is_checked(shape)).join(", ")
+}
+
 pub fn go_to(tab: BrowserTab, step: Str) { tab.click(role(:tab, step)) }
 
 // Picks a cut in the gallery, whatever wait it's labelled with.

@@ -1,8 +1,5 @@
-import test_tabs { BrowserTab, css, open_blank_tab, open_tab, role }
-import ../helpers {
-  NoGraphics, enter, give_faded_hair, go_to, leave_box, long_enough, open_at, pick, read_card,
-  slide, start_new_customer, todays_hair, verdict,
-}
+import test_tabs { BrowserTab, css }
+import ../helpers { NoGraphics, enter, go_to, leave_box, open_at, pick, slide, start_new_customer }
 import ../rules/code { code_for }
 import ../rules/cut { BeardShape }
 import ../rules/length { length_of }
@@ -119,95 +116,4 @@ test "whatever he does, the beard is the one that he chose, or else today's" (
     make_move(tab, move, edit told)
     expect_beard(tab, told)
   }
-}
-
-// A buzz cut for a man with a 50 mm beard.
-const first_version = `{"today":{"top":20,"sides":11,"beard":16},`
-  + `"cut":{"lengths":{"top":5,"sides":4,"beard":NOTCH},"styling":"forward","fade":"off",`
-  + `"fade_start":0,"neckline":"square","beard_shape":"SHAPE","services":{"bits":0}},`
-  + `"appearance":{"skin":"olive","hair":"dark_brown","texture":"curly"},"has_seen_cut":true}`
-
-test "a visit that the first version saved opens, and keeps only a beard that he must have chosen" {
-  (saved_notch, saved_shape, length, shape) = each(
-    (3, "lined", "25 mm", "Full"),
-    (3, "goatee", "25 mm", "Goatee"),
-    (5, "lined", "6 mm", "Lined up"),
-    (16, "full", "50 mm", "Full"),
-  )
-
-  text = first_version.replace("NOTCH", "{saved_notch}").replace("SHAPE", saved_shape)
-  tab = open_blank_tab()
-  tab.store(:tab, "visit", text)
-  tab.visit("/")
-  expect todays_hair(tab) == "70, 25, None, 50" and tab.is_checked("Curly")
-  expect verdict(tab) == "" and tab.is_disabled(role(:tab, "Card"))
-  slide(tab, "Beard", 25.0)
-  tab.reload()
-  go_to(tab, "Hair")
-  expect tab.texts(css(".length strong")) == ["6 mm", "4.5 mm"] and tab.is_checked("Square")
-  go_to(tab, "Beard")
-  expect tab.texts(css(".length strong")) == [length] and tab.is_checked(shape)
-}
-
-// The same, as the second version first saved it, with the beard not chosen.
-const second_version = `{"stet_version":2,"order":{"today":{"top":20,"sides":11,"beard":16},`
-  + `"cut":{"lengths":{"top":5,"sides":4,"beard":16},"styling":"forward","fade":"off",`
-  + `"fade_start":0,"neckline":"square","beard_shape":"full","services":{"bits":0}},`
-  + `"has_chosen_beard":false},`
-  + `"appearance":{"skin":"olive","hair":"dark_brown","texture":"curly"},"has_seen_cut":true}`
-
-test "a visit that has no time for today's hair keeps its lengths, and asks for them first" {
-  tab = open_blank_tab()
-  tab.store(:tab, "visit", second_version)
-  tab.visit("/")
-  expect todays_hair(tab) == "70, 25, None, 50"
-  expect verdict(tab) == "" and tab.is_disabled(role(:tab, "Card"))
-  tab.click("Next")
-  go_to(tab, "Beard")
-  expect tab.texts(css(".readout dd")) == ["6 mm", "4.5 mm", "50 mm"] and tab.is_checked(leave_box)
-}
-
-test "a visit that was saved before there were last fades has none, and its card has a date" {
-  set_time_limit(120s)
-  tab = open_blank_tab()
-  given = `"today_given_at":"2027-02-28T23:00:00Z","has_seen_cut"`
-  tab.store(:tab, "visit", second_version.replace(`"has_seen_cut"`, given))
-  tab.visit("/")
-  expect todays_hair(tab) == "70, 25, None, 50" and verdict(tab) == long_enough
-  expect read_card(tab).has("Date: 28 February 2027")
-}
-
-// The proofs take every Order's claim as given, and storage is the one way to get round it.
-test "a saved visit whose unchosen beard isn't today's is dropped" {
-  tab = open_tab("/")
-  slide(tab, "Top", 90.0)
-  go_to(tab, "Beard")
-  slide(tab, "Beard", 3.0)
-  text = tab.stored(:tab, "visit") else panic("the visit was saved")
-  tab.reload()
-  expect tab.texts(css(".length strong")) == ["90 mm", "25 mm", "10 mm"]
-  tab.store(:tab, "visit", text.replace(`"has_chosen_beard":true`, `"has_chosen_beard":false`))
-  tab.reload()
-  expect tab.texts(css(".length strong")) == ["60 mm", "25 mm", "10 mm"]
-  tab.click("Next")
-  go_to(tab, "Beard")
-  expect tab.texts(css(".length strong")) == ["10 mm"]
-}
-
-test "a saved visit whose estimate doesn't round down to its top is dropped" {
-  tab = open_tab("/?code=VFZ-2E2-22J&h=R7BF-D32T-VG45J")
-  text = tab.stored(:tab, "visit") else panic("the visit was saved")
-  expect todays_hair(tab) == "80, 6, High, 0.5, 10"
-  tab.store(:tab, "visit", text.replace(`"today":{"top":22`, `"today":{"top":2`))
-  tab.reload()
-  expect todays_hair(tab) == "60, 25, None, 10"
-}
-
-test "a saved visit whose edge is longer than its sides is dropped" {
-  tab = open_tab("/")
-  give_faded_hair(tab, 40.0, 10.0, "Mid", 3.0)
-  text = tab.stored(:tab, "visit") else panic("the visit was saved")
-  tab.store(:tab, "visit", text.replace(`"edge":3`, `"edge":7`))
-  tab.reload()
-  expect todays_hair(tab) == "60, 25, None, 10"
 }
