@@ -77,6 +77,13 @@ pub fn read_card(tab: BrowserTab, from: Str = "") -> List<Text> {
   lines[first..]
 }
 
+// These come between the beard's line and the date, on a card that has no services.
+pub fn cautions_on_card(tab: BrowserTab) -> List<Text> {
+  lines = read_card(tab, from: "Beard:")
+  dates = lines.find_where(line => line.starts_with("Date:")) else panic("a card has a date")
+  lines[1..dates]
+}
+
 // Presses a button that copies a link, and returns that as an address for a test to open.
 pub fn copy_link(tab: BrowserTab, button: Str) -> Text {
   tab.click(button)

@@ -3,8 +3,8 @@ import clock { FakeClock }
 import test_tabs { BrowserTab, css, open_blank_tab, open_tab, wait }
 import time
 import ./helpers {
-  NoGraphics, copy_link, enter, give_faded_hair, go_to, long_enough, open_at, pick, read_card,
-  remove_guards, slide, start_new_customer, todays_hair, verdict,
+  NoGraphics, copy_link, enter, give_beard, give_faded_hair, go_to, long_enough, open_at, pick,
+  read_card, remove_guards, slide, start_new_customer, todays_hair, verdict,
 }
 import ./state/easel { Graphics }
 
@@ -294,6 +294,81 @@ test "sides that aren't shortened keep their estimate, while a top that's cut do
     expect todays_hair(tab) == hair
     tab.click("Next")
   }
+}
+
+test "visits ten days apart each lose their odd days, which the first card's link doesn't" {
+  set_time_limit(120s)
+  var tab = open_at("Style")
+  pick(tab, :undercut)
+  go_to(tab, "Card")
+  first_link = copy_link(tab, "Copy link")
+  visits = [
+    ("03-11", 60, "M5BD-732T-VGEZM"),
+    ("03-21", 65, "N5B9-732T-VGR8P"),
+    ("03-31", 65, "N5BF-732T-VH3SB"),
+  ]
+
+  for (day, top, hair_code) in visits {
+    tab = come_back(tab, "2027-{day}")
+    expect todays_hair(tab) == "{top}, 6, High, 3, 10"
+    tab.click("Next")
+    expect read_card(tab).last() == "Hair code: {hair_code}"
+  }
+
+  expect todays_hair(open_tab(first_link, browser: "phone")) == "70, 13, High, 10, 10"
+}
+
+// On 15 March the sides have 86 mm and the edge 81. Going on from 86 would give 90 on 29 March.
+test "when the edge catches up on the scale, the sides go on from the edge's estimate" {
+  set_time_limit(120s)
+  var tab = open_tab("/")
+  give_faded_hair(tab, 100.0, 80.0, "Mid", 75.0)
+  go_to(tab, "Hair")
+  slide(tab, "Top", 100.0)
+  slide(tab, "Sides and back", 100.0)
+  tab.click("None")
+  expect read_card(tab, from: "Code:") == ["Code: TTZ-222-229", "Hair code: TR5Q-2TVG-4EX"]
+  for (day, sides) in [("03-15", 80), ("03-29", 80), ("04-05", 90)] {
+    tab = come_back(tab, "2027-{day}")
+    expect todays_hair(tab) == "100, {sides}, None, 10"
+    tab.click("Next")
+    if day == "03-15" { expect read_card(tab).last() == "Hair code: TR77-922T-VGJNE" }
+  }
+}
+
+test "an estimate carries a top to the end of the scale" {
+  set_time_limit(120s)
+  var tab = open_tab("/")
+  slide(tab, "Top", 140.0)
+  go_to(tab, "Hair")
+  slide(tab, "Top", 150.0)
+  expect read_card(tab, from: "Code:") == ["Code: Y7Z-M22-22H", "Hair code: X752-2TVG-4B9"]
+
+  tab = come_back(tab, "2027-03-15")
+  expect todays_hair(tab) == "140, 10, Mid, 6, 10"
+  tab.click("Next")
+  expect verdict(tab) == "This cut needs 4 weeks of growth"
+  expect read_card(tab).last() == "Hair code: X7AK-722T-VGJNY"
+
+  tab = come_back(tab, "2027-03-29")
+  expect todays_hair(tab) == "150, 10, Mid, 6, 10"
+  tab.click("Next")
+  expect verdict(tab) == long_enough
+  card = read_card(tab)
+  expect card[0] == "Top: Scissors, leaving 150 mm, combed forward"
+  expect card.last() == "Hair code: Y752-2TVG-Z9E"
+}
+
+test "the top keeps its estimate through changes to the rest of Today, and a cut's code alone" {
+  set_time_limit(120s)
+  tab = return_on("2027-03-15", "/?code=S5Z-UE2-222&h=M563-2TVG-4Z2")
+  tab.click("Mid")
+  slide(tab, "Its shortest part", 3.0)
+  give_beard(tab, 13.0, "Goatee")
+  enter(tab, "S5Z-UE2-222")
+  card = read_card(tab)
+  expect card[0] == "Top: Don't shorten (65 mm), swept back"
+  expect card.last() == "Hair code: N5B9-732T-VGJ2J"
 }
 
 test "a new customer's card has nothing of the last one's estimate" {

@@ -1,7 +1,7 @@
 import test_tabs { BrowserTab, css, open_tab }
 import ../helpers {
-  NoGraphics, enter, go_to, leave_box, long_enough, open_at, read_card, remove_guards, slide,
-  start_new_customer, verdict,
+  NoGraphics, cautions_on_card, enter, go_to, leave_box, long_enough, open_at, read_card,
+  remove_guards, slide, start_new_customer, verdict,
 }
 import ../state/easel { Graphics }
 
@@ -9,9 +9,7 @@ with test_tabs, Graphics = NoGraphics {}
 
 // The card's line for the beard, any cautions, and the cut's code.
 fn beard_and_code(tab: BrowserTab) -> List<Text> {
-  lines = read_card(tab, from: "Beard:")
-  dates = lines.find_where(line => line.starts_with("Date:")) else panic("a card has a date")
-  lines[..dates] + lines.filter(line => line.starts_with("Code:"))
+  [read_card(tab, from: "Beard:")[0]] + cautions_on_card(tab) + [read_card(tab, from: "Code:")[0]]
 }
 
 fn is_box_ticked(tab: BrowserTab) -> Bool {
@@ -188,4 +186,17 @@ test "the slider unticks the box, and keeps the shape" {
   tab.click("Türkçe")
   tab.click("Sakalım kısaltılmasın")
   expect tab.texts(css(".length strong")) == ["25 mm"] and tab.is_checked("Top sakal")
+}
+
+test "a code keeps a shape that its card didn't show, as he had no beard that day" {
+  set_time_limit(120s)
+  tab = open_at("Beard")
+  tab.click("Moustache")
+  set_todays_beard(tab, 0.0)
+  expect beard_and_code(tab) == ["Beard: Leave as it is", "Code: F7Z-M52-22G"]
+  next_time = open_tab("/", browser: "phone")
+  slide(next_time, "Beard", 25.0)
+  enter(next_time, "F7Z-M52-22G")
+  expect beard_and_code(next_time)
+    == ["Beard: Don't shorten, moustache only, shave the rest", "Code: F7Z-M52-22G"]
 }

@@ -1,6 +1,9 @@
-import test_tabs { css, open_blank_tab, wait }
+import test_tabs { css, open_blank_tab, open_tab, wait }
 import time
-import ../helpers { NoGraphics, go_to, open_at, read_card, remove_guards, shown_card, slide }
+import ../helpers {
+  NoGraphics, cautions_on_card, give_beard, give_faded_hair, go_to, leave_box, open_at, read_card,
+  remove_guards, shown_card, slide, verdict,
+}
 import ../state/easel { Graphics }
 
 with test_tabs, Graphics = NoGraphics {}
@@ -39,6 +42,45 @@ test "the card has everything that was chosen" {
 
   tab.click("Copy code")
   expect tab.copied() == "R75-VD3-26Q"
+}
+
+test "a card with many cautions gives them in order, and leaving the beard changes only its own" {
+  set_time_limit(120s)
+  tab = open_tab("/")
+  give_faded_hair(tab, 40.0, 10.0, "Mid", 3.0)
+  give_beard(tab, 13.0, "Moustache")
+  go_to(tab, "Hair")
+  slide(tab, "Top", 60.0)
+  slide(tab, "Sides and back", 10.0)
+  for choice in ["Low", "1.5 mm"] { tab.click(choice) }
+  remove_guards(tab, ["#½ (1.5 mm)", "#2 (6 mm)"])
+  go_to(tab, "Beard")
+  slide(tab, "Beard", 16.0)
+  tab.click("Goatee")
+  about_top = "Top: 60 mm needs 7 weeks of growth. Today it stays at 40 mm."
+  about_fade: List<Text> = [
+    "Last fade: 10 mm needs 3 weeks of growth. Its shortest part is 3 mm today.",
+    "The barber has no 1.5 mm guard, so the fade starts at 3 mm.",
+    "No guard between 4.5 mm and 10 mm, so a line may show.",
+  ]
+
+  expect verdict(tab) == "This cut needs 8 weeks of growth"
+  expect cautions_on_card(tab)
+    == [
+      about_top,
+      "Beard: 16 mm needs 2 weeks of growth. Today it stays at 13 mm.",
+      "Beard shape: Goatee (16 mm) needs 8 weeks of growth. Part of it is bare today.",
+    ] + about_fade
+  expect read_card(tab, from: "Long enough on:")
+    == ["Long enough on: 26 April 2027", "Code: M8A-G42-22W", "Hair code: G522-2TVG-4QD"]
+
+  go_to(tab, "Beard")
+  tab.click(leave_box)
+  expect verdict(tab) == "This cut needs 7 weeks of growth"
+  expect cautions_on_card(tab)
+    == [about_top, "Beard shape: Goatee (13 mm) needs 7 weeks of growth. Part of it is bare today."]
+      + about_fade
+  expect read_card(tab, from: "Code:") == ["Code: M8Z-G42-222", "Hair code: G522-2TVG-4QD"]
 }
 
 test "the card is saved as a picture, which grows to hold what's on it" {

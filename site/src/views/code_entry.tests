@@ -1,6 +1,7 @@
 import test_tabs { BrowserTab, css, open_tab, role }
 import ../helpers {
-  NoGraphics, copy_link, enter, go_to, long_enough, slide, start_new_customer, todays_hair, verdict,
+  NoGraphics, copy_link, enter, go_to, long_enough, open_at, read_card, slide, start_new_customer,
+  todays_hair, verdict,
 }
 import ../state/easel { Graphics }
 
@@ -76,6 +77,18 @@ test "a code is restored if its hyphens have become en dashes or no-break spaces
   expect top_length(tab) == "6 mm"
   go_to(tab, "Beard")
   expect tab.texts(css(".length strong")) == ["3 mm"] and tab.is_checked("Lined up")
+}
+
+test "a code with Arabic digits or no-break hyphens is refused, and changes nothing" {
+  set_time_limit(120s)
+  tab = open_at("Style")
+  enter(
+    tab,
+    each("\u{667}\u{666}Z-\u{662}\u{662}\u{663}-\u{662}\u{662}J", "76Z\u{2011}223\u{2011}22J"),
+  )
+  expect tab.texts(css("form p")) == ["A code has nine letters and digits."]
+  tab.click("Cancel")
+  expect read_card(tab).has("Code: F7Z-M22-22Z")
 }
 
 // A French crop on 1 March 2027, which is the day that a test starts on. It left 35, 6, Mid and 0.
