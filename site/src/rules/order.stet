@@ -1,16 +1,14 @@
-// The hair that the customer has, and the cut that he's asking for.
+// The hair that the customer has, and the cut that he's asking for. What follows from these
+// edits is proved in beard_proofs.stet and return_proofs.stet.
 import json { Json }
-import time { Date, days_between }
+import time { Date }
 import ./card { Card }
-import ./code { code_for, code_restores_cut, read_code }
 import ./cut { BeardShape, Cut, Fade, Request, Service, with_beard }
-import ./growth { wants_larger_shape, weeks_for_area, weeks_for_cut, weeks_for_edge }
-import ./hair_code { hair_code_for, hair_code_restores_record, read_hair_code }
 import ./kit { Kit }
 import ./last_fade { LastFade, showing }
 import ./length { Area, Lengths, Notch, Remainders }
 import ./plan { Plan }
-import ./regrowth { HairRecord, Scalp, record_of, wait_regrows_enough }
+import ./regrowth { Scalp }
 
 // Only this file can change an Order, so the claims hold whatever the page does.
 pub type Order {
@@ -21,7 +19,7 @@ pub type Order {
   // What rounding took off a hair code's top and sides, each until he moves its slider in Today.
   remainders: Remainders = Remainders {},
   pub readonly cut: Cut,
-  has_chosen_beard: Bool,
+  pub readonly has_chosen_beard: Bool,
 }
   // Until he chooses a length, the beard's follows today's.
   claim @has_chosen_beard or @cut.lengths.beard == @today.beard
@@ -184,133 +182,4 @@ spec fn is_set(before: Lengths, after: Lengths, area: Area, notch: Notch) -> Boo
 
 spec fn is_same_but_for_beard_length(one: Cut, other: Cut) -> Bool {
   one == Cut { ..other, lengths: Lengths { ..other.lengths, beard: one.lengths.beard } }
-}
-
-// Whatever guards the barber has, no tool shortens it. It adds nothing to the wait, unless he has
-// picked a Goatee or Lined up that's larger than he has.
-pub proof fn unchosen_beard_does_no_harm(order: Order, kit: Kit) {
-  require not order.has_chosen_beard
-  claim order.plan(kit).beard.tool == :untouched
-  claim order.plan(kit).beard.length >= order.today.at(:beard)
-
-  spec plan = order.plan(kit)
-  spec for_head = max(
-    weeks_for_area(order.today, order.cut.lengths, :top),
-    max(weeks_for_area(order.today, order.cut.lengths, :sides), weeks_for_edge(plan)),
-  )
-
-  claim weeks_for_cut(plan)
-    == if order.cut.beard_shape != :full and wants_larger_shape(plan) {
-      max(for_head, (order.today.at(:beard) + 19) / 20)
-    } else {
-      for_head
-    }
-}
-
-// Nor does its code touch the beard that he has next time, whatever the page held till then.
-pub proof fn code_chooses_no_beard(order: Order, next_time: Order, kit: Kit) {
-  require not order.has_chosen_beard
-  claim read_code(code_for(order.plan(kit).request())) returns request
-    and restored(next_time, request).plan(kit).beard.tool == :untouched
-
-  code_restores_cut(order.plan(kit).request())
-}
-
-spec fn restored(order: Order, request: Request) -> Order {
-  var changed = order
-  changed.restore(request)
-  changed
-}
-
-// Saying what shape his beard has changes neither the cut that he has asked for nor either code.
-pub proof fn shape_today_changes_no_code(order: Order, shape: BeardShape, kit: Kit, date: Date) {
-  spec before = order.card(kit, date)
-  spec after = with_shape_today(order, shape).card(kit, date)
-  claim after.plan.request() == before.plan.request()
-  claim code_for(after.plan.request()) == code_for(before.plan.request())
-  claim hair_code_for(record_of(after)) == hair_code_for(record_of(before))
-}
-
-spec fn with_shape_today(order: Order, shape: BeardShape) -> Order {
-  var changed = order
-  changed.set_shape_today(shape)
-  changed
-}
-
-// Back with both codes once his wait is over, he needs no growth but perhaps his beard's. That's so
-// whatever the page held till then, and whatever guards the barber has by then.
-pub proof fn back_after_wait_is_long_enough(card: Card, day: Date, next_time: Order, kit: Kit) {
-  require days_between(card.date, day) >= 7 * weeks_for_cut(card.plan)
-  claim read_code(code_for(card.plan.request())) returns request
-    and read_hair_code(hair_code_for(record_of(card))) returns record
-    and has_hair_for_cut(with_scalp(restored(next_time, request), record.grown_to(day)).plan(kit))
-
-  code_restores_cut(card.plan.request())
-  hair_code_restores_record(record_of(card))
-  wait_regrows_enough(card, day)
-}
-
-spec fn with_scalp(order: Order, scalp: Scalp) -> Order {
-  var changed = order
-  changed.set_scalp(scalp)
-  changed
-}
-
-// The card that he makes on the day that he's back with a hair code, if he moves no slider in
-// Today.
-spec fn card_on_return(record: HairRecord, visit: Date, order: Order, kit: Kit) -> Card {
-  with_scalp(order, record.grown_to(visit)).card(kit, visit)
-}
-
-// A visit that leaves his top alone costs it nothing, if it comes after a whole number of weeks.
-pub proof fn rounding_never_adds_up(
-  record: HairRecord,
-  visit: Date,
-  day: Date,
-  order: Order,
-  kit: Kit,
-) {
-  require days_between(record.date, visit) >= 0 and days_between(visit, day) >= 0
-  require days_between(record.date, visit) % 7 == 0
-  require card_on_return(record, visit, order, kit).plan.top.tool == :untouched
-
-  spec later = record_of(card_on_return(record, visit, order, kit)).grown_to(day)
-  claim later.top == record.grown_to(day).top
-
-  // So that holds however many such visits he makes.
-  claim later.top_length() == record.grown_to(day).top_length()
-}
-
-// Nor does a visit ever add length, whenever it comes and whatever is cut.
-pub proof fn visit_adds_no_length(
-  record: HairRecord,
-  visit: Date,
-  day: Date,
-  order: Order,
-  kit: Kit,
-) {
-  require days_between(record.date, visit) >= 0 and days_between(visit, day) >= 0
-
-  spec later = record_of(card_on_return(record, visit, order, kit)).grown_to(day)
-  spec growth = 30 * (days_between(record.date, day) / 7)
-  claim later.top_length() <= record.left.top_length() + growth
-  claim later.sides_length() <= record.left.sides_length() + growth
-  claim later.shortest() <= record.left.shortest() + growth
-
-  spec (back, card) = (record.grown_to(visit), card_on_return(record, visit, order, kit))
-  spec (first, rest) = (days_between(record.date, visit) / 7, days_between(visit, day) / 7)
-  spec left = record_of(card).left
-  prove 30 * first + 30 * rest <= growth
-  prove back.sides_length() <= record.left.sides_length() + 30 * first
-  prove back.shortest() <= record.left.shortest() + 30 * first
-  prove left.sides_length() <= back.sides_length()
-  prove left.shortest() <= back.shortest()
-  prove later.sides_length() <= left.sides_length() + 30 * rest
-  prove later.shortest() <= left.shortest() + 30 * rest
-}
-
-spec fn has_hair_for_cut(plan: Plan) -> Bool {
-  plan.today.at(:top) >= plan.cut.lengths.at(:top)
-    and plan.today.at(:sides) >= plan.cut.lengths.at(:sides)
-    and weeks_for_edge(plan) == 0
 }

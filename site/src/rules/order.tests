@@ -1,4 +1,6 @@
+import ./hair_code { hair_code_for, read_hair_code }
 import ./length { length_of, notch_at }
+import ./regrowth { record_of }
 import ./samples { day }
 
 // He's back after some days with his newest hair code, may move a slider in Today, and gets a cut.

@@ -1,11 +1,9 @@
 // What a cut leaves on the head, and what that has grown into by the time that he's back.
 import time { Date, days_between }
 import ./card { Card }
-import ./cut { Cut }
-import ./growth { needed_at_edge, weekly_growth, weeks_for_cut }
+import ./growth { weekly_growth }
 import ./last_fade { LastFade, showing }
 import ./length { Area, Notch, Remainders, length_of, notch_within, remainder_of, unrounded }
-import ./look { Spot, length_at }
 import ./plan { Plan }
 
 // Today's hair without the beard, which men shave at home.
@@ -113,52 +111,3 @@ spec fn is_rounded_down(notch: Notch, length: Int) -> Bool {
 }
 
 fn grown(length: Int, area: Area, weeks: Int) -> Int { length + weeks * weekly_growth(area) }
-
-// No length is longer than the cut left at any spot that it stands for, plus the growth since. The
-// top stands for the top inside its rim, the sides for all above the fade, and the edge for the
-// rest. An area that isn't shortened has the card's remainder beyond what's drawn.
-pub proof fn record_never_overstates(card: Card, day: Date, spot: Spot) {
-  require not spot.is_shaved
-
-  spec scalp = record_of(card).grown_to(day)
-  spec growth = 30 * (max(0, days_between(card.date, day)) / 7)
-  spec most = length_at(card.plan, spot, :after_cut(0)) + growth
-  spec more_on_top = if card.plan.top.tool == :untouched { 5 * card.remainders.top } else { 0 }
-  spec more_on_sides = if card.plan.sides.tool == :untouched {
-    5 * card.remainders.sides
-  } else {
-    0
-  }
-
-  claim if spot == Spot { area: :top } { scalp.top_length() <= most + more_on_top }
-  claim if spot.area == :sides and scalp.fade is some(last) { length_of(last.edge) <= most }
-  claim if spot.area == :sides and spot.height >= (scalp.fade?.height.head else 0) {
-    scalp.sides_length() <= most + more_on_sides
-  }
-}
-
-pub spec fn is_enough(scalp: Scalp, cut: Cut, growth: Int) -> Bool {
-  length_of(scalp.top) + growth >= cut.lengths.at(:top)
-    and length_of(scalp.sides) + growth >= cut.lengths.at(:sides)
-    and if scalp.fade is some(last) { length_of(last.edge) + growth >= needed_at_edge(last, cut) }
-}
-
-// Today's cut never adds to his wait.
-proof fn cut_leaves_enough(card: Card) {
-  claim is_enough(record_of(card).left, card.plan.cut, 30 * weeks_for_cut(card.plan))
-}
-
-// Rounding down costs him nothing, since each length that he can ask for is on the scale.
-proof fn rounding_leaves_enough(record: HairRecord, cut: Cut, weeks: Int, day: Date) {
-  require is_enough(record.left, cut, 30 * weeks)
-    and 0 <= 7 * weeks <= days_between(record.date, day)
-  claim is_enough(record.grown_to(day), cut, 0)
-}
-
-pub proof fn wait_regrows_enough(card: Card, day: Date) {
-  require days_between(card.date, day) >= 7 * weeks_for_cut(card.plan)
-  claim is_enough(record_of(card).grown_to(day), card.plan.cut, 0)
-
-  cut_leaves_enough(card)
-  rounding_leaves_enough(record_of(card), card.plan.cut, weeks_for_cut(card.plan), day)
-}
