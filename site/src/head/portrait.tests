@@ -4,7 +4,7 @@ import ../rules/kit { Kit }
 import ../rules/last_fade { LastFade }
 import ../rules/length { Area, Lengths, last_notch, length_of }
 import ../rules/look { Week }
-import ../rules/samples { millimetres }
+import ../rules/samples { chosen, millimetres }
 import ./appearance { Texture }
 import ./geometry { bearing }
 import ./regions { site_at }
@@ -13,7 +13,7 @@ import ./sculpture
 const shaggy = millimetres(100.0, 40.0, 25.0)
 
 fn fresh(cut: Cut, today: Lengths = shaggy) -> Sitting {
-  Sitting { plan: Plan(cut, today, Kit {}), when: :after_cut(0), appearance: Appearance {} }
+  Sitting { plan: Plan(chosen(cut), today, Kit {}), when: :after_cut(0), appearance: Appearance {} }
 }
 
 // Lays a tape measure along the hair as it's drawn.
@@ -69,7 +69,7 @@ test "no hair is drawn longer than today's and its growth" (
   appearance: Appearance,
   places: [(i8, i8, i8); 8],
 ) {
-  sitting = Sitting { plan: Plan(cut, today, kit, last_fade: last_fade), when, appearance }
+  sitting = Sitting { plan: Plan(chosen(cut), today, kit, last_fade: last_fade), when, appearance }
   for (x, y, z) in places {
     root = root_near(point(F64(x), F64(y), F64(z)))
     grown = when.weeks() * if root.site.area == :beard { 2 } else { 3 }
@@ -89,7 +89,7 @@ test "above the ears, hair of every length is drawn as long as was worked out" (
   if root.site.at.y < 0.0 { return }
   for notch in 0..=last_notch {
     lengths = Lengths { top: notch, sides: notch, beard: notch }
-    plan = Plan(Cut { ..cut, lengths }, lengths, kit)
+    plan = Plan(chosen(Cut { ..cut, lengths }), lengths, kit)
     worked_out = F64(length_at(plan, root.site.spot(false), when)) / 10.0
     expect measure(root, Sitting { plan, when, appearance }).is_near(worked_out, 1e-6)
   }
@@ -105,7 +105,7 @@ test "no skin is shaded darker than today's hair and its growth would make it" (
   places: [(i8, i8, i8); 8],
 ) {
   sitting = Sitting {
-    plan: Plan(cut, today, kit, last_fade: last_fade),
+    plan: Plan(chosen(cut), today, kit, last_fade: last_fade),
     when,
     appearance: Appearance {},
   }
@@ -128,7 +128,7 @@ test "the cut that's chosen makes no difference to the hair before it" (cut: Cut
 
 test "the longest hair in each area is as long as the plan says" {
   dummy = Mannequin()
-  plan = Plan(Cut { lengths: millimetres(120.0, 13.0, 6.0), fade: :mid }, shaggy, Kit {})
+  plan = Plan(chosen(Cut { lengths: millimetres(120.0, 13.0, 6.0), fade: :mid }), shaggy, Kit {})
   for texture in Texture.all {
     sitting = Sitting { plan, when: :after_cut(0), appearance: Appearance { texture } }
     expect longest_in(dummy, :top, sitting).is_near(100.0, 0.1)
@@ -188,7 +188,7 @@ test "hair grows on the scalp and the jaw, and not on the forehead, the nose or 
 
 fn with_shape(shape_today: BeardShape, cut: Cut, when: When, today: Lengths = shaggy) -> Sitting {
   Sitting {
-    plan: Plan(cut, today, Kit {}, shape_today: shape_today),
+    plan: Plan(chosen(cut), today, Kit {}, shape_today: shape_today),
     when,
     appearance: Appearance {},
   }

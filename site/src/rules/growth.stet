@@ -79,8 +79,7 @@ pub fn weeks_for_shape(plan: Plan) -> Int {
   claim result >= 0 and is_shape_ready(plan, result)
   claim result == 0 or not is_shape_ready(plan, result - 1)
 
-  is_left_as_it_is = not plan.has_chosen_beard and plan.cut.beard_shape == :full
-  if is_left_as_it_is or not wants_larger_shape(plan) { return 0 }
+  if plan.leaves_beard_as_it_is() or not wants_larger_shape(plan) { return 0 }
   weeks_to_grow(0, plan.cut.lengths.at(:beard), :beard)
 }
 

@@ -1,10 +1,10 @@
 import ./cut { Fade, FadeStart }
 import ./kit { Kit }
 import ./length { notch_at }
-import ./samples { millimetres }
+import ./samples { chosen, millimetres }
 
 fn wait_for(today: Lengths, lengths: Lengths) -> Int {
-  weeks_for_cut(Plan(Cut { lengths }, today, Kit {}))
+  weeks_for_cut(Plan(chosen(Cut { lengths }), today, Kit {}))
 }
 
 test "hair that's exactly long enough needs no wait" {
@@ -27,7 +27,7 @@ test "the slowest area sets the wait, even if another is missing more" {
 fn wait_with_edge(edge: F64, sides: F64, fade: Fade, start: F64) -> Int {
   cut = Cut { lengths: millimetres(40.0, sides, 0.0), fade, fade_start: FadeStart(notch_at(start)) }
   last_fade = LastFade { height: :mid, edge: notch_at(edge) }
-  weeks_for_cut(Plan(cut, millimetres(40.0, 16.0, 0.0), Kit {}, last_fade: last_fade))
+  weeks_for_cut(Plan(chosen(cut), millimetres(40.0, 16.0, 0.0), Kit {}, last_fade: last_fade))
 }
 
 test wait_with_edge {
@@ -46,7 +46,7 @@ test wait_with_edge {
 // His beard is 13 mm today.
 fn wait_with_shape(shape_today: BeardShape, beard_shape: BeardShape, beard: F64) -> Int {
   cut = Cut { lengths: millimetres(40.0, 6.0, beard), beard_shape }
-  weeks_for_cut(Plan(cut, millimetres(40.0, 6.0, 13.0), Kit {}, shape_today: shape_today))
+  weeks_for_cut(Plan(chosen(cut), millimetres(40.0, 6.0, 13.0), Kit {}, shape_today: shape_today))
 }
 
 test wait_with_shape {

@@ -153,14 +153,8 @@ pub fn Order.plan(self, kit: Kit) -> Plan {
   claim result.last_fade == showing(@last_fade, @today.sides)
   claim @today.beard == 0 or result.shape_today == @shape_today
 
-  Plan(
-    @cut,
-    @today,
-    kit,
-    has_chosen_beard: @has_chosen_beard,
-    last_fade: @last_fade,
-    shape_today: @shape_today,
-  )
+  request = Request { cut: @cut, has_chosen_beard: @has_chosen_beard }
+  Plan(request, @today, kit, last_fade: @last_fade, shape_today: @shape_today)
 }
 
 pub fn Order.card(self, kit: Kit, date: Date) -> Card {

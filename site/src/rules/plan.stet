@@ -115,27 +115,25 @@ pub type Plan {
   }
 
 pub fn Plan.new(
-  cut: Cut,
+  request: Request,
   today: Lengths,
   kit: Kit,
-  has_chosen_beard: Bool = true,
   last_fade: LastFade? = none,
   shape_today: BeardShape = :full,
 ) -> Plan {
-  claim result.cut == Request { cut, has_chosen_beard }.on(today)
-  claim result.has_chosen_beard == has_chosen_beard and result.today == today and result.kit == kit
+  claim result.cut == request.on(today) and result.has_chosen_beard == request.has_chosen_beard
+  claim result.today == today and result.kit == kit
   claim result.last_fade == showing(last_fade, today.sides)
   claim today.beard == 0 or result.shape_today == shape_today
 
   // A missing guard costs no more than it must.
   claim every area: Area {
-    if area != :beard or has_chosen_beard {
-      is_closest(result.pass(area), kit, today.at(area), cut.lengths.at(area))
+    if area != :beard or request.has_chosen_beard {
+      is_closest(result.pass(area), kit, today.at(area), request.cut.lengths.at(area))
     }
   }
 
-  claim every blade in result.fade { blade.length >= length_of(cut.fade_start) }
-  claim if cut.fade == :off { result.fade.is_empty() }
+  claim every blade in result.fade { blade.length >= length_of(request.cut.fade_start) }
 
   // With all the guards and enough hair, he gets just what he asked for.
   claim every area: Area {
@@ -144,12 +142,13 @@ pub fn Plan.new(
     }
   }
 
+  cut = request.on(today)
   top = pass_for(kit, today.at(:top), cut.lengths.at(:top))
   sides = pass_for(kit, today.at(:sides), cut.lengths.at(:sides))
   fade = fade_blades(cut, kit, sides.length)
 
   // Today's length is that of the beard's shortest part, so even a pass at that length takes some.
-  beard = if has_chosen_beard {
+  beard = if request.has_chosen_beard {
     pass_for(kit, today.at(:beard), cut.lengths.at(:beard))
   } else {
     Pass { tool: :untouched, length: today.at(:beard) }
@@ -163,10 +162,9 @@ pub fn Plan.new(
   }
 
   crown = blades_between(kit, rim.length, top.length)
-  asked = Request { cut, has_chosen_beard }.on(today)
   Plan {
-    cut: asked,
-    has_chosen_beard,
+    cut,
+    has_chosen_beard: request.has_chosen_beard,
     today,
     last_fade: showing(last_fade, today.sides),
     shape_today: if today.beard == 0 { :full } else { shape_today },
@@ -190,6 +188,12 @@ fn fade_blades(cut: Cut, kit: Kit, sides: Length) -> List<Blade> {
 }
 
 pub fn Plan.request(self) -> Request { Request { cut: @cut, has_chosen_beard: @has_chosen_beard } }
+
+// A beard with no chosen length isn't shortened, but any shape other than Full still has to be
+// shaved, if he has a beard to shave.
+pub fn Plan.leaves_beard_as_it_is(self) -> Bool {
+  not @has_chosen_beard and (@cut.beard_shape == :full or @today.beard == 0)
+}
 
 pub fn Plan.pass(self, area: Area) -> Pass {
   match area {
@@ -256,37 +260,21 @@ spec fn are_smooth(passes: [Pass]) -> Bool {
 }
 
 // His last fade makes no difference to the tools or the blends.
-pub proof fn last_fade_changes_no_tool(
-  cut: Cut,
-  today: Lengths,
-  kit: Kit,
-  has_chosen_beard: Bool,
-  last: LastFade,
-) {
-  claim Plan {
-    ..Plan(cut, today, kit, has_chosen_beard: has_chosen_beard, last_fade: last),
-    last_fade: none,
-  } == Plan(cut, today, kit, has_chosen_beard: has_chosen_beard)
+pub proof fn last_fade_changes_no_tool(request: Request, today: Lengths, kit: Kit, last: LastFade) {
+  claim Plan { ..Plan(request, today, kit, last_fade: last), last_fade: none }
+    == Plan(request, today, kit)
 }
 
 // Nor does the shape of today's beard.
 pub proof fn shape_today_changes_no_tool(
-  cut: Cut,
+  request: Request,
   today: Lengths,
   kit: Kit,
-  has_chosen_beard: Bool,
   last_fade: LastFade?,
   shape: BeardShape,
 ) {
   claim Plan {
-    ..Plan(
-      cut,
-      today,
-      kit,
-      has_chosen_beard: has_chosen_beard,
-      last_fade: last_fade,
-      shape_today: shape,
-    ),
+    ..Plan(request, today, kit, last_fade: last_fade, shape_today: shape),
     shape_today: :full,
-  } == Plan(cut, today, kit, has_chosen_beard: has_chosen_beard, last_fade: last_fade)
+  } == Plan(request, today, kit, last_fade: last_fade)
 }

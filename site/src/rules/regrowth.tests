@@ -1,7 +1,7 @@
 import ./cut { Cut, Fade }
 import ./kit { Kit }
 import ./length { Lengths, Remainder, notch_at }
-import ./samples { day }
+import ./samples { chosen, day }
 import ./styles { Haircut }
 
 fn halves_over(millimetres: F64) -> Remainder {
@@ -17,7 +17,7 @@ fn scalp(top: F64, sides: F64, height: Fade = :off, edge: F64 = 0.0) -> Scalp {
 
 fn left_after(style: Haircut, today: Scalp, kit: Kit = Kit {}) -> Scalp {
   lengths = Lengths { top: today.top, sides: today.sides, beard: 0 }
-  plan = Plan(style.applied_to(Cut { lengths }), lengths, kit, last_fade: today.fade)
+  plan = Plan(chosen(style.applied_to(Cut { lengths })), lengths, kit, last_fade: today.fade)
   left_by(plan, today.remainders)
 }
 

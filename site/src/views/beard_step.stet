@@ -1,5 +1,4 @@
 import ../rules/cut { BeardShape, Cut }
-import ../rules/growth { wants_larger_shape }
 import ../state/chair
 import ../state/language { either, spoken }
 import ../state/visit
@@ -47,12 +46,8 @@ pub view BeardStep() {
   }
   if advice.shape_shortfall(visit.todays_plan) is some(reason) {
     <p class="caution">{spoken(reason)}</p>
-  } else if not visit.has_chosen_beard and wants_larger_shape(visit.todays_plan) {
-    <small class="muted">
-      {either(
-        "Part of this shape is bare today. Choose a length to see the wait.",
-        "Bu şeklin bir kısmı bugün tıraşlı. Bekleme süresini görmek için bir boy seçin.",
-      )}
-    </small>
+  }
+  if advice.full_beard_hint(visit.todays_plan) is some(hint) {
+    <small class="muted">{spoken(hint)}</small>
   }
 }

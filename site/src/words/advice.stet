@@ -1,8 +1,8 @@
 // What the customer is told when he can't have just what he asked for.
 import ../rules/blend { is_smooth, leaves_line }
 import ../rules/growth {
-  is_edge_ready, is_shape_ready, needed_at_edge, weeks_for_area, weeks_for_cut, weeks_for_edge,
-  weeks_for_shape,
+  is_edge_ready, is_shape_ready, needed_at_edge, wants_larger_shape, weeks_for_area, weeks_for_cut,
+  weeks_for_edge, weeks_for_shape,
 }
 import ../rules/length { Area, length_of }
 import ../rules/plan { Pass, Plan }
@@ -84,6 +84,19 @@ pub fn shape_shortfall(plan: Plan) -> Phrase? {
   phrase(
     "Beard shape: {shape.en} ({asked.en}) needs {wait.en} of growth. Part of it is bare today.",
     "Sakal şekli: {shape.tr} ({asked.tr}) için {wait.tr} uzaması gerek. Bugün bir kısmı tıraşlı.",
+  )
+}
+
+// Says why a man who has less than a Full beard is given no wait for one, while he has chosen no
+// length for it.
+pub fn full_beard_hint(plan: Plan) -> Phrase? {
+  claim (result is not none)
+    == (not plan.has_chosen_beard and plan.cut.beard_shape == :full and plan.shape_today != :full)
+
+  if not (plan.leaves_beard_as_it_is() and wants_larger_shape(plan)) { return none }
+  phrase(
+    "Part of this shape is bare today. Choose a length to see the wait.",
+    "Bu şeklin bir kısmı bugün tıraşlı. Bekleme süresini görmek için bir boy seçin.",
   )
 }
 

@@ -124,16 +124,17 @@ fn in_order(passes: [Pass]) -> Phrase {
 }
 
 fn describe_beard(plan: Plan) -> Phrase {
-  if not plan.has_chosen_beard { return describe_unchosen_beard(plan) }
+  if plan.leaves_beard_as_it_is() { return names.leave_as_it_is }
+  shape = shaping(plan.cut.beard_shape)
+
+  // This gives no length, since the one that's known is only that of the beard's shortest part.
+  if not plan.has_chosen_beard {
+    return joined([phrase("Don't shorten", "Kısaltılmayacak"), shape], ", ")
+  }
+
   if plan.cut.lengths.at(:beard) == 0 { return phrase("Clean shave", "Sinekkaydı tıraş") }
   if plan.today.at(:beard) == 0 { return phrase("Don't shave", "Tıraş edilmeyecek") }
-  joined([describe(plan.beard), shaping(plan.cut.beard_shape)], ", ")
-}
-
-// This gives no length, since the one that's known is only that of the beard's shortest part.
-fn describe_unchosen_beard(plan: Plan) -> Phrase {
-  if plan.today.at(:beard) == 0 or plan.cut.beard_shape == :full { return names.leave_as_it_is }
-  joined([phrase("Don't shorten", "Kısaltılmayacak"), shaping(plan.cut.beard_shape)], ", ")
+  joined([describe(plan.beard), shape], ", ")
 }
 
 table shaping(shape: BeardShape) -> Phrase {

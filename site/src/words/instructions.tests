@@ -1,7 +1,7 @@
-import ../rules/cut { Cut, Services }
+import ../rules/cut { Cut, Request, Services }
 import ../rules/kit { Kit }
 import ../rules/length { Lengths, last_notch }
-import ../rules/samples
+import ../rules/samples { chosen }
 import ./phrase { Language }
 
 const today = samples.millimetres(60.0, 25.0, 10.0)
@@ -23,7 +23,7 @@ test "a card says the same in both languages" {
     services,
   }
 
-  expect written(Plan(cut, today, Kit {}), :en) == [
+  expect written(Plan(chosen(cut), today, Kit {}), :en) == [
     "Top | Scissors, leaving 45 mm, parted at the side",
     "Into the top | #1½ → #2 → #3 → #5 → Scissors",
     "Sides and back | Clipper #1½ (4.5 mm)",
@@ -33,7 +33,7 @@ test "a card says the same in both languages" {
     "Finish | Hair wash, Lemon cologne",
   ]
 
-  expect written(Plan(cut, today, Kit {}), :tr) == [
+  expect written(Plan(chosen(cut), today, Kit {}), :tr) == [
     "Üst | Makasla, 45 mm kalacak, yandan ayrılacak",
     "Üste bağlama | 1½ no → 2 no → 3 no → 5 no → Makas",
     "Yanlar ve arka | Makineyle 1½ numara (4,5 mm)",
@@ -45,8 +45,11 @@ test "a card says the same in both languages" {
 }
 
 test "a buzz cut has nothing to comb or to blend" {
-  plan =
-    Plan(Cut { lengths: samples.millimetres(3.0, 3.0, 0.0), styling: :swept_back }, today, Kit {})
+  plan = Plan(
+    chosen(Cut { lengths: samples.millimetres(3.0, 3.0, 0.0), styling: :swept_back }),
+    today,
+    Kit {},
+  )
   expect written(plan, :en) == [
     "Top | Clipper #1 (3 mm)",
     "Sides and back | Clipper #1 (3 mm)",
@@ -59,7 +62,7 @@ test "a buzz cut has nothing to comb or to blend" {
 }
 
 test "the barber is told to leave an area that's being grown, and why" {
-  plan = Plan(Cut { lengths: samples.millimetres(80.0, 13.0, 13.0) }, today, Kit {})
+  plan = Plan(chosen(Cut { lengths: samples.millimetres(80.0, 13.0, 13.0) }), today, Kit {})
   expect written(plan, :en)[0] == "Top | Don't shorten (60 mm), combed forward"
   expect cautions_for(plan).map(caution => caution.tr) == [
     "Üst: 80 mm için 7 hafta uzaması gerek. Bugün 60 mm kalıyor.",
@@ -73,9 +76,8 @@ test "the beard's line has a length only if he chose one, and a shape only for a
   has_chosen_beard: Bool,
 ) {
   for beard in 0..=last_notch {
-    lines = instructions_for(
-      Plan(cut, Lengths { ..today, beard }, kit, has_chosen_beard: has_chosen_beard)
-    )
+    lines =
+      instructions_for(Plan(Request { cut, has_chosen_beard }, Lengths { ..today, beard }, kit))
     shape = shaping(cut.beard_shape)
     line = lines.first_where(it => it.title.en == "Beard") else panic("a card has a beard line")
     if not has_chosen_beard and (beard == 0 or cut.beard_shape == :full) {
@@ -94,7 +96,7 @@ test "the beard's line has a length only if he chose one, and a shape only for a
 
 test "a man who's growing out his sides isn't clipped closer than he asked for them" {
   shaved_sides = samples.millimetres(60.0, 0.5, 0.0)
-  plan = Plan(Cut { lengths: samples.millimetres(60.0, 25.0, 0.0) }, shaved_sides, Kit {})
+  plan = Plan(chosen(Cut { lengths: samples.millimetres(60.0, 25.0, 0.0) }), shaved_sides, Kit {})
   expect written(plan, :en)[..3] == [
     "Top | Scissors, leaving 60 mm, combed forward",
     "Into the top | #8 → Scissors",
@@ -109,14 +111,14 @@ test "a man who's growing out his sides isn't clipped closer than he asked for t
 
 test "a top and sides that are both being grown out aren't blended" {
   short = samples.millimetres(16.0, 3.0, 0.0)
-  plan = Plan(Cut { lengths: samples.millimetres(120.0, 35.0, 0.0) }, short, Kit {})
+  plan = Plan(chosen(Cut { lengths: samples.millimetres(120.0, 35.0, 0.0) }), short, Kit {})
   expect written(plan, :en)[..2]
     == ["Top | Don't shorten (16 mm), combed forward", "Sides and back | Don't shorten (3 mm)"]
 }
 
 test "sides that are nearly long enough run into the top with no step" {
   nearly = samples.millimetres(60.0, 4.5, 0.0)
-  plan = Plan(Cut { lengths: samples.millimetres(35.0, 6.0, 0.0) }, nearly, Kit {})
+  plan = Plan(chosen(Cut { lengths: samples.millimetres(35.0, 6.0, 0.0) }), nearly, Kit {})
   expect written(plan, :en)[1] == "Into the top | #2 → #3 → #5 → Scissors"
   expect cautions_for(plan).map(caution => caution.en)
     == ["Sides and back: 6 mm needs 1 week of growth. Today it stays at 4.5 mm."]
@@ -126,7 +128,7 @@ test "sides that are nearly long enough run into the top with no step" {
 // cutting.
 test "an area that's left uncut for want of a guard says so, even at the length that he asked for" {
   lengths = samples.millimetres(6.0, 3.0, 0.0)
-  plan = Plan(Cut { lengths }, samples.millimetres(60.0, 3.0, 0.0), Kit { missing: [:one] })
+  plan = Plan(chosen(Cut { lengths }), samples.millimetres(60.0, 3.0, 0.0), Kit { missing: [:one] })
   expect written(plan, :en)[2] == "Sides and back | Don't shorten (3 mm)"
   expect cautions_for(plan) == [
     phrase(
@@ -137,7 +139,7 @@ test "an area that's left uncut for want of a guard says so, even at the length 
 }
 
 test "a card's dates are in both languages" {
-  plan = Plan(Cut { lengths: samples.millimetres(120.0, 35.0, 10.0) }, today, Kit {})
+  plan = Plan(chosen(Cut { lengths: samples.millimetres(120.0, 35.0, 10.0) }), today, Kit {})
   lines = dates_for(Card { plan, date: samples.day("2027-03-01") })
   expect lines.map(line => joined([line.title, line.detail], ": ")) == [
     phrase("Date: 1 March 2027", "Tarih: 1 Mart 2027"),

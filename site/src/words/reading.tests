@@ -1,10 +1,11 @@
 // Reads any card as its readers would, by picking the guards and the figures out of its words.
 // It uses none of the code that writes them.
-import ../rules/cut { Cut }
+import ../rules/cut { Cut, Request }
 import ../rules/kit { Blade, Kit }
 import ../rules/length { Area, Lengths, last_notch, length_of }
 import ../rules/order { Order }
 import ../rules/plan { Pass, Plan }
+import ../rules/samples { chosen }
 import ./advice
 import ./instructions { cautions_for, instructions_for }
 import ./phrase { Phrase }
@@ -90,7 +91,7 @@ test "a blend's line names a tool, or else says to leave the hair as it is" (cut
   for top in 0..=6 {
     for sides in 0..=top {
       asked = Cut { ..cut, lengths: Lengths { ..cut.lengths, sides } }
-      for line in instructions_for(Plan(asked, Lengths { top, sides, beard: 0 }, kit)) {
+      for line in instructions_for(Plan(chosen(asked), Lengths { top, sides, beard: 0 }, kit)) {
         if line.title.tr != "Üste bağlama" { continue }
         words = words_of(line.detail.tr)
         names_tool = ["Ustura", "no", "Makas"].any(tool => words.has(tool))
@@ -177,7 +178,7 @@ test "an area that isn't cut has a caution, which blames only a guard that's rea
   lacking = kit.missing.map(blade => Int(blade.length))
   for notch in 0..=last_notch {
     today = Lengths { top: notch, sides: notch, beard: notch }
-    plan = Plan(cut, today, kit, has_chosen_beard: has_chosen_beard)
+    plan = Plan(Request { cut, has_chosen_beard }, today, kit)
     for title in area_titles {
       reasons = cautions_for(plan).filter(caution => caution.tr.starts_with("{title}: "))
       if title == "Sakal" and not has_chosen_beard {
