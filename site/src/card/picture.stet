@@ -9,7 +9,6 @@ import ../rules/card { Card }
 import ../rules/code { code_for }
 import ../rules/hair_code { hair_code_for }
 import ../rules/plan { Pass }
-import ../rules/regrowth { record_of }
 import ../state/chair { Pose }
 import ../state/easel
 import ../words/instructions { Instruction, cautions_for, dates_for, instructions_for }
@@ -172,7 +171,7 @@ fn paint_codes(pen: CanvasRenderingContext2D, card: Card, top: F64) -> F64 {
   fill_band(pen, wall, top, bottom)
   for_next_time = phrase("Your code for next time", "Gelecek sefer için kod")
   paint_code(pen, for_next_time, code_for(card.plan.request()), code_type, top)
-  hair_code = hair_code_for(record_of(card))
+  hair_code = hair_code_for(card.hair_record())
   hair_type = Lettering { ..code_type, size: if hair_code.size > 13 { 58.0 } else { 64.0 } }
   paint_code(pen, phrase("Hair code", "Saç kodu"), hair_code, hair_type, top + 110.0)
   bottom

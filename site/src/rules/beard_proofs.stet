@@ -7,24 +7,23 @@ import ./growth { wants_larger_shape, weeks_for_area, weeks_for_cut, weeks_for_e
 import ./hair_code { hair_code_for }
 import ./kit { Kit }
 import ./order { Order }
-import ./regrowth { record_of }
 
 // Whatever guards the barber has, no tool shortens a beard whose length he hasn't chosen. It adds
 // nothing to the wait, unless he has picked a Goatee or Lined up that's larger than he has.
 pub proof fn unchosen_beard_does_no_harm(order: Order, kit: Kit) {
   require not order.has_chosen_beard
   claim order.plan(kit).beard.tool == :untouched
-  claim order.plan(kit).beard.length >= order.today.at(:beard)
+  claim order.plan(kit).beard.length >= order.today().at(:beard)
 
   spec plan = order.plan(kit)
   spec for_head = max(
-    weeks_for_area(order.today, order.cut.lengths, :top),
-    max(weeks_for_area(order.today, order.cut.lengths, :sides), weeks_for_edge(plan)),
+    weeks_for_area(order.today(), order.cut.lengths, :top),
+    max(weeks_for_area(order.today(), order.cut.lengths, :sides), weeks_for_edge(plan)),
   )
 
   claim weeks_for_cut(plan)
     == if order.cut.beard_shape != :full and wants_larger_shape(plan) {
-      max(for_head, (order.today.at(:beard) + 19) / 20)
+      max(for_head, (order.today().at(:beard) + 19) / 20)
     } else {
       for_head
     }
@@ -36,7 +35,7 @@ pub proof fn shape_today_changes_no_code(order: Order, shape: BeardShape, kit: K
   spec after = with_shape_today(order, shape).card(kit, date)
   claim after.plan.request() == before.plan.request()
   claim code_for(after.plan.request()) == code_for(before.plan.request())
-  claim hair_code_for(record_of(after)) == hair_code_for(record_of(before))
+  claim hair_code_for(after.hair_record()) == hair_code_for(before.hair_record())
 }
 
 spec fn with_shape_today(order: Order, shape: BeardShape) -> Order {

@@ -1,12 +1,18 @@
 // A card is a plan and a date, and says when to come back.
 import time { Date, days_between }
+import ./estimate { HairRecord, Scalp }
 import ./growth { weeks_for_cut }
-import ./length { Remainders }
 import ./plan { Plan }
 
-// The remainders are for its hair code alone. All else goes by the plan's lengths.
-pub data Card { plan: Plan, date: Date, remainders: Remainders = Remainders {} }
-  where remainders.suit(plan.today.top, plan.today.sides)
+// `left` is the hair that the plan leaves him with, which is for the hair code alone.
+pub data Card { plan: Plan, date: Date, left: Scalp }
+
+// Whether this is the card of a man who came in with this hair, as every Order's card is.
+pub spec fn Card.is_for(self, today: Scalp) -> Bool {
+  today.is_today_in(@plan) and @left == today.left_by(@plan)
+}
+
+pub fn Card.hair_record(self) -> HairRecord { HairRecord { date: @date, left: @left } }
 
 // The closer a fade starts, the sooner it grows out.
 pub fn Card.next_visit(self) -> Date {

@@ -1,12 +1,12 @@
 import ./cut { Cut, FadeStart }
 import ./kit { Blade, Kit }
 import ./last_fade { LastFade }
-import ./samples { chosen, day, millimetres }
+import ./samples { card_for, chosen, day, millimetres }
 
 const crop = Cut { lengths: millimetres(35.0, 6.0, 0.0), fade: :mid }
 const shaggy = millimetres(60.0, 25.0, 0.0)
 
-fn next_visit(plan: Plan) -> Text { "{Card { plan, date: day("2027-12-20") }.next_visit()}" }
+fn next_visit(plan: Plan) -> Text { "{card_for(plan, "2027-12-20").next_visit()}" }
 
 test "the next visit goes by the blade that the fade really starts from" {
   starts: List<FadeStart> = [0, 1, 2, 4]
@@ -28,9 +28,8 @@ test "a fade that's asked for but can't be cut counts as none" {
 }
 
 test "the day that it's long enough counts the beard, and a leap day" {
-  date = day("2028-02-20")
-  expect Card { plan: Plan(chosen(crop), shaggy, Kit {}), date }.long_enough_on() is none
+  expect card_for(Plan(chosen(crop), shaggy, Kit {}), "2028-02-20").long_enough_on() is none
   bearded = Cut { lengths: millimetres(35.0, 6.0, 3.0) }
-  expect Card { plan: Plan(chosen(bearded), shaggy, Kit {}), date }.long_enough_on()
+  expect card_for(Plan(chosen(bearded), shaggy, Kit {}), "2028-02-20").long_enough_on()
     == day("2028-03-05")
 }

@@ -1,6 +1,6 @@
 // The card's second code, which holds its date and what its cut leaves, in eleven characters, or
-// thirteen if it has remainders to keep. Each size is two more than the last, from the cut's code
-// up, so one slip can't turn one kind into another.
+// thirteen if an estimate is between two notches. Each size is two more than the last, from the
+// cut's code up, so one slip can't turn one kind into another.
 //
 // Cards are kept for years, so the order of the digits and the way that each is worked out must
 // never change.
@@ -11,8 +11,8 @@ import ./code {
 }
 import ./cut { Fade }
 import ./last_fade { LastFade }
-import ./length { Notch, Remainder, Remainders }
-import ./regrowth { HairRecord, Scalp }
+import ./length { Notch, is_on_scale }
+import ./estimate { HairRecord, Halves, Scalp, estimate_of, notch_and_halves }
 
 const short_size = 11
 const long_size = 13
@@ -26,7 +26,8 @@ const first_day = -719_528
 
 // Writes a code such as "F752-2TVG-4US".
 pub fn hair_code_for(record: HairRecord) -> Text {
-  claim result.size == if record.left.remainders == Remainders {} { 13 } else { 15 }
+  claim result.size
+    == if is_on_scale(record.left.top) and is_on_scale(record.left.sides) { 13 } else { 15 }
   claim spells(result, digits_of(record))
 
   digits = digits_of(record)
@@ -48,14 +49,16 @@ pub fn read_hair_code(typed: Str) -> HairRecord {
 
 fn digits_of(record: HairRecord) -> List<Digit> {
   (left, days) = (record.left, record.date.day_number() - first_day)
-  (height, kept) = (Int(left.fade?.height else :off), left.remainders)
-  middle: List<Digit> = if kept == Remainders {} {
+  (top, top_halves) = notch_and_halves(left.top)
+  (sides, sides_halves) = notch_and_halves(left.sides)
+  height = Int(left.fade?.height else :off)
+  middle: List<Digit> = if top_halves == 0 and sides_halves == 0 {
     [height]
   } else {
-    [long_mark + height, long_mark + kept.top, long_mark + kept.sides]
+    [long_mark + height, long_mark + top_halves, long_mark + sides_halves]
   }
 
-  var digits: List<Digit> = [left.top, left.sides]
+  var digits: List<Digit> = [top, sides]
   digits.extend(middle)
   digits.extend([
     left.fade?.edge else 0,
@@ -76,27 +79,32 @@ fn record_in(digits: [Digit]) -> HairRecord? {
   end = digits.size - 2
   if (digits[end], digits[end + 1]) != check_digits(digits[..end]) { return none }
   (top, sides) = (try Notch.of(digits[0]), try Notch.of(digits[1]))
-  (height, remainders) = try read_middle(digits[2..end - 6])
+  (height, top_halves, sides_halves) = try read_middle(digits[2..end - 6])
   edge = try Notch.of(digits[end - 6])
   is_possible = if height == :off { edge == 0 } else { edge < sides }
-  if not is_possible or not remainders.suit(top, sides) { return none }
+  if not is_possible { return none }
   fade = if height == :off { none } else { some(LastFade { height, edge }) }
   d = digits[end - 5..end]
   days = (((d[0] * base + d[1]) * base + d[2]) * base + d[3]) * base + d[4]
   date = Date.from_day_number(try DayNumber.of(days + first_day))
-  HairRecord { date, left: Scalp { top, sides, fade, remainders } }
+  left = Scalp {
+    top: try estimate_of(top, top_halves),
+    sides: try estimate_of(sides, sides_halves),
+    fade,
+  }
+
+  HairRecord { date, left }
 }
 
 // Reads the one digit or the three that come between the sides and the edge.
-fn read_middle(digits: [Digit]) -> (Fade, Remainders)? {
-  [height, top, sides] = digits else return (try Fade.all.get(digits[0]), Remainders {})
-  kept = Remainders {
-    top: try Remainder.of(top - long_mark),
-    sides: try Remainder.of(sides - long_mark),
-  }
-
-  if kept == Remainders {} { return none }
-  (try Fade.all.get(height - long_mark), kept)
+fn read_middle(digits: [Digit]) -> (Fade, Halves, Halves)? {
+  [height, top, sides] = digits else return (try Fade.all.get(digits[0]), 0, 0)
+  if top == long_mark and sides == long_mark { return none }
+  (
+    try Fade.all.get(height - long_mark),
+    try Halves.of(top - long_mark),
+    try Halves.of(sides - long_mark),
+  )
 }
 
 // The base is prime, so no change to one or two characters, such as a swap, leaves both of these

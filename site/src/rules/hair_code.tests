@@ -1,11 +1,11 @@
 import ./code { code_for, read_code }
 import ./cut { Request }
 import ./length { notch_at }
-import ./samples { day }
+import ./samples { DrawnRecord, day }
 
 fn french_crop_on(date: Str) -> HairRecord {
   fade = LastFade { height: :mid, edge: 0 }
-  HairRecord { date: day(date), left: Scalp { top: notch_at(35.0), sides: notch_at(6.0), fade } }
+  HairRecord { date: day(date), left: Scalp { top: 350, sides: 60, fade } }
 }
 
 // This was worked out by hand. It's day 740,406, so the digits are 13 5 3 0, 0 24 26 14 2. Their
@@ -18,13 +18,7 @@ test "a hair code that's on a card today will always mean the same hair" {
 // This too. It keeps 84 and 9 mm, so the digits are 22 5, 5+4 5+8 5+6, 1, 0 24 26 14 2. Their sums
 // are 127 and 760, which leave 3 and 16.
 test "a long hair code will always mean the same hair too" {
-  left = Scalp {
-    top: notch_at(80.0),
-    sides: notch_at(6.0),
-    fade: LastFade { height: :high, edge: notch_at(0.5) },
-    remainders: Remainders { top: 8, sides: 6 },
-  }
-
+  left = Scalp { top: 840, sides: 90, fade: LastFade { height: :high, edge: notch_at(0.5) } }
   record = HairRecord { date: day("2027-03-01"), left }
   expect hair_code_for(record) == "R7BF-D32T-VG45J"
   expect read_hair_code("R7BF-D32T-VG45J") == record
@@ -35,13 +29,15 @@ test "the first and the last date have a hair code" {
   expect read_hair_code(hair_code_for(record)) == record
 }
 
-test "a hair code is read as leniently as a cut's" (record: HairRecord) {
+test "a hair code is read as leniently as a cut's" (drawn: DrawnRecord) {
+  record = drawn.record()
   for gap in ["", " ", "–", "—", "\u{a0}", "\u{2007}", "\u{202f}"] {
     expect read_hair_code(" {hair_code_for(record).lower_ascii().replace("-", gap)}\n") == record
   }
 }
 
-test "one wrong or missing character is always noticed" (record: HairRecord) {
+test "one wrong or missing character is always noticed" (drawn: DrawnRecord) {
+  record = drawn.record()
   symbols = hair_code_for(record).replace("-", "").into_bytes()
   for i in 0..symbols.size {
     expect read_hair_code(concat([symbols[..i], symbols[i + 1..]]).utf8_lossy()) fails :wrong_size
@@ -54,7 +50,8 @@ test "one wrong or missing character is always noticed" (record: HairRecord) {
   }
 }
 
-test "two characters that have changed places are always noticed" (record: HairRecord) {
+test "two characters that have changed places are always noticed" (drawn: DrawnRecord) {
+  record = drawn.record()
   symbols = hair_code_for(record).replace("-", "").into_bytes()
   for i in 0..symbols.size {
     for j in 0..i {
@@ -66,14 +63,16 @@ test "two characters that have changed places are always noticed" (record: HairR
   }
 }
 
-test "neither code is taken for the other" (record: HairRecord, request: Request) {
+test "neither code is taken for the other" (drawn: DrawnRecord, request: Request) {
+  record = drawn.record()
   expect read_code(hair_code_for(record)) fails :wrong_size
   expect read_hair_code(code_for(request)) fails :wrong_size
 }
 
 test "a long code that has lost any two characters isn't taken for a short one" (
-  record: HairRecord,
+  drawn: DrawnRecord,
 ) {
+  record = drawn.record()
   symbols = hair_code_for(record).replace("-", "").into_bytes()
   for i in 0..symbols.size {
     for j in 0..i {
@@ -87,16 +86,18 @@ test "a long code that has lost any two characters isn't taken for a short one" 
 }
 
 test "digits with the right checks are read only if some card could have them" (
-  record: HairRecord,
+  drawn: DrawnRecord,
   changes: List<(u8, Digit)>,
-  drawn: [Digit; 9],
+  random: [Digit; 9],
 ) {
+  record = drawn.record()
+
   // Digits that are drawn at random seldom come near a long code.
   var changed = digits_of(record)
   changed.truncate(changed.size - 2)
   for (place, digit) in changes { changed[Int(place) % changed.size] = digit }
 
-  for unchecked in [changed[..], drawn[..]] {
+  for unchecked in [changed[..], random[..]] {
     (plain, weighted) = check_digits(unchecked)
     digits = unchecked + [plain, weighted]
     if record_in(digits) is some(read) { expect digits_of(read) == digits }

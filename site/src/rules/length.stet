@@ -43,33 +43,6 @@ pub spec fn is_on_scale(length: Length) -> Bool {
   any notch: Notch { length_of(notch) == length }
 }
 
-// What rounding down to the scale took off a length, in half millimetres. Every length is a whole
-// number of those, and no notch is more than 10 mm from the next.
-pub type Remainder = Int where 0 <= it < 20
-
-pub fn unrounded(notch: Notch, remainder: Remainder) -> Int { length_of(notch) + 5 * remainder }
-
-fn can_remain(notch: Notch, remainder: Remainder) -> Bool {
-  remainder == 0 or (notch < last_notch and unrounded(notch, remainder) < length_of(notch + 1))
-}
-
-// Nothing is kept of hair that's past the end of the scale, since any card would have that cut.
-pub fn remainder_of(length: Int) -> Remainder {
-  require length >= 0 and length % 5 == 0
-  claim can_remain(notch_within(length), result)
-  claim unrounded(notch_within(length), result) == min(length, 1500)
-
-  (min(length, length_of(last_notch)) - length_of(notch_within(length))) / 5
-}
-
-pub data Remainders { top: Remainder = 0, sides: Remainder = 0 }
-pub Remainders is Json
-
-// Whether rounding could have left these over from a top and sides at those notches.
-pub fn Remainders.suit(self, top: Notch, sides: Notch) -> Bool {
-  can_remain(top, @top) and can_remain(sides, @sides)
-}
-
 // The sides take in the back of the head.
 pub type Area = top | sides | beard
 

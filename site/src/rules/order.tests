@@ -1,7 +1,6 @@
 import ./hair_code { hair_code_for, read_hair_code }
-import ./length { length_of, notch_at }
-import ./regrowth { record_of }
-import ./samples { day }
+import ./length { notch_at }
+import ./samples { DrawnOrder, day }
 
 // He's back after some days with his newest hair code, may move a slider in Today, and gets a cut.
 data Return { days: Days, slid: (Area, Notch)?, cut: Cut, is_growing: Bool }
@@ -26,18 +25,18 @@ fn Head.cut(edit self, plan: Plan) {
 }
 
 fn shortest_on_sides(order: Order) -> Int {
-  length_of(order.last_fade?.edge else order.today.sides)
+  length_of(order.last_fade?.edge else order.today().sides)
 }
 
 test "over any run of visits, the top loses nothing to rounding, and no estimate is too long" (
-  first: Order,
+  first: DrawnOrder,
   kit: Kit,
   returns: Returns,
 ) {
-  var order = first, date = day("2027-03-01")
+  var order = first.order(), date = day("2027-03-01")
   var head = Head {
-    top: order.today.at(:top) + 5 * order.remainders.top,
-    sides: order.today.at(:sides) + 5 * order.remainders.sides,
+    top: order.top_today,
+    sides: order.sides_today,
     shortest: shortest_on_sides(order),
   }
 
@@ -48,9 +47,9 @@ test "over any run of visits, the top loses nothing to rounding, and no estimate
     head.cut(card.plan)
     head.grow(next.days / 7)
     date = date.plus_days(next.days) else panic("it's still 2028 at the latest")
-    order.set_scalp(read_hair_code(hair_code_for(record_of(card))).grown_to(date))
-    expect order.today.top == notch_at(F64(head.top) / 10.0)
-    expect order.today.at(:sides) <= head.sides and shortest_on_sides(order) <= head.shortest
+    order.set_scalp(read_hair_code(hair_code_for(card.hair_record())).grown_to(date))
+    expect order.today().top == notch_at(F64(head.top) / 10.0)
+    expect order.today().at(:sides) <= head.sides and shortest_on_sides(order) <= head.shortest
 
     if next.slid is some((area, notch)) {
       order.set_today(area, notch)

@@ -12,7 +12,7 @@ import ../rules/length { Area, Lengths, Notch, notch_at }
 import ../rules/look { When }
 import ../rules/order { Order }
 import ../rules/plan { Plan }
-import ../rules/regrowth { HairRecord }
+import ../rules/estimate { HairRecord }
 import ./shop
 
 const usual_hair = Lengths { top: notch_at(60.0), sides: notch_at(25.0), beard: notch_at(10.0) }
@@ -73,7 +73,7 @@ var shown = When.before_cut
 pub live is_today_given = @saved.value.today_given_at?.is_within_last(hair_lasts, @now) else false
 pub live when: When = if @is_today_given { @shown } else { :before_cut }
 pub live estimated_from = @saved.value.estimated_from
-pub live today = @saved.value.order.today
+pub live today = @saved.value.order.today()
 pub live last_fade = @saved.value.order.last_fade
 pub live shape_today = @saved.value.order.shape_today
 pub live wanted = @saved.value.order.cut

@@ -7,7 +7,6 @@ import ../card/picture { paint_card }
 import ../rules/card { Card }
 import ../rules/code { code_for }
 import ../rules/hair_code { hair_code_for }
-import ../rules/regrowth { record_of }
 import ../state/easel
 import ../state/language { either, spoken }
 import ../state/visit
@@ -18,7 +17,7 @@ import ./links { copy_out, link_with }
 live code_text = code_for(visit.todays_plan.request())
 
 fn link_to(card: Card) -> Text {
-  link_with("code={@code_text}&{hair_parameter}={hair_code_for(record_of(card))}")
+  link_with("code={@code_text}&{hair_parameter}={hair_code_for(card.hair_record())}")
 }
 
 pub view CardStep(card: Card) {
@@ -53,7 +52,7 @@ view CardText(card: Card) {
     for i, caution in cautions_for(card.plan) key i { <li>{spoken(caution)}</li> }
     <Lines lines={dates_for(card)}/>
     <li>{either("Code: {@code_text}", "Kod: {@code_text}")}</li>
-    <li>"{either("Hair code", "Saç kodu")}: {hair_code_for(record_of(card))}"</li>
+    <li>"{either("Hair code", "Saç kodu")}: {hair_code_for(card.hair_record())}"</li>
   </ul>
 }
 

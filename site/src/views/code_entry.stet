@@ -5,7 +5,7 @@ import widgets/toasts
 import ../rules/code { CodeProblem, read_code, symbols_in }
 import ../rules/cut { Request }
 import ../rules/hair_code { read_hair_code }
-import ../rules/regrowth { HairRecord }
+import ../rules/estimate as regrowth { HairRecord }
 import ../state/language { either }
 import ../state/steps
 import ../state/visit

@@ -140,7 +140,7 @@ test "an area that's left uncut for want of a guard says so, even at the length 
 
 test "a card's dates are in both languages" {
   plan = Plan(chosen(Cut { lengths: samples.millimetres(120.0, 35.0, 10.0) }), today, Kit {})
-  lines = dates_for(Card { plan, date: samples.day("2027-03-01") })
+  lines = dates_for(samples.card_for(plan, "2027-03-01"))
   expect lines.map(line => joined([line.title, line.detail], ": ")) == [
     phrase("Date: 1 March 2027", "Tarih: 1 Mart 2027"),
     phrase("Next visit: 5 April 2027", "Sonraki tıraş: 5 Nisan 2027"),

@@ -5,7 +5,7 @@ import ../rules/kit { Blade, Kit }
 import ../rules/length { Area, Lengths, last_notch, length_of }
 import ../rules/order { Order }
 import ../rules/plan { Pass, Plan }
-import ../rules/samples { chosen }
+import ../rules/samples { DrawnOrder, chosen }
 import ./advice
 import ./instructions { cautions_for, instructions_for }
 import ./phrase { Phrase }
@@ -54,15 +54,15 @@ fn all_phrases(plan: Plan) -> List<Phrase> {
   instructions_for(plan).map(line => line.detail) + cautions_for(plan) + [advice.verdict(plan)]
 }
 
-test "the card never names a guard that the barber hasn't got" (order: Order, kit: Kit) {
+test "the card never names a guard that the barber hasn't got" (drawn: DrawnOrder, kit: Kit) {
   lacking = kit.missing.filter(blade => blade.length > 5).map(blade => "{blade.number}")
-  for words in all_phrases(order.plan(kit)) {
+  for words in all_phrases(drawn.order().plan(kit)) {
     expect not guards_in(words.tr).any(number => lacking.has(number))
   }
 }
 
-test "the Turkish gives each area's own guard and length" (order: Order, kit: Kit) {
-  plan = order.plan(kit)
+test "the Turkish gives each area's own guard and length" (drawn: DrawnOrder, kit: Kit) {
+  plan = drawn.order().plan(kit)
   for i, pass in [plan.top, plan.sides, plan.beard] {
     line = turkish_under(area_titles[i], plan)
     expect guards_in(line) == numbers_of([pass])
@@ -75,8 +75,8 @@ test "the Turkish gives each area's own guard and length" (order: Order, kit: Ki
   }
 }
 
-test "the Turkish gives each blend's guards, in order" (order: Order, kit: Kit) {
-  plan = order.plan(kit)
+test "the Turkish gives each blend's guards, in order" (drawn: DrawnOrder, kit: Kit) {
+  plan = drawn.order().plan(kit)
   blends = [("Geçiş (fade)", plan.fade_passes()), ("Üste bağlama", plan.crown_passes())]
   for (title, passes) in blends {
     line = turkish_under(title, plan)
@@ -102,8 +102,11 @@ test "a blend's line names a tool, or else says to leave the hair as it is" (cut
   }
 }
 
-test "he reads the same figures in English as the barber does in Turkish" (order: Order, kit: Kit) {
-  for words in all_phrases(order.plan(kit)) {
+test "he reads the same figures in English as the barber does in Turkish" (
+  drawn: DrawnOrder,
+  kit: Kit,
+) {
+  for words in all_phrases(drawn.order().plan(kit)) {
     expect words_of(words.en).filter(is_figure)
       == words_of(words.tr).filter(is_figure).map(figure => figure.replace(",", "."))
   }
@@ -125,7 +128,7 @@ fn weeks_to_grow(area: Area, today: Lengths, wanted: Lengths) -> Int {
 // The same for the edge of his last fade, by the README's words.
 fn weeks_for_edge(order: Order) -> Int {
   last = order.last_fade else return 0
-  if last.edge == order.today.sides { return 0 }
+  if last.edge == order.today().sides { return 0 }
   var needed: Int = order.cut.lengths.at(:sides)
   if Int(order.cut.fade) >= Int(last.height) {
     needed = min(needed, length_of(order.cut.fade_start))
@@ -139,7 +142,7 @@ fn weeks_for_edge(order: Order) -> Int {
 // And for the bare part of a larger shape than he has, unless the card leaves his beard as it is.
 fn weeks_for_shape(order: Order) -> Int {
   is_left = turkish_under("Sakal", order.plan(Kit {})) == "Olduğu gibi kalacak"
-  if order.today.beard == 0 or is_left { return 0 }
+  if order.today().beard == 0 or is_left { return 0 }
   is_larger = match order.shape_today {
     :full => false
     :lined => order.cut.beard_shape == :full
@@ -148,15 +151,16 @@ fn weeks_for_shape(order: Order) -> Int {
   }
 
   if not is_larger { return 0 }
-  weeks_to_grow(:beard, Lengths { ..order.today, beard: 0 }, order.cut.lengths)
+  weeks_to_grow(:beard, Lengths { ..order.today(), beard: 0 }, order.cut.lengths)
 }
 
 test "the card gives each area's wait, the edge's and the shape's, and the verdict gives the longest" (
-  order: Order,
+  drawn: DrawnOrder,
   kit: Kit,
 ) {
+  order = drawn.order()
   plan = order.plan(kit)
-  var waits = Area.all.map(area => weeks_to_grow(area, order.today, order.cut.lengths))
+  var waits = Area.all.map(area => weeks_to_grow(area, order.today(), order.cut.lengths))
   waits.extend([weeks_for_edge(order), weeks_for_shape(order)])
   for i, title in ["Üst", "Yanlar ve arka", "Sakal", "Önceki geçiş", "Sakal şekli"] {
     cautions = cautions_for(plan).filter(caution => caution.tr.starts_with("{title}: "))

@@ -1,24 +1,19 @@
 import ./cut { Cut, Fade }
 import ./kit { Kit }
-import ./length { Lengths, Remainder, notch_at }
+import ./length { Lengths, notch_at }
 import ./samples { chosen, day }
 import ./styles { Haircut }
 
-fn halves_over(millimetres: F64) -> Remainder {
-  Remainder(((millimetres * 10.0).to_int_clamped() - length_of(notch_at(millimetres))) / 5)
-}
-
-// The top and the sides may be between two notches.
+// These are in millimetres, and the top and the sides may be between two notches.
 fn scalp(top: F64, sides: F64, height: Fade = :off, edge: F64 = 0.0) -> Scalp {
   fade = if height == :off { none } else { some(LastFade { height, edge: notch_at(edge) }) }
-  remainders = Remainders { top: halves_over(top), sides: halves_over(sides) }
-  Scalp { top: notch_at(top), sides: notch_at(sides), fade, remainders }
+  Scalp { top: (top * 10.0).to_int_clamped(), sides: (sides * 10.0).to_int_clamped(), fade }
 }
 
 fn left_after(style: Haircut, today: Scalp, kit: Kit = Kit {}) -> Scalp {
-  lengths = Lengths { top: today.top, sides: today.sides, beard: 0 }
+  lengths = Lengths { top: notch_within(today.top), sides: notch_within(today.sides), beard: 0 }
   plan = Plan(chosen(style.applied_to(Cut { lengths })), lengths, kit, last_fade: today.fade)
-  left_by(plan, today.remainders)
+  today.left_by(plan)
 }
 
 test "a cut leaves what's really cut, whatever was asked" {
@@ -51,7 +46,7 @@ test "with no new fade, the old one remains unless the sides are cut down to its
   expect left_after(:buzz, scalp(40.0, 10.0, height: :mid, edge: 6.0)) == scalp(6.0, 4.5)
 }
 
-test "hair gains 3 mm for each whole week, and is rounded down to the scale with a remainder" {
+test "hair gains 3 mm for each whole week, up to the end of the scale" {
   record = HairRecord { date: day("2027-03-01"), left: scalp(35.0, 6.0, height: :mid) }
   for not_a_week in ["0000-01-01", "2027-02-15", "2027-02-28", "2027-03-01", "2027-03-07"] {
     expect record.grown_to(day(not_a_week)) == record.left
