@@ -6,8 +6,8 @@ import ../head/geometry { mix }
 import ../head/portrait { Sitting }
 import ../head/studio { Frame }
 import ../rules/card { Card }
-import ../rules/code { code_for }
-import ../rules/hair_code { hair_code_for }
+import ../rules/cut_code { code_for }
+import ../rules/hair_code { hair_code_for, has_long_code }
 import ../rules/plan { Pass }
 import ../state/chair { Pose }
 import ../state/easel
@@ -172,7 +172,7 @@ fn paint_codes(pen: CanvasRenderingContext2D, card: Card, top: F64) -> F64 {
   for_next_time = phrase("Your code for next time", "Gelecek sefer için kod")
   paint_code(pen, for_next_time, code_for(card.plan.request()), code_type, top)
   hair_code = hair_code_for(card.hair_record())
-  hair_type = Lettering { ..code_type, size: if hair_code.size > 13 { 58.0 } else { 64.0 } }
+  hair_type = Lettering { ..code_type, size: if has_long_code(card.left) { 58.0 } else { 64.0 } }
   paint_code(pen, phrase("Hair code", "Saç kodu"), hair_code, hair_type, top + 110.0)
   bottom
 }

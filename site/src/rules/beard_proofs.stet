@@ -1,8 +1,8 @@
 // What holds for his beard, all the way from his order to the card's codes. The page calls none of
 // this, and `stet prove` checks it.
 import time { Date }
-import ./code { code_for }
 import ./cut { BeardShape }
+import ./cut_code { code_for }
 import ./growth { wants_larger_shape, weeks_for_area, weeks_for_cut, weeks_for_edge }
 import ./hair_code { hair_code_for }
 import ./kit { Kit }

@@ -1,21 +1,27 @@
-// The card's second code, which holds its date and what its cut leaves, in eleven characters, or
-// thirteen if an estimate is between two notches. Each size is two more than the last, from the
-// cut's code up, so one slip can't turn one kind into another.
+// The card's second code, which holds its date and what its cut leaves. A short one has eleven
+// digits, and a long one has two more, for estimates that are between two notches:
 //
-// Cards are kept for years, so the order of the digits and the way that each is worked out must
-// never change.
+//   short: top, sides, height,                           edge, date, checks
+//   long:  top, sides, height, top_halves, sides_halves, edge, date, checks
+//
+// Each size is two more than the last, from the cut's code up, so one slip can't turn one kind into
+// another. Cards are kept for years, so the order of the digits and the way that each is worked out
+// must never change.
 import time { Date, DayNumber }
-import ./code {
+import ./cut { Fade }
+import ./estimate { Estimate, HairRecord, Halves, Scalp, estimate_of, notch_and_halves }
+import ./last_fade { LastFade }
+import ./length { Notch, is_on_scale, notch_within }
+import ./spelling {
   CodeProblem, Digit, alphabet, base, digit_of, is_symbol, read_digits, symbol_reads_back,
   symbols_in,
 }
-import ./cut { Fade }
-import ./last_fade { LastFade }
-import ./length { Notch, is_on_scale }
-import ./estimate { HairRecord, Halves, Scalp, estimate_of, notch_and_halves }
 
+// These count digits, and not the hyphens between them.
 const short_size = 11
 const long_size = 13
+const date_size = 5
+const checks_size = 2
 
 // A short code's third digit is a fade's height, which is less than this. A long code adds this to
 // its third, fourth and fifth, so it can't pass for a short one whichever two characters it loses.
@@ -24,13 +30,24 @@ const long_mark = 5
 // Days are counted from the first of the year 0, so that any date has a code.
 const first_day = -719_528
 
-// Writes a code such as "F752-2TVG-4US".
-pub fn hair_code_for(record: HairRecord) -> Text {
-  claim result.size
-    == if is_on_scale(record.left.top) and is_on_scale(record.left.sides) { 13 } else { 15 }
-  claim spells(result, digits_of(record))
+pub fn has_long_code(scalp: Scalp) -> Bool {
+  claim result == not (is_on_scale(scalp.top) and is_on_scale(scalp.sides))
 
-  digits = digits_of(record)
+  notch_and_halves(scalp.top).1 > 0 or notch_and_halves(scalp.sides).1 > 0
+}
+
+// Writes a code such as "F752-2TVG-4US" or "R7BF-D32T-VG45J".
+pub fn hair_code_for(record: HairRecord) -> Text {
+  spec hyphens = 2
+  claim result.size - hyphens == if has_long_code(record.left) { 13 } else { 11 }
+
+  spelled(digits_of(record))
+}
+
+fn spelled(digits: [Digit]) -> Text {
+  require digits.size == short_size or digits.size == long_size
+  claim spells(result, digits)
+
   var code = ""
   for i, digit in digits {
     invariant code.size == i + min(max(0, i - 1) / 4, 2)
@@ -48,27 +65,7 @@ pub fn read_hair_code(typed: Str) -> HairRecord {
 }
 
 fn digits_of(record: HairRecord) -> List<Digit> {
-  (left, days) = (record.left, record.date.day_number() - first_day)
-  (top, top_halves) = notch_and_halves(left.top)
-  (sides, sides_halves) = notch_and_halves(left.sides)
-  height = Int(left.fade?.height else :off)
-  middle: List<Digit> = if top_halves == 0 and sides_halves == 0 {
-    [height]
-  } else {
-    [long_mark + height, long_mark + top_halves, long_mark + sides_halves]
-  }
-
-  var digits: List<Digit> = [top, sides]
-  digits.extend(middle)
-  digits.extend([
-    left.fade?.edge else 0,
-    days / (base * base * base * base),
-    days / (base * base * base) % base,
-    days / (base * base) % base,
-    days / base % base,
-    days % base,
-  ])
-
+  digits = scalp_digits(record.left) + date_digits(record.date)
   (plain, weighted) = check_digits(digits)
   digits + [plain, weighted]
 }
@@ -76,35 +73,70 @@ fn digits_of(record: HairRecord) -> List<Digit> {
 fn record_in(digits: [Digit]) -> HairRecord? {
   require digits.size == short_size or digits.size == long_size
 
-  end = digits.size - 2
-  if (digits[end], digits[end + 1]) != check_digits(digits[..end]) { return none }
-  (top, sides) = (try Notch.of(digits[0]), try Notch.of(digits[1]))
-  (height, top_halves, sides_halves) = try read_middle(digits[2..end - 6])
-  edge = try Notch.of(digits[end - 6])
-  is_possible = if height == :off { edge == 0 } else { edge < sides }
-  if not is_possible { return none }
-  fade = if height == :off { none } else { some(LastFade { height, edge }) }
-  d = digits[end - 5..end]
-  days = (((d[0] * base + d[1]) * base + d[2]) * base + d[3]) * base + d[4]
-  date = Date.from_day_number(try DayNumber.of(days + first_day))
-  left = Scalp {
-    top: try estimate_of(top, top_halves),
-    sides: try estimate_of(sides, sides_halves),
-    fade,
+  checks_at = digits.size - checks_size
+  date_at = checks_at - date_size
+  if (digits[checks_at], digits[checks_at + 1]) != check_digits(digits[..checks_at]) { return none }
+  HairRecord {
+    date: try date_in(digits[date_at..checks_at]),
+    left: try scalp_in(digits[..date_at]),
   }
-
-  HairRecord { date, left }
 }
 
-// Reads the one digit or the three that come between the sides and the edge.
-fn read_middle(digits: [Digit]) -> (Fade, Halves, Halves)? {
-  [height, top, sides] = digits else return (try Fade.all.get(digits[0]), 0, 0)
-  if top == long_mark and sides == long_mark { return none }
-  (
-    try Fade.all.get(height - long_mark),
-    try Halves.of(top - long_mark),
-    try Halves.of(sides - long_mark),
-  )
+fn scalp_digits(scalp: Scalp) -> List<Digit> {
+  (top, top_halves) = notch_and_halves(scalp.top)
+  (sides, sides_halves) = notch_and_halves(scalp.sides)
+  (height, edge) = (Int(scalp.fade?.height else :off), scalp.fade?.edge else 0)
+  if not has_long_code(scalp) { return [top, sides, height, edge] }
+  [top, sides, long_mark + height, long_mark + top_halves, long_mark + sides_halves, edge]
+}
+
+fn scalp_in(digits: [Digit]) -> Scalp? {
+  match digits {
+    [top, sides, height, edge] =>
+      scalp_with(try estimate_in(top, 0), try estimate_in(sides, 0), height, edge)
+    [top, sides, height, top_halves, sides_halves, edge] => {
+      scalp = try scalp_with(
+        try estimate_in(top, top_halves - long_mark),
+        try estimate_in(sides, sides_halves - long_mark),
+        height - long_mark,
+        edge,
+      )
+
+      // No card has a long code where a short one would do.
+      if has_long_code(scalp) { scalp } else { none }
+    }
+    else => none
+  }
+}
+
+fn estimate_in(notch: Int, halves: Int) -> Estimate? {
+  estimate_of(try Notch.of(notch), try Halves.of(halves))
+}
+
+// With no fade, the edge's digit is 0.
+fn scalp_with(top: Estimate, sides: Estimate, height_digit: Int, edge: Digit) -> Scalp? {
+  height = try Fade.all.get(height_digit)
+  is_possible = if height == :off { edge == 0 } else { edge < notch_within(sides) }
+  if not is_possible { return none }
+  Scalp { top, sides, fade: if height == :off { none } else { LastFade { height, edge } } }
+}
+
+fn date_digits(date: Date) -> List<Digit> {
+  days = date.day_number() - first_day
+  [
+    days / (base * base * base * base),
+    days / (base * base * base) % base,
+    days / (base * base) % base,
+    days / base % base,
+    days % base,
+  ]
+}
+
+fn date_in(d: [Digit]) -> Date? {
+  require d.size == date_size
+
+  days = (((d[0] * base + d[1]) * base + d[2]) * base + d[3]) * base + d[4]
+  Date.from_day_number(try DayNumber.of(days + first_day))
 }
 
 // The base is prime, so no change to one or two characters, such as a swap, leaves both of these
@@ -139,7 +171,6 @@ proof fn spelling_reads_back(code: Str, digits: [Digit]) {
   prove every digit in digits {
     is_symbol(alphabet[digit]) and digit_of(alphabet[digit]) == digit
   } by {
-    // It's the alphabet of the cut's code.
     symbol_reads_back(digit)
   }
 

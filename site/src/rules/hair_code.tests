@@ -1,5 +1,5 @@
-import ./code { code_for, read_code }
 import ./cut { Request }
+import ./cut_code { code_for, read_code }
 import ./length { notch_at }
 import ./samples { DrawnRecord, day }
 
@@ -80,7 +80,10 @@ test "a long code that has lost any two characters isn't taken for a short one" 
       expect read_hair_code(typed) fails CodeProblem
 
       // That doesn't rest on the check digits, which would let one in a thousand through.
-      expect symbols.size == short_size or read_middle(read_digits(typed, short_size)[2..3]) is none
+      if symbols.size == long_size {
+        digits = read_digits(typed, short_size)
+        expect digits[2] >= Fade.all.size and scalp_in(digits[..4]) is none
+      }
     }
   }
 }
@@ -94,7 +97,7 @@ test "digits with the right checks are read only if some card could have them" (
 
   // Digits that are drawn at random seldom come near a long code.
   var changed = digits_of(record)
-  changed.truncate(changed.size - 2)
+  changed.truncate(changed.size - checks_size)
   for (place, digit) in changes { changed[Int(place) % changed.size] = digit }
 
   for unchecked in [changed[..], random[..]] {

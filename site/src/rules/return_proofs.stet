@@ -2,8 +2,9 @@
 // `stet prove` checks it.
 import time { Date, days_between }
 import ./card { Card }
-import ./code { code_for, code_restores_cut, read_code }
 import ./cut { Cut, Request }
+import ./cut_code { code_for, code_restores_cut, read_code }
+import ./estimate { HairRecord, Scalp }
 import ./growth { needed_at_edge, weeks_for_cut, weeks_for_edge }
 import ./hair_code { hair_code_for, hair_code_restores_record, read_hair_code }
 import ./kit { Kit }
@@ -11,7 +12,6 @@ import ./length { length_of, notch_within }
 import ./look { Spot, length_at }
 import ./order { Order }
 import ./plan { Plan }
-import ./estimate { HairRecord, Scalp }
 
 // No length is longer than the cut left at any spot that it stands for, plus the growth since. The
 // top stands for the top inside its rim, the sides for all above the fade, and the edge for the

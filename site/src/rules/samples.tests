@@ -2,7 +2,7 @@
 import time { Date }
 import ./card { Card }
 import ./cut { BeardShape, Cut, Request }
-import ./estimate { Halves, HairRecord, Scalp, estimate_of }
+import ./estimate { HairRecord, Halves, Scalp, estimate_of }
 import ./last_fade { LastFade, showing }
 import ./length { Lengths, Notch, length_of, notch_at }
 import ./order { Order }

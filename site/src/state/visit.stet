@@ -8,11 +8,11 @@ import ../head/appearance { Appearance }
 import ../head/portrait { Sitting }
 import ../rules/card { Card }
 import ../rules/cut { BeardShape, Cut, Fade, Request, Service }
+import ../rules/estimate { HairRecord }
 import ../rules/length { Area, Lengths, Notch, notch_at }
 import ../rules/look { When }
 import ../rules/order { Order }
 import ../rules/plan { Plan }
-import ../rules/estimate { HairRecord }
 import ./shop
 
 const usual_hair = Lengths { top: notch_at(60.0), sides: notch_at(25.0), beard: notch_at(10.0) }

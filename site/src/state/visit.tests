@@ -1,7 +1,7 @@
 import test_tabs { BrowserTab, css }
 import ../helpers { NoGraphics, enter, go_to, leave_box, open_at, pick, slide, start_new_customer }
-import ../rules/code { code_for }
 import ../rules/cut { BeardShape }
+import ../rules/cut_code { code_for }
 import ../rules/length { length_of }
 import ../rules/styles { Haircut }
 import ../words/names

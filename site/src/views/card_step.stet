@@ -5,7 +5,7 @@ import icons { Icon }
 import widgets/toasts
 import ../card/picture { paint_card }
 import ../rules/card { Card }
-import ../rules/code { code_for }
+import ../rules/cut_code { code_for }
 import ../rules/hair_code { hair_code_for }
 import ../state/easel
 import ../state/language { either, spoken }

@@ -2,10 +2,11 @@
 // link.
 import widgets/dialog
 import widgets/toasts
-import ../rules/code { CodeProblem, read_code, symbols_in }
 import ../rules/cut { Request }
+import ../rules/cut_code { read_code }
+import ../rules/estimate { HairRecord }
 import ../rules/hair_code { read_hair_code }
-import ../rules/estimate as regrowth { HairRecord }
+import ../rules/spelling { CodeProblem, symbols_in }
 import ../state/language { either }
 import ../state/steps
 import ../state/visit

@@ -95,7 +95,7 @@ test "a code with Arabic digits or no-break hyphens is refused, and changes noth
 const crop_hair = "F752-2TVG-4US"
 const buzz_cut = "76Z-223-22J"
 
-const estimate = "Estimated from your card of 1 March 2027, assuming you've had that cut. "
+const estimate_line = "Estimated from your card of 1 March 2027, assuming you've had that cut. "
   + "If you haven't, change the lengths. Check them, and give your beard."
 
 fn open_shaggy() -> BrowserTab {
@@ -111,12 +111,12 @@ test "a hair code sets all of today's hair but the beard, and he then has to giv
   enter(tab, buzz_cut, hair: each(crop_hair, " f752–2tvg\u{a0}4us "))
   for _ in 0..2 {
     expect todays_hair(tab) == "35, 6, Mid, 0, 25" and verdict(tab) == ""
-    expect tab.is_visible(estimate) and tab.is_disabled(role(:tab, "Card"))
+    expect tab.is_visible(estimate_line) and tab.is_disabled(role(:tab, "Card"))
     tab.reload()
   }
 
   slide(tab, "Beard", 22.0)
-  expect verdict(tab) == "This cut needs 2 weeks of growth" and not tab.is_visible(estimate)
+  expect verdict(tab) == "This cut needs 2 weeks of growth" and not tab.is_visible(estimate_line)
 }
 
 test "the dialog says which code is wrong, and changes nothing" {
@@ -167,9 +167,9 @@ test "a link whose cut's code is damaged or lost doesn't set his hair either" {
 
 test "a new customer isn't told of the last one's card" {
   tab = open_tab("/?code={buzz_cut}&h={crop_hair}")
-  expect tab.is_visible(estimate)
+  expect tab.is_visible(estimate_line)
   start_new_customer(tab)
-  expect todays_hair(tab) == "60, 25, None, 10" and not tab.is_visible(estimate)
+  expect todays_hair(tab) == "60, 25, None, 10" and not tab.is_visible(estimate_line)
 }
 
 test "a long hair code fits its field on a small phone" {

@@ -1,21 +1,17 @@
-// The code on a card, which holds the whole of a cut in nine characters.
+// The card's first code, which holds the whole of a cut in nine characters.
 //
-// Cards are kept for years, so the order of the digits, the alphabet, the scale of lengths and the
-// order of each choice's cases must never change.
+// Cards are kept for years, so the order of the digits, the scale of lengths and the order of each
+// choice's cases must never change.
 import ./cut { BeardShape, Cut, Fade, FadeStart, Neckline, Request, Services, Styling }
 import ./length { Lengths, Notch }
+import ./spelling {
+  CodeProblem, Digit, alphabet, base, digit_of, is_symbol, read_digits, symbol_reads_back,
+}
 
-// It leaves out 0, O, 1, I and L, which are easily mistaken for each other.
-pub const alphabet = "23456789ABCDEFGHJKMNPQRSTUVWXYZ"
-pub const base = 31
 const code_size = 9
-
-pub type Digit = Int where 0 <= it < base
 
 // The one digit that isn't a notch stands for a beard whose length he hasn't chosen.
 const unchosen_beard = 30
-
-pub type CodeProblem = wrong_size | mistyped
 
 // Writes a code such as "H75-NB4-A4R".
 pub fn code_for(request: Request) -> Text {
@@ -36,44 +32,6 @@ pub fn code_for(request: Request) -> Text {
 
 pub fn read_code(typed: Str) -> Request {
   request_of(read_digits(typed, code_size)) else fail CodeProblem.mistyped
-}
-
-// Reads either kind of code in either case, and takes no notice of dashes and spaces.
-pub fn read_digits(typed: Str, size: Int) -> List<Digit> {
-  spec read = symbols_in(typed)
-  claim succeeds == (read.size == size and every symbol in read { digit_of(symbol) is not none })
-  claim if succeeds {
-    result.size == size and every i in 0..size { digit_of(read[i]) == result[i] }
-  }
-
-  symbols = symbols_in(typed)
-  if symbols.size != size { fail CodeProblem.wrong_size }
-  var digits = List<Digit>()
-  for symbol in symbols { digits.push(digit_of(symbol) else fail CodeProblem.mistyped) }
-
-  digits
-}
-
-pub fn symbols_in(typed: Str) -> List<u8> { without_wide_gaps(typed).bytes.filter(is_symbol) }
-
-// A phone or a message may put these in place of hyphens and spaces: the en dash, the em dash, and
-// the no-break spaces.
-const wide_gaps: [Str; 5] = ["–", "—", "\u{a0}", "\u{2007}", "\u{202f}"]
-
-fn without_wide_gaps(typed: Str) -> Text {
-  claim if typed.bytes.all(byte => byte < 128) { result == typed }
-
-  var text: Text = typed
-  for gap in wide_gaps { text = text.replace(gap, "") }
-
-  text
-}
-
-pub fn is_symbol(byte: u8) -> Bool { byte != '-' and not byte.is_space() }
-
-pub fn digit_of(byte: u8) -> Digit? {
-  capital = if byte is 'a'..='z' { byte - 'a' + 'A' } else { byte }
-  Digit.of(try alphabet.find(capital))
 }
 
 fn digits_of(request: Request) -> [Digit; code_size] {
@@ -132,10 +90,6 @@ spec fn asks_the_same(one: Request, other: Request) -> Bool {
 
 proof fn digits_restore_cut(request: Request) {
   claim request_of(digits_of(request)) is some(restored) and asks_the_same(restored, request)
-}
-
-pub proof fn symbol_reads_back(digit: Digit) {
-  claim is_symbol(alphabet[digit]) and digit_of(alphabet[digit]) == digit
 }
 
 pub proof fn code_restores_cut(request: Request) {
