@@ -1,4 +1,5 @@
 // The guards that the page has worked out, and the dialog where the barber says which he owns.
+import icons { Icon }
 import widgets/dialog
 import ../head/appearance { darkness }
 import ../rules/kit { Blade }
@@ -8,7 +9,8 @@ import ../state/shop
 import ../state/visit
 import ../words/advice
 import ../words/names
-import ./shop_link { CopyShopLink }
+import ./clipboard { copy_out }
+import ./links { shop_link }
 
 pub view Blends() {
   var is_kit_open = false
@@ -77,7 +79,10 @@ view KitDialog(on.close) {
       }
     </div>
     <footer>
-      <CopyShopLink/>
+      <button on.click={await copy_out(shop_link(shop.guards))}>
+        <Icon name={icons.link}/>
+        {either("Copy shop link", "Dükkân linkini kopyala")}
+      </button>
       <button class="primary" on.click={on.close()}>{either("Done", "Tamam")}</button>
     </footer>
   </dialog.Dialog>

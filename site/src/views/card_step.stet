@@ -11,14 +11,10 @@ import ../state/easel
 import ../state/language { either, spoken }
 import ../state/visit
 import ../words/instructions { Instruction, cautions_for, dates_for, instructions_for }
-import ./code_entry { hair_parameter }
-import ./links { copy_out, link_with }
+import ./clipboard { copy_out }
+import ./links { card_link }
 
 live code_text = code_for(visit.todays_plan.request())
-
-fn link_to(card: Card) -> Text {
-  link_with("code={@code_text}&{hair_parameter}={hair_code_for(card.hair_record())}")
-}
 
 pub view CardStep(card: Card) {
   <h2 class="sr-only">{either("Your card", "Kartınız")}</h2>
@@ -31,7 +27,7 @@ pub view CardStep(card: Card) {
       <Icon name={icons.copy_icon}/>
       {either("Copy code", "Kodu kopyala")}
     </button>
-    <button on.click={await copy_out(link_to(card))}>
+    <button on.click={await copy_out(card_link(card))}>
       <Icon name={icons.link}/>
       {either("Copy link", "Linki kopyala")}
     </button>

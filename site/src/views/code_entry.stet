@@ -1,103 +1,46 @@
-// Brings back a cut from its code, and today's hair from a hair code. They're either typed or in a
-// link.
+// The dialog where a card's codes are typed.
 import widgets/dialog
-import widgets/toasts
-import ../rules/cut { Request }
 import ../rules/cut_code { read_code }
-import ../rules/estimate { HairRecord }
 import ../rules/hair_code { read_hair_code }
 import ../rules/spelling { CodeProblem, symbols_in }
 import ../state/language { either }
-import ../state/steps
-import ../state/visit
+import ./restoring { restore, say_restored }
 
-// It's one letter, so that a link that's cut short anywhere after it is known to be damaged.
-pub const hair_parameter = "h"
-
-// No code says just how long the hair is now, so the customer is taken to the step that asks.
-fn restore(request: Request, hair: HairRecord?) {
-  steps.go_to(:today)
-  visit.restore(request)
-  if hair is some(record) { visit.restore_hair(record) }
+table Field | other: Field {
+  cut       | :hair
+  hair      | :cut
 }
 
-fn say_restored(has_hair: Bool) {
-  notice = if has_hair {
-    either(
-      "Your cut is back. Now check today's hair.",
-      "Kesiminiz yüklendi. Şimdi bugünkü saçınızı kontrol edin.",
-    )
-  } else {
-    either(
-      "Your cut is back. Now set today's hair.",
-      "Kesiminiz yüklendi. Şimdi bugünkü saçınızı girin.",
-    )
-  }
-
-  toasts.show(notice, kind: :success)
+table explanation(field: Field, problem: CodeProblem) -> Text {
+  :cut  | :wrong_size => either("A code has nine letters and digits.", "Kod dokuz harf ve rakamdan oluşur.")
+  :cut  | :mistyped   => either("That isn't a code. Check each character.", "Kod hatalı. Karakterleri kontrol edin.")
+  :hair | :wrong_size => either("A hair code has eleven or thirteen letters and digits.", "Saç kodu on bir ya da on üç harf ve rakamdan oluşur.")
+  :hair | :mistyped   => either("That isn't a hair code. Check each character.", "Saç kodu hatalı. Karakterleri kontrol edin.")
 }
 
-pub fn follow(linked: Str, linked_hair: Text?) {
-  request = read_code(linked) catch _ {
-    toasts.show(
-      either("The code in this link is damaged.", "Bu bağlantıdaki kod bozuk."),
-      kind: :error,
-    )
-    return
-  }
-
-  hair = linked_hair.map(text => read_hair_code(text)) catch _ {
-    restore(request, none)
-    toasts.show(
-      either(
-        "Your cut is back, but the hair code in this link is damaged. Set today's hair yourself.",
-        "Kesiminiz yüklendi, ancak bu bağlantıdaki saç kodu bozuk. Bugünkü saçınızı kendiniz girin.",
-      ),
-      kind: :error,
-    )
-    return
-  }
-
-  restore(request, hair)
-  say_restored(hair is not none)
+table belongs_in(field: Field) -> Text {
+  :cut  => either("That's the cut's code. It goes in the first field.", "Bu kesimin kodu. İlk kutuya yazın.")
+  :hair => either("That's the hair code. It goes in the second field.", "Bu saç kodu. İkinci kutuya yazın.")
 }
 
-table cut_explanation(problem: CodeProblem) -> Text {
-  :wrong_size => either("A code has nine letters and digits.", "Kod dokuz harf ve rakamdan oluşur.")
-  :mistyped   => either("That isn't a code. Check each character.", "Kod hatalı. Karakterleri kontrol edin.")
-}
-
-table hair_explanation(problem: CodeProblem) -> Text {
-  :wrong_size => either("A hair code has eleven or thirteen letters and digits.", "Saç kodu on bir ya da on üç harf ve rakamdan oluşur.")
-  :mistyped   => either("That isn't a hair code. Check each character.", "Saç kodu hatalı. Karakterleri kontrol edin.")
-}
-
-fn fault_in_cut_code(typed: Str) -> Text? {
-  _ = read_code(typed) catch problem {
-    _ = read_hair_code(typed) catch _ { return cut_explanation(problem) }
-    return either(
-      "That's the hair code. It goes in the second field.",
-      "Bu saç kodu. İkinci kutuya yazın.",
-    )
+// Why this text isn't the kind of code that the field takes, if it isn't.
+fn problem_in(field: Field, typed: Str) -> CodeProblem? {
+  {
+    match field {
+      :cut => _ = read_code(typed)
+      :hair => _ = read_hair_code(typed)
+    }
+  } catch problem {
+    return problem
   }
 
   none
 }
 
-fn fault_in_hair_code(typed: Str) -> Text? {
-  _ = read_optional_hair_code(typed) catch problem {
-    _ = read_code(typed) catch _ { return hair_explanation(problem) }
-    return either(
-      "That's the cut's code. It goes in the first field.",
-      "Bu kesimin kodu. İlk kutuya yazın.",
-    )
-  }
-
-  none
-}
-
-fn read_optional_hair_code(typed: Str) -> HairRecord? {
-  if symbols_in(typed).is_empty() { none } else { read_hair_code(typed) }
+fn fault_in(field: Field, typed: Str) -> Text? {
+  problem = try problem_in(field, typed)
+  if problem_in(field.other, typed) is none { return belongs_in(field.other) }
+  explanation(field, problem)
 }
 
 pub view CodeDialog(on.close) {
@@ -107,9 +50,11 @@ pub view CodeDialog(on.close) {
   var hair_fault: Text? = none
 
   fn submit() {
-    (request, hair) = (read_code(@cut_code), read_optional_hair_code(@hair_code)) catch _ {
-      @cut_fault = fault_in_cut_code(@cut_code)
-      @hair_fault = fault_in_hair_code(@hair_code)
+    // The hair code is optional, and a field that has only spaces or dashes counts as empty.
+    typed_hair = if symbols_in(@hair_code).is_empty() { none } else { some(@hair_code) }
+    (request, hair) = (read_code(@cut_code), typed_hair.map(text => read_hair_code(text))) catch _ {
+      @cut_fault = fault_in(:cut, @cut_code)
+      @hair_fault = if typed_hair is some(text) { fault_in(:hair, text) } else { none }
       return
     }
 

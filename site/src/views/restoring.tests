@@ -1,3 +1,4 @@
+// Restoring a cut and its hair, from the dialog and from a card's link.
 import test_tabs { BrowserTab, css, open_tab, role }
 import ../helpers {
   NoGraphics, copy_link, enter, go_to, long_enough, open_at, read_card, slide, start_new_customer,
