@@ -5,6 +5,7 @@ import ./state/language { either }
 import ./state/steps
 import ./state/visit
 import ./views/desk { Desk }
+import ./views/double_tap { DoubleTapGuard }
 import ./views/masthead { Masthead }
 import ./views/mirror { Mirror }
 import ./views/save_notice { SaveNotice }
@@ -26,6 +27,7 @@ view Page() {
     <Desk/>
     <SaveNotice/>
     <dialog.ConfirmDialog/>
+    <DoubleTapGuard/>
     <toasts.ToastList
       label={either("Notices", "Bildirimler")}
       dismiss_label={either("Dismiss", "Kapat")}

@@ -3,7 +3,7 @@ import ../rules/length { Notch, last_notch, length_of }
 import ../state/easel
 import ../state/language { spoken }
 import ../words/names
-import ./slider { Slider }
+import ./visit_slider { VisitSlider }
 
 // The track is hatched beyond `available`, where there isn't the hair yet.
 pub view LengthSlider(
@@ -17,7 +17,7 @@ pub view LengthSlider(
 
   <div class="length">
     <div class="heading" aria-hidden="true"><span>{label}</span><strong>{@figure}</strong></div>
-    <Slider
+    <VisitSlider
       min="0"
       max={last_notch}
       aria-label={label}

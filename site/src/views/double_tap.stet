@@ -1,5 +1,5 @@
 // Keeps the second half of a double tap, or a double click, from whatever was behind the dialog
-// that the first half closed. It listens to the whole window, so it covers every dialog.
+// that the first half closed.
 import browser
 
 // A finger doesn't land twice on just the same pixel.
@@ -45,9 +45,13 @@ fn hear_click(event: MouseEvent) {
   if is_dialog_open() { @last_click_in_dialog = event } else { drop_if_repeat(event) }
 }
 
-task watch_presses {
-  window.on_pointerdown(event => hear_press(event), capture: true)
-  window.on_mousedown(event => drop_if_repeat(event), capture: true)
-  window.on_click(event => hear_click(event), capture: true)
-  await until false
+// The page draws this once. It listens to the whole window, so it covers every dialog. It can't
+// stop a finger from moving a slider, so a VisitSlider asks `is_repeat` for itself.
+pub view DoubleTapGuard() {
+  task watch_presses {
+    window.on_pointerdown(event => hear_press(event), capture: true)
+    window.on_mousedown(event => drop_if_repeat(event), capture: true)
+    window.on_click(event => hear_click(event), capture: true)
+    await until false
+  }
 }

@@ -6,7 +6,7 @@ import ../state/language { either, spoken }
 import ../state/visit
 import ../words/advice
 import ../words/names
-import ./slider { Slider }
+import ./visit_slider { VisitSlider }
 
 // The slider's first place is before the cut, and the others are weeks.
 const before_place = -1
@@ -51,7 +51,7 @@ pub view Timeline() {
         }
       </dl>
     </div>
-    <Slider
+    <VisitSlider
       class="weeks"
       min={before_place}
       max={last_week}

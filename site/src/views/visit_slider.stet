@@ -1,5 +1,9 @@
-// A slider that a finger can scroll from. The browser's own moves as soon as it's touched, so this
-// holds that back until the touch has turned out to be a tap or a sideways drag.
+// A slider that changes the visit, and that a finger can scroll from. The browser's own moves as
+// soon as it's touched, so this holds that back until the touch is a tap or a sideways drag.
+//
+// If a drag then turns into a scroll, the whole visit is put back as it was. Sliding back wouldn't
+// do, since a slide may also give his hair, end an estimate or choose a beard. Nothing outside the
+// visit is put back.
 import browser
 import ../state/visit { Snapshot }
 import ./double_tap
@@ -7,7 +11,11 @@ import ./double_tap
 // A tap may wander by this many pixels.
 const slack = 8.0
 
-type Gesture = tap | drag | scroll
+// A stray touch is one that can't be meant for the slider: it stops the page gliding, is a second
+// finger, or repeats the tap that closed a dialog.
+type Gesture = tap | drag | scroll | stray
+
+fn Gesture.may_slide(self) -> Bool { self is :tap | :drag }
 
 // Its places are on the screen, which stays still while the page scrolls or zooms.
 data Finger {
@@ -23,12 +31,12 @@ data Finger {
   before: Snapshot? = none,
 }
 
-// A drag may yet turn into a scroll, but a scroll stays one.
+// A drag may yet turn into a scroll, but a scroll or a stray touch stays one.
 fn Finger.move_to(edit self, touch: Touch) {
   @last_y = touch.screen_y
   @across = max(@across, (touch.screen_x - @start.0).abs())
   @upright = max(@upright, (touch.screen_y - @start.1).abs())
-  if @gesture == :scroll or max(@across, @upright) <= slack { return }
+  if not @gesture.may_slide() or max(@across, @upright) <= slack { return }
   @gesture = if @across > @upright { :drag } else { :scroll }
 }
 
@@ -40,7 +48,7 @@ task watch_scrolling {
   await until false
 }
 
-pub view Slider(place: Int, on.slide: Int, ...input) {
+pub view VisitSlider(place: Int, on.slide: Int, ...input) {
   var finger: Finger? = none
 
   fn land(event: TouchEvent) {
@@ -52,7 +60,7 @@ pub view Slider(place: Int, on.slide: Int, ...input) {
     @finger = Finger {
       start: (touch.screen_x, touch.screen_y),
       last_y: touch.screen_y,
-      gesture: if is_stray { :scroll } else { :tap },
+      gesture: if is_stray { :stray } else { :tap },
     }
   }
 
@@ -61,6 +69,8 @@ pub view Slider(place: Int, on.slide: Int, ...input) {
     if edit @finger is some(down) {
       rise = down.last_y - touch.screen_y
       down.move_to(touch)
+
+      // A drag is about to get a newer place from the browser, and the others need none.
       if down.gesture != :tap { down.held_back = none }
 
       // Once the browser has taken a touch for a drag, it won't scroll.
@@ -73,10 +83,13 @@ pub view Slider(place: Int, on.slide: Int, ...input) {
 
   fn lift(event: TouchEvent, slider: HTMLElement) {
     if not event.target_touches.is_empty() { return }
+
+    // A flick may turn into a drag only as it lifts. `follow` then forgets the place that was held
+    // back, but no newer one will come, so it's read first.
     held_back = @finger?.held_back
     follow(event, slider)
     lifted = @finger.take() else return
-    if lifted.gesture != :scroll and held_back is some(wanted) { on.slide(wanted) }
+    if lifted.gesture.may_slide() and held_back is some(wanted) { on.slide(wanted) }
   }
 
   fn slide(wanted: Int) {
