@@ -1,5 +1,8 @@
 import test_tabs { css, open_tab, wait }
-import ./helpers { NoGraphics, go_to, remove_guards, slide, start_new_customer }
+import ./helpers {
+  NoGraphics, copy_link, give_faded_hair, go_to, long_enough, read_card, remove_guards, slide,
+  start_new_customer, todays_hair, verdict,
+}
 
 with test_tabs, Graphics = NoGraphics {}
 
@@ -87,4 +90,32 @@ test "on a small phone, all of an estimate's line shows, and the sliders and Nex
 test "clicking and typing at random never breaks the page" {
   set_time_limit(120s)
   open_tab("/").run_random_steps(80)
+}
+
+test "README.md's example runs as shown" {
+  set_time_limit(120s)
+  tab = open_tab("/")
+  give_faded_hair(tab, 40.0, 10.0, "Mid", 3.0)
+  tab.click("Next")
+  tab.click("Crew cut +3 weeks")
+  expect verdict(tab) == "This cut needs 3 weeks of growth"
+  tab.click("French crop")
+  expect verdict(tab) == long_enough
+  expect read_card(tab) == [
+    "Top: Scissors, leaving 35 mm, combed forward",
+    "Into the top: #2 → #3 → #5 → Scissors",
+    "Sides and back: Clipper #2 (6 mm)",
+    "Fade: Mid: Razor → #0 → #½ → #1 → #2",
+    "Neckline: Natural",
+    "Beard: Leave as it is",
+    "Date: 1 March 2027",
+    "Next visit: 15 March 2027",
+    "Code: F7Z-M22-22Z",
+    "Hair code: F752-2TVG-4US",
+  ]
+
+  link = copy_link(tab, "Copy link")
+  tab.close()
+  wait(14 * 24h)
+  expect todays_hair(open_tab(link)) == "40, 10, Mid, 6, 10"
 }
