@@ -13,8 +13,7 @@ import ./estimate { Estimate, HairRecord, Halves, Scalp, estimate_of, notch_and_
 import ./last_fade { LastFade }
 import ./length { Notch, is_on_scale, notch_within }
 import ./spelling {
-  CodeProblem, Digit, alphabet, base, digit_of, is_symbol, read_digits, symbol_reads_back,
-  symbols_in,
+  CodeProblem, Digit, alphabet, base, digit_of, is_symbol, read_digits, symbols_in,
 }
 
 // These count digits, and not the hyphens between them.
@@ -50,8 +49,6 @@ fn spelled(digits: [Digit]) -> Text {
 
   var code = ""
   for i, digit in digits {
-    invariant code.size == i + min(max(0, i - 1) / 4, 2)
-
     if i == 4 or i == 8 { code.push('-') }
     code.push(alphabet[digit])
   }
@@ -170,8 +167,6 @@ proof fn spelling_reads_back(code: Str, digits: [Digit]) {
 
   prove every digit in digits {
     is_symbol(alphabet[digit]) and digit_of(alphabet[digit]) == digit
-  } by {
-    symbol_reads_back(digit)
   }
 
   // Reading drops the two hyphens, and nothing from the groups between them.

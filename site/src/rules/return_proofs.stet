@@ -69,10 +69,9 @@ pub proof fn back_after_wait_is_long_enough(
   code_restores_cut(card.plan.request())
   hair_code_restores_record(card.hair_record())
   wait_regrows_enough(today, card, day)
-  spec (scalp, back) = (card.hair_record().grown_to(day), read_code(code_for(card.plan.request())))
+  spec back = restored(next_time, read_code(code_for(card.plan.request())))
   prove back.cut.lengths.top == card.plan.cut.lengths.top
-  prove is_enough(scalp, restored(next_time, back).cut, 0)
-  enough_needs_no_growth(restored(next_time, back), scalp, kit)
+  enough_needs_no_growth(back, card.hair_record().grown_to(day), kit)
 }
 
 proof fn enough_needs_no_growth(order: Order, scalp: Scalp, kit: Kit) {
@@ -154,14 +153,15 @@ pub proof fn visit_adds_no_length(
 
   spec (back, card) = (record.grown_to(visit), card_on_return(record, visit, order, kit))
   spec (first, rest) = (days_between(record.date, visit) / 7, days_between(visit, day) / 7)
-  spec left = card.left
   prove 30 * first + 30 * rest <= growth
-  prove back.sides <= record.left.sides + 30 * first
   prove back.shortest() <= record.left.shortest() + 30 * first
-  prove left.sides <= back.sides
-  prove left.shortest() <= back.shortest()
-  prove later.sides <= left.sides + 30 * rest
-  prove later.shortest() <= left.shortest() + 30 * rest
+  cut_adds_no_length(back, card.plan)
+}
+
+proof fn cut_adds_no_length(today: Scalp, plan: Plan) {
+  require today.is_today_in(plan)
+  claim today.left_by(plan).sides <= today.sides
+  claim today.left_by(plan).shortest() <= today.shortest()
 }
 
 // The card that he makes on the day that he's back with a hair code, if he moves no slider in
